@@ -37,6 +37,14 @@ pub fn decode(bytes: [u8]) -> Routing? {
   Routing { generation, limit, routes }
 }
 
+// The first two lines always fit in this many bytes.
+pub const head_size = 64
+
+// Reads just the generation, from the start of a record.
+pub fn generation_in(head: [u8]) -> Int? {
+  number_after("generation ", try (try head.utf8()).lines().get(1))
+}
+
 fn number_after(label: Str, line: Str) -> Int? { (try line.strip_prefix(label)).parse_digits(10) }
 
 // Reads the routes inside `folder`, and leaves `at` on the first line that isn't one of them.

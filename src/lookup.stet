@@ -1,0 +1,45 @@
+// Finds a result by its name. A lookup takes no lock and writes nothing.
+import io
+import system
+import ./routing { Routing, join }
+import ./store
+
+pub fn path_in(folder: Str, name: [u8]) -> Text { join(folder, system.decode_file_name(name)) }
+
+// Calls `look` with the routing until the record stays the same during a call. Only then does a
+// miss mean anything, since a step removes old names right after it changes the record.
+pub fn with_stable_routing<T: Owned, E>(
+  top: io.Folder,
+  edit routing: Routing,
+  look: fn(Routing) -> T fails E,
+) -> T {
+  loop {
+    seen = look(routing)
+    if store.read_generation(top) == routing.generation { return seen }
+
+    routing = store.read_routing(top)
+  }
+}
+
+// Returns the file's path below `top`. `routing` may be out of date, and is brought up to date.
+pub fn find(top: io.Folder, edit routing: Routing, name: [u8]) -> Text? {
+  with_stable_routing(top, edit routing, current => {
+    path = path_in(current.home_of(name), name)
+    if top.stat(path)?.kind == :file { some(path) } else { none }
+  })
+}
+
+// Like `find`, but a later step can't take the answer away.
+pub fn open(top: io.Folder, edit routing: Routing, name: [u8]) -> io.File? {
+  with_stable_routing(
+    top,
+    edit routing,
+    current => open_file(top, path_in(current.home_of(name), name)),
+  )
+}
+
+fn open_file(top: io.Folder, path: Str) -> io.File? {
+  top.open(path) catch io.Error { reason: :missing | :is_folder | :not_file | :link, .. } {
+    return none
+  }
+}
