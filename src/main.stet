@@ -3,17 +3,24 @@ import cli
 import io
 import system
 import ./lookup
-import ./routing { Limit }
+import ./measure
+import ./routing { Limit, Routing }
 import ./store
+import ./survey { survey }
 
 // Spreads a crowded folder into prefix subfolders, and keeps every file findable.
 type Command =
   | init(dir: cli.File, Init)          // give a folder a routing record, or change its limit
+  | measure(dir: cli.File, Measure)    // show how the names are distributed
   | find(dir: cli.File, names: Names)  // print where files are
   | cat(dir: cli.File, names: Names)   // print what files hold
 
 data Init {
   limit: Limit,  // the most entries that a folder may have
+}
+
+data Measure {
+  limit: Limit?,  // try this limit. Before init, it's needed
 }
 
 type FileName = Text
@@ -24,11 +31,26 @@ type Names = List<FileName> where it.size > 0
 
 Command is cli.Cli
 Init is cli.Cli
+Measure is cli.Cli
 
 const exit_refused: u8 = 1
 const exit_trouble: u8 = 2
 
 fn report_missing(name: Str) -> u8 { io.report(exit_refused, "prefold: {name}: no such result") }
+
+fn print_measures(dir: Path, limit: Limit?) {
+  top = io.Folder.open_to_read(dir)
+  if limit is some(tried) and not top.exists(store.control_folder) {
+    flat = Routing { limit: tried }
+    var found = survey(top, flat)
+    found.fixed_entries += 1  // init will add its own folder.
+    return io.write_stdout(measure.report(flat, found))
+  }
+
+  var routing = store.read_routing(top)
+  found = lookup.with_stable_routing(top, edit routing, current => survey(top, current))
+  io.write_stdout(measure.report(Routing { ..routing, limit: limit else routing.limit }, found))
+}
 
 fn find(dir: Path, names: [FileName]) -> u8 {
   top = io.Folder.open_to_read(dir)
@@ -60,6 +82,10 @@ fn run(command: Command) -> u8 {
   match command {
     :init(dir, options) => {
       store.set_up(io.Folder.open_to_edit(dir.path()), options.limit)
+      0
+    }
+    :measure(dir, options) => {
+      print_measures(dir.path(), options.limit)
       0
     }
     :find(dir, names) => find(dir.path(), names)

@@ -65,3 +65,44 @@ test "mistakes are refused with exit code 2" with scenarios {
       == trouble("\"d/.prefold/routes\" is damaged")
   })
 }
+
+test "measure shows what balancing would do, even before init" with scenarios {
+  with_files(["run-1a", "run-1b", "run-1c", "run-2a", "run-2b", "log"], () => {
+    expect succeed("measure d --limit 4") == """
+      files: 6
+      misplaced names: 0
+      subfolders: 0
+      entry limit: 4
+      entries in the fullest folder: 6
+      folders over the limit: 1
+      subfolders once balanced: 3
+      files to move: 5
+      largest prefixes:
+               5  run-
+               3  run-1
+               2  run-2
+
+      """
+    expect not main_host().edit_disk(disk => disk.is_folder("d/.prefold"))
+  })
+}
+
+test "measure tells files that are at home from misplaced ones" with scenarios {
+  with_files(["a1", "b", "@a@/a2", "@a@/a3", "@c@/c", "mine/x"], () => {
+    write_file("d/.prefold/routes", "prefold 1\ngeneration 4\nlimit 9\nroute a a @a@\nend\n")
+    expect succeed("measure d").starts_with("files: 3\nmisplaced names: 2\nsubfolders: 2\n")
+    expect succeed("measure d --limit 5").contains("fullest folder: 6\nfolders over the limit: 1\n")
+  })
+}
+
+test "a reserved name, or a stranger's folder among the results, is reported" with scenarios {
+  with_files(["a"], () => {
+    _ = succeed("init d --limit 5")
+    (path, message) = each(
+      ("d/@a@", "\"d/@a@\" has a name that's reserved for prefold's folders"),
+      ("d/@a@/x/y", "\"d/@a@/x\" isn't a regular file. Move it out of the prefix folders"),
+    )
+    write_file(path, "")
+    expect run_command("measure d") == trouble(message)
+  })
+}

@@ -32,6 +32,17 @@ pub fn next_routes(
   planner.revise(top, current.routes, names)
 }
 
+// Where the steps would end if no file came or went.
+pub fn final_routing(current: Routing, names: [Name], fixed_entries: Size) -> Routing {
+  var routing = current
+  loop {
+    routes = next_routes(routing, names, fixed_entries, Int.max_value())
+    if routes == routing.routes { return routing }
+
+    routing.routes = routes
+  }
+}
+
 // A folder whose subfolders are being chosen. Its names all share `inherited` bytes.
 type Parent { folder: Str, inherited: Size, room: Int }
 

@@ -1,0 +1,67 @@
+// Lists the whole tree, and compares it with the routing.
+import file_trees
+import io
+import system
+import ./prefix { Name }
+import ./routing { Routing }
+import ./store
+
+// A file's name in a folder that isn't its home.
+pub data Stray { folder: Text, name: Name }
+
+pub data Survey {
+  names: List<Name> = [],  // the files that are at home, sorted
+  strays: List<Stray> = [],
+  entries: Map<Text, Int> = Map(),  // how many each folder has, parents first
+  fixed_entries: Size = 0,          // those in the top folder that are never moved
+}
+
+// Something in a prefix folder that's neither a result nor another prefix folder.
+pub data Foreign { path: Text }
+
+Foreign is Shown {
+  fn text(self) -> LogLine {
+    "{@path} isn't a regular file. Move it out of the prefix folders"
+  }
+}
+
+pub fn survey(top: io.Folder, routing: Routing) -> Survey {
+  var found = Survey {}
+  found.entries[""] = 0
+  file_trees.walk_in(top, entry => {
+    if entry.event is :failed(reason) { fail file_trees.error_at(entry, reason) }
+    :found(kind) = entry.event else return :enter
+
+    path = system.decode_file_name(entry.relative_path)
+    folder = if path.cut_last('/') is (parent, some(_)) { parent } else { "" }
+    found.entries.increment(folder)
+    if kind == :folder and prefix.is_folder_name(entry.name) {
+      found.entries[path] = 0
+      return :enter
+    }
+
+    if store.is_reserved(entry.name) and path != store.control_folder {
+      fail store.StoreError.reserved_name(top.name_of(path))
+    }
+
+    if kind != :file {
+      if folder != "" { fail Foreign { path: top.name_of(path) } }
+      found.fixed_entries += 1
+    } else if routing.home_of(entry.name) == folder {
+      found.names.push(copy entry.name)
+    } else {
+      found.strays.push(Stray { folder, name: copy entry.name })
+    }
+
+    :skip
+  })
+
+  found.names.sort()
+  found
+}
+
+pub fn Survey.crowded_count(self, limit: Int) -> Int {
+  claim (result == 0) == every _, count in @entries { count <= limit }
+
+  @entries.count((_, count) => count > limit)
+}
