@@ -1,10 +1,7 @@
 // Finds a result by its name. A lookup takes no lock and writes nothing.
 import io
-import system
-import ./routing { Routing, join }
+import ./routing { Routing, path_in }
 import ./store
-
-pub fn path_in(folder: Str, name: [u8]) -> Text { join(folder, system.decode_file_name(name)) }
 
 // Calls `look` with the routing until the record stays the same during a call. Only then does a
 // miss mean anything, since a step removes old names right after it changes the record.

@@ -2,8 +2,10 @@
 import cli
 import io
 import system
+import ./balance
 import ./lookup
 import ./measure
+import ./plan { Batch }
 import ./routing { Limit, Routing }
 import ./store
 import ./survey { survey }
@@ -12,6 +14,7 @@ import ./survey { survey }
 type Command =
   | init(dir: cli.File, Init)          // give a folder a routing record, or change its limit
   | measure(dir: cli.File, Measure)    // show how the names are distributed
+  | balance(dir: cli.File, Balance)    // split crowded folders and rejoin thin ones
   | find(dir: cli.File, names: Names)  // print where files are
   | cat(dir: cli.File, names: Names)   // print what files hold
 
@@ -23,6 +26,13 @@ data Measure {
   limit: Limit?,  // try this limit. Before init, it's needed
 }
 
+data Balance {
+  steps: Steps?,  // stop after this many steps
+  batch: Batch?,  // about how many files a step moves (default: a tenth, or at least 10000)
+}
+
+type Steps = Int where it >= 1, "has to be at least 1"
+
 type FileName = Text
   where it != "" and it != "." and it != ".." and not it.has('/'),
     "has to be a file's name, without a folder"
@@ -32,9 +42,11 @@ type Names = List<FileName> where it.size > 0
 Command is cli.Cli
 Init is cli.Cli
 Measure is cli.Cli
+Balance is cli.Cli
 
 const exit_refused: u8 = 1
 const exit_trouble: u8 = 2
+const exit_unfinished: u8 = 3
 
 fn report_missing(name: Str) -> u8 { io.report(exit_refused, "prefold: {name}: no such result") }
 
@@ -50,6 +62,27 @@ fn print_measures(dir: Path, limit: Limit?) {
   var routing = store.read_routing(top)
   found = lookup.with_stable_routing(top, edit routing, current => survey(top, current))
   io.write_stdout(measure.report(Routing { ..routing, limit: limit else routing.limit }, found))
+}
+
+fn run_steps(dir: Path, options: Balance) -> u8 {
+  top = io.Folder.open_to_edit(dir)
+  var steps = 0
+  while steps != options.steps {
+    steps += 1
+    match balance.step(top, options.batch) {
+      :moved(files) => io.write_stdout("step {steps}: moved {files.with_noun("file", "files")}\n")
+      :finished(files, subfolders) => {
+        file_count = files.with_noun("file", "files")
+        io.write_stdout(
+          "balanced: {file_count}, {subfolders.with_noun("subfolder", "subfolders")}\n"
+        )
+        return 0
+      }
+    }
+  }
+
+  io.write_stdout("stopped: run balance again to go on\n")
+  exit_unfinished
 }
 
 fn find(dir: Path, names: [FileName]) -> u8 {
@@ -88,6 +121,7 @@ fn run(command: Command) -> u8 {
       print_measures(dir.path(), options.limit)
       0
     }
+    :balance(dir, options) => run_steps(dir.path(), options)
     :find(dir, names) => find(dir.path(), names)
     :cat(dir, names) => cat(dir.path(), names)
   }

@@ -1,4 +1,5 @@
 // These tests run the real main on a simulated machine.
+import io
 import server/scenarios { CommandResult, main_host, read_file, run_command, write_file }
 
 // Runs a scene on a machine whose folder d has these files. Each holds its own name.
@@ -104,5 +105,70 @@ test "a reserved name, or a stranger's folder among the results, is reported" wi
     )
     write_file(path, "")
     expect run_command("measure d") == trouble(message)
+  })
+}
+
+// Every name in d but the tool's own, as paths below it.
+fn tree() -> List<Text> {
+  main_host().run_function(() => {
+    io
+      .walk("d", below => below != ".prefold")
+      .map(entry => entry.name)
+      .filter(path => path != ".prefold")
+  })
+}
+
+fn expect_found(names: [Str]) { expect succeed("cat d {names.join(" ")}") == names.join("") }
+
+const five: List<Str> = ["a1", "a2", "b1", "b2", "c"]
+const five_split: List<Text> = ["@a@", "@a@/a1", "@a@/a2", "@b@", "@b@/b1", "@b@/b2", "c"]
+
+fn with_five(scene: fn()) {
+  with_files(five, () => {
+    _ = succeed("init d --limit 4")
+    scene()
+  })
+}
+
+test "balance splits a crowded folder, and a second run changes nothing" with scenarios {
+  with_five(() => {
+    expect succeed("balance d") == "step 1: moved 4 files\nbalanced: 5 files, 2 subfolders\n"
+    expect tree() == five_split
+    expect read_file("d/.prefold/routes")
+      == "prefold 1\ngeneration 1\nlimit 4\nroute a a @a@\nroute b b @b@\nend\n"
+    expect succeed("balance d") == "balanced: 5 files, 2 subfolders\n"
+    expect_found(five)
+  })
+}
+
+test "balance can stop between steps, with every file findable" with scenarios {
+  with_five(() => {
+    expect run_command("balance d --batch 1 --steps 1") == CommandResult {
+      exit_code: 3,
+      stdout: "step 1: moved 2 files\nstopped: run balance again to go on\n",
+    }
+
+    expect tree() == ["@a@", "@a@/a1", "@a@/a2", "b1", "b2", "c"]
+    expect_found(five)
+    _ = succeed("balance d")
+    expect tree() == five_split
+  })
+}
+
+test "a higher limit rejoins the subfolders" with scenarios {
+  with_five(() => {
+    for command in ["balance d", "init d --limit 20", "balance d"] { _ = succeed(command) }
+    expect tree() == ["a1", "a2", "b1", "b2", "c"]
+    expect_found(five)
+  })
+}
+
+test "the owner's subfolders stay, and count against the limit" with scenarios {
+  with_files(["a1", "a2", "b1", "b2", "x/1", "y/1"], () => {
+    _ = succeed("init d --limit 4")
+    expect run_command("balance d")
+      == trouble("the limit is too low for the 3 entries that have to stay in the top folder")
+    for command in ["init d --limit 5", "balance d"] { _ = succeed(command) }
+    expect tree() == ["@a@", "@a@/a1", "@a@/a2", "@b@", "@b@/b1", "@b@/b2", "x", "x/1", "y", "y/1"]
   })
 }

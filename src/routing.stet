@@ -1,5 +1,6 @@
 // The routing: which folder is a name's home. Folders are paths below the top one, which is "".
-import ./prefix { Name, Prefix }
+import system
+import ./prefix { Prefix }
 
 // The most entries that a folder may have. With fewer than 3, a folder couldn't hold a file that's
 // named like its prefix and still divide the rest in two.
@@ -13,8 +14,14 @@ pub data Route { prefix: Prefix, folder: Text, is_live: Bool, children: List<Rou
 // that led back to the same routes.
 pub data Routing { generation: Size = 0, limit: Limit, routes: List<Route> = [] }
 
-pub fn join(folder: Str, name: Str) -> Text {
+fn join(folder: Str, name: Str) -> Text {
   if folder == "" { name } else { "{folder}/{name}" }
+}
+
+pub fn path_in(folder: Str, name: [u8]) -> Text { join(folder, system.decode_file_name(name)) }
+
+pub fn parent_of(path: Str) -> Str {
+  if path.cut_last('/') is (parent, some(_)) { parent } else { "" }
 }
 
 // A new route inside `parent`, whose names all share `inherited` bytes.

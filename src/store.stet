@@ -1,14 +1,17 @@
-// The tool's own files in the top folder: the routing record and the lock.
+// The tool's own files in the top folder: the routing record, the lock and what's set aside.
 import file_details
 import io
 import system
 import ./prefix
 import ./record
-import ./routing { Limit, Routing }
+import ./routing { Limit, Routing, parent_of, path_in }
 
 pub const control_folder = ".prefold"
 const record_path = ".prefold/routes"
+const next_path = ".prefold/routes.next"
+const previous_path = ".prefold/routes.previous"
 const lock_path = ".prefold/lock"
+const aside_path = ".prefold/set-aside"
 
 pub type StoreError = not_set_up | damaged(path: Text) | reserved_name(path: Text)
 
@@ -63,6 +66,69 @@ pub fn set_up(top: io.Folder, limit: Limit) {
   top.save(record_path, record.encode(Routing { limit }))
   share_like_top(top, record_path, :file)
 }
+
+// The right to change the tree, which one process has at a time. The system takes it back from a
+// process that dies.
+pub type Turn { lock: io.File, pub readonly routing: Routing }
+
+pub fn take_turn(top: io.Folder) -> Turn {
+  lock = open_lock(top, lock_path)
+  lock.lock()
+
+  // A killed run may have changed the record without syncing it. Nothing may be built on a change
+  // that a power cut could still undo.
+  top.sync(control_folder)
+  Turn { lock, routing: read_routing(top) }
+}
+
+fn open_lock(top: io.Folder, path: Str) -> io.File {
+  top.open_to_write(path, create: false, durable: false) catch io.Error { reason: :missing, .. } {
+    fail StoreError.not_set_up
+  }
+}
+
+// Writes the record that `commit` will put in place. Lookups don't read it yet.
+pub fn draft(top: io.Folder, next: Routing) {
+  top.save(next_path, record.encode(next))
+  share_like_top(top, next_path, :file)
+}
+
+// Replaces the record with the draft, in one rename. The old one keeps a name until `end_step`.
+pub fn commit(top: io.Folder) {
+  file_details.make_hard_link_in(top, record_path, previous_path)
+  top.sync(control_folder)
+  top.rename(next_path, record_path)
+}
+
+// Says that no name is left over from the step, so call it only once their removal is durable.
+pub fn end_step(top: io.Folder) {
+  top.remove(previous_path)
+  top.remove(next_path)
+}
+
+// Moves a file to where no lookup finds it, for a person to decide about.
+pub fn set_aside(top: io.Folder, folder: Str, name: [u8], reason: LogLine) {
+  var shelf = 1
+  while top.exists(path_in("{aside_path}/{shelf}", name)) { shelf += 1 }
+
+  make_folder(top, "{aside_path}/{shelf}")
+  (from, to) = (path_in(folder, name), path_in("{aside_path}/{shelf}", name))
+  top.rename_new(from, to)
+  Log.line("prefold: set {top.name_of(from)} aside as {top.name_of(to)}: {reason}")
+}
+
+// Makes a folder and those above it, if they're missing.
+pub fn make_folder(top: io.Folder, path: Str, durable: Bool = true) {
+  if path == "" or top.exists(path) { return }
+
+  make_folder(top, parent_of(path), durable)
+  top.make_folders(path, durable: durable)
+  share_like_top(top, path, :folder)
+}
+
+// Makes the names in these folders and in the top one durable. Parents are listed first and synced
+// last, since a file that's renamed goes downward, and its new name has to be safe first.
+pub fn sync_folders(top: io.Folder, folders: [Text]) { top.sync_all(folders.reversed() + [""]) }
 
 // Gives a new entry the top folder's mode, so that the same people can use it whatever our umask.
 // It gets that folder's owner and group too, as far as this user may give them away.

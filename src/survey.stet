@@ -3,7 +3,7 @@ import file_trees
 import io
 import system
 import ./prefix { Name }
-import ./routing { Routing }
+import ./routing { Routing, parent_of }
 import ./store
 
 // A file's name in a folder that isn't its home.
@@ -33,7 +33,7 @@ pub fn survey(top: io.Folder, routing: Routing) -> Survey {
     :found(kind) = entry.event else return :enter
 
     path = system.decode_file_name(entry.relative_path)
-    folder = if path.cut_last('/') is (parent, some(_)) { parent } else { "" }
+    folder = parent_of(path)
     found.entries.increment(folder)
     if kind == :folder and prefix.is_folder_name(entry.name) {
       found.entries[path] = 0

@@ -1,0 +1,86 @@
+// Takes the tree from one routing to another, so that every file is at home under both.
+import file_details
+import io
+import ./prefix { Name }
+import ./routing { Routing, path_in }
+import ./store
+
+type Move { name: [u8], from: Str, to: Str }
+
+fn Move.old_path(self) -> Text { path_in(@from, @name) }
+fn Move.new_path(self) -> Text { path_in(@to, @name) }
+
+// Returns how many files moved. `names` has every file, each at its home under `current`.
+pub fn apply(top: io.Folder, current: Routing, next: Routing, names: [Name]) -> Size {
+  var moves = List<Move>()
+  for name in names {
+    (from, to) = (current.home_of(name), next.home_of(name))
+    if from != to { moves.push(Move { name, from, to }) }
+  }
+
+  store.draft(top, next)
+  linked = link_new_names(top, next, moves)
+  store.commit(top)
+  remove_old_names(top, linked, current.folders(), next)
+  store.end_step(top)
+  linked.size
+}
+
+// Returns the moves whose files still exist, once their new names are durable.
+fn link_new_names(top: io.Folder, next: Routing, moves: [Move]) -> List<Move> {
+  for folder in next.folders() { store.make_folder(top, folder, durable: false) }
+
+  var linked = copy moves
+  linked.retain(move => link(top, move))
+
+  // Linking can take minutes, in which a user may delete or replace a file by hand.
+  linked.retain(move => are_twins(top, move.old_path(), move.new_path()) or link_again(top, move))
+  store.sync_folders(top, next.folders())
+  linked
+}
+
+// Returns false if the file has been deleted.
+fn link(top: io.Folder, move: Move) -> Bool {
+  file_details.make_hard_link_in(top, move.old_path(), move.new_path()) catch e {
+    if e.reason == :missing and not top.exists(move.old_path()) { return false }
+    fail e
+  }
+
+  true
+}
+
+fn link_again(top: io.Folder, move: Move) -> Bool {
+  top.remove(move.new_path(), durable: false)
+  link(top, move)
+}
+
+fn remove_old_names(top: io.Folder, moves: [Move], old_folders: [Text], next: Routing) {
+  for move in moves {
+    if are_twins(top, move.old_path(), move.new_path()) {
+      top.remove(move.old_path(), durable: false)
+    } else if top.exists(move.old_path()) {
+      store.set_aside(top, move.from, move.name, "it was deleted or replaced as it moved")
+    } else if top.exists(move.new_path()) {
+      store.set_aside(top, move.to, move.name, "it was deleted as it moved")
+    }
+  }
+
+  remove_unused_folders(top, old_folders, next)
+  store.sync_folders(top, old_folders)
+}
+
+// Removes those of `folders` that are empty and have no route. Parents have to be listed first.
+pub fn remove_unused_folders(top: io.Folder, folders: [Text], routing: Routing) {
+  used = Set.of(routing.folders())
+  for folder in reverse folders {
+    if not used.has(folder) { _ = top.remove_folder_if_empty(folder, durable: false) }
+  }
+}
+
+// Whether these are two links to one file, so that either can go and nothing is lost. The count of
+// links rules out two spellings of a single name, as on a disk that ignores case.
+pub fn are_twins(top: io.Folder, one_path: Str, other_path: Str) -> Bool {
+  one = file_details.metadata_in(top, one_path) else return false
+  other = file_details.metadata_in(top, other_path) else return false
+  one.is_same_file(other) and one.links >= 2
+}
