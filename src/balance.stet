@@ -1,21 +1,34 @@
-// One step of balancing. A step remembers nothing from the last, and starts from what's on the
-// disk.
+// One step of balancing. A step remembers nothing from the last: it starts from what's on the disk.
 import io
 import ./moves
 import ./plan { Batch }
+import ./recovery { Tally }
 import ./routing { Routing }
 import ./store
-import ./survey { survey }
+import ./survey { Survey, survey }
 
-pub type Outcome = moved(files: Size) | finished(files: Size, subfolders: Size)
+pub type Progress = moved(files: Size) | finished(files: Size, subfolders: Size)
+pub data Outcome { tidied: Tally?, progress: Progress }
 
 // Each step lists the whole tree, so steps grow with it. That keeps their number small.
 fn default_batch(files: Size) -> Batch { max(files.ceil_div(10), 10_000) }
 
 pub fn step(top: io.Folder, batch: Batch?) -> Outcome {
   turn = store.take_turn(top)
-  current = turn.routing
-  found = survey(top, current)
+  var found = survey(top, turn.routing), tidied: Tally? = none
+  if turn.unfinished is not none or found.has_clutter(turn.routing) {
+    tidied = recovery.tidy(top, turn, found)
+    found = survey(top, turn.routing)
+  }
+
+  Outcome { tidied, progress: advance(top, turn.routing, found, batch) }
+}
+
+fn advance(top: io.Folder, current: Routing, found: Survey, batch: Batch?) -> Progress {
+  // The listing decides whether the job is done, and not the planner's own arithmetic.
+  claim if succeeds and result is :finished(_, _) {
+    every _, count in found.entries { count <= current.limit }
+  }
 
   moves_wanted = batch else default_batch(found.names.size)
   routes = plan.next_routes(current, found.names, found.fixed_entries, moves_wanted)
@@ -24,5 +37,10 @@ pub fn step(top: io.Folder, batch: Batch?) -> Outcome {
     return :moved(moves.apply(top, current, next, found.names))
   }
 
-  :finished(found.names.size, current.folders().size)
+  if found.crowded_count(current.limit) == 0 {
+    return :finished(found.names.size, found.subfolders().size)
+  }
+
+  // More names have turned up since the tidying, and the next step will see to them.
+  if found.has_clutter(current) { :moved(0) } else { panic("the plan left a folder crowded") }
 }

@@ -69,7 +69,9 @@ fn run_steps(dir: Path, options: Balance) -> u8 {
   var steps = 0
   while steps != options.steps {
     steps += 1
-    match balance.step(top, options.batch) {
+    outcome = balance.step(top, options.batch)
+    if outcome.tidied is some(tally) { io.write_stdout("step {steps}: {tally.summary()}\n") }
+    match outcome.progress {
       :moved(files) => io.write_stdout("step {steps}: moved {files.with_noun("file", "files")}\n")
       :finished(files, subfolders) => {
         file_count = files.with_noun("file", "files")

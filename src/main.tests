@@ -1,4 +1,5 @@
 // These tests run the real main on a simulated machine.
+import file_details
 import io
 import server/scenarios { CommandResult, main_host, read_file, run_command, write_file }
 
@@ -170,5 +171,94 @@ test "the owner's subfolders stay, and count against the limit" with scenarios {
       == trouble("the limit is too low for the 3 entries that have to stay in the top folder")
     for command in ["init d --limit 5", "balance d"] { _ = succeed(command) }
     expect tree() == ["@a@", "@a@/a1", "@a@/a2", "@b@", "@b@/b1", "@b@/b2", "x", "x/1", "y", "y/1"]
+  })
+}
+
+const flat_record = "prefold 1\ngeneration 0\nlimit 4\nend\n"
+const split_record = "prefold 1\ngeneration 1\nlimit 4\nroute a a @a@\nroute b b @b@\nend\n"
+
+// Leaves what a split of the five files does if it's killed just before or after it commits.
+fn fake_interrupted_split(is_committed: Bool) {
+  main_host().run_function(() => {
+    top = io.Folder.open_to_edit("d")
+    for (folder, name) in [("@a@", "a1"), ("@a@", "a2"), ("@b@", "b1"), ("@b@", "b2")] {
+      top.make_folders(folder)
+      file_details.make_hard_link_in(top, name, "{folder}/{name}")
+    }
+  })
+
+  if is_committed {
+    write_file("d/.prefold/routes.previous", flat_record)
+    write_file("d/.prefold/routes", split_record)
+  } else {
+    write_file("d/.prefold/routes.next", split_record)
+  }
+}
+
+fn delete_by_hand(path: Str) {
+  main_host().run_function(() => io.Folder.open_to_edit(".").remove(path))
+}
+
+test "an interrupted split is inferred from the records and the links" with scenarios {
+  with_five(() => {
+    fake_interrupted_split(each(false, true))
+    expect_found(five)
+    expect succeed("balance d")
+      .starts_with("step 1: removed 4 leftover names, took in 0 files, set 0")
+    expect tree() == five_split
+    expect_found(five)
+  })
+}
+
+test "a file that's deleted before the record changes is gone for good" with scenarios {
+  with_five(() => {
+    fake_interrupted_split(false)
+    delete_by_hand("d/a1")
+    _ = succeed("balance d")
+    expect tree() == ["@b@", "@b@/b1", "@b@/b2", "a2", "c"]
+    expect read_file("d/.prefold/set-aside/1/a1") is none
+  })
+}
+
+test "an old name whose file was deleted after the record changed is set aside" with scenarios {
+  with_five(() => {
+    fake_interrupted_split(true)
+    delete_by_hand("d/@a@/a1")
+    expect run_command("balance d").stderr
+      == "prefold: set d/a1 aside as d/.prefold/set-aside/1/a1: it was deleted or written during an interrupted step\n"
+    expect tree() == ["@b@", "@b@/b1", "@b@/b2", "a2", "c"]
+  })
+}
+
+test "files written into the top folder are taken in, and replace nothing" with scenarios {
+  with_five(() => {
+    _ = succeed("balance d")
+    write_file("d/a3", "a3")
+    for shelf in [1, 2] {
+      write_file("d/b1", "rival {shelf}")
+      expect run_command("balance d").stderr.ends_with("another result has its name\n")
+      expect read_file("d/.prefold/set-aside/{shelf}/b1") == "rival {shelf}"
+    }
+
+    expect_found(five + ["a3"])
+  })
+}
+
+test "an old record from a backup loses no file" with scenarios {
+  with_five(() => {
+    _ = succeed("balance d")
+    write_file("d/.prefold/routes", flat_record)
+    expect succeed("balance d").contains("took in 4 files")
+    expect tree() == five_split
+  })
+}
+
+test "records that don't follow on from each other are refused" with scenarios {
+  with_five(() => {
+    path = "d/.prefold/routes.{each("next", "previous")}"
+    write_file(path, flat_record.replace("generation 0", "generation 5"))
+    expect run_command("balance d") == trouble("\"{path}\" is damaged")
+    delete_by_hand("d/.prefold/routes")
+    expect run_command("init d --limit 4") == trouble("\"d/.prefold\" is damaged")
   })
 }

@@ -13,7 +13,7 @@ pub fn report(routing: Routing, found: Survey) -> Text {
   figures = [
     ("files", found.names.size),
     ("misplaced names", found.strays.size),
-    ("subfolders", found.entries.size - 1),
+    ("subfolders", found.subfolders().size),
     ("entry limit", routing.limit),
     ("entries in the fullest folder", fullest),
     ("folders over the limit", found.crowded_count(routing.limit)),

@@ -61,6 +61,11 @@ pub fn set_up(top: io.Folder, limit: Limit) {
     return top.save(record_path, record.encode(Routing { ..current, limit }))
   }
 
+  // Without the record, an unfinished step's links could be mistaken for new results.
+  if top.exists(next_path) or top.exists(previous_path) {
+    fail StoreError.damaged(top.name_of(control_folder))
+  }
+
   share_like_top(top, control_folder, :folder)
   share_like_top(top, lock_path, :file)
   top.save(record_path, record.encode(Routing { limit }))
@@ -69,7 +74,21 @@ pub fn set_up(top: io.Folder, limit: Limit) {
 
 // The right to change the tree, which one process has at a time. The system takes it back from a
 // process that dies.
-pub type Turn { lock: io.File, pub readonly routing: Routing }
+pub type Turn {
+  lock: io.File,
+  pub readonly routing: Routing,
+  pub readonly unfinished: UnfinishedStep?,  // as it was when the turn began
+}
+
+// A step that was interrupted before it changed the record, or after.
+pub type UnfinishedStep = linking(next: Routing) | unlinking(previous: Routing)
+
+// Where an unfinished step may have left a second link to the file with this name.
+pub fn Turn.spare_folder_of(self, name: [u8]) -> Str? {
+  match try @unfinished {
+    :linking(other) | :unlinking(other) => other.home_of(name)
+  }
+}
 
 pub fn take_turn(top: io.Folder) -> Turn {
   lock = open_lock(top, lock_path)
@@ -78,7 +97,21 @@ pub fn take_turn(top: io.Folder) -> Turn {
   // A killed run may have changed the record without syncing it. Nothing may be built on a change
   // that a power cut could still undo.
   top.sync(control_folder)
-  Turn { lock, routing: read_routing(top) }
+  routing = read_routing(top)
+  Turn { lock, unfinished: read_unfinished(top, routing.generation), routing }
+}
+
+// Refuses records that don't follow on from each other, as after one was restored from a backup.
+// Going by those could remove a file's only name.
+fn read_unfinished(top: io.Folder, generation: Size) -> UnfinishedStep? {
+  if read_record(top, next_path) is some(next) {
+    if next.generation - 1 != generation { fail StoreError.damaged(top.name_of(next_path)) }
+    return :linking(next)
+  }
+
+  previous = try read_record(top, previous_path)
+  if previous.generation != generation - 1 { fail StoreError.damaged(top.name_of(previous_path)) }
+  :unlinking(previous)
 }
 
 fn open_lock(top: io.Folder, path: Str) -> io.File {
@@ -101,6 +134,7 @@ pub fn commit(top: io.Folder) {
 }
 
 // Says that no name is left over from the step, so call it only once their removal is durable.
+// The draft goes last, since without it `routes.previous` would mean that the record had changed.
 pub fn end_step(top: io.Folder) {
   top.remove(previous_path)
   top.remove(next_path)

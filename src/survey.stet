@@ -65,3 +65,10 @@ pub fn Survey.crowded_count(self, limit: Int) -> Int {
 
   @entries.count((_, count) => count > limit)
 }
+
+pub fn Survey.subfolders(self) -> List<Text> { @entries.keys().filter(folder => folder != "") }
+
+// Whether there are names or folders that the routing doesn't lead to.
+pub fn Survey.has_clutter(self, routing: Routing) -> Bool {
+  not @strays.is_empty() or not Set.of(routing.folders()).has_all(Set.of(@subfolders()))
+}

@@ -1,0 +1,122 @@
+// Deals with names that aren't at home: those that an interrupted step left, and files that a job
+// wrote straight into the top folder. The records and the links tell them apart, with no journal.
+import io
+import ./moves
+import ./routing { Routing, path_in }
+import ./store { Turn }
+import ./survey { Stray, Survey }
+
+// How a name may have come to be where it is.
+type Origin =
+  | arrival    // no unfinished step would have left it here, so somebody put it here
+  | abandoned  // it's in a folder that a step made, and that no lookup has ever led to
+  | unclear    // an unfinished step could have left it here, but so could a job
+
+// What's at the name's home.
+type Home = same_file | other_file | nothing
+
+type Fate = unlink | move_home | set_aside
+
+table fate_of(origin: Origin, home: Home) -> Fate {
+  _          | :same_file  => :unlink
+  :abandoned | _           => :unlink
+  :arrival   | :nothing    => :move_home
+  :arrival   | :other_file => :set_aside
+  :unclear   | _           => :set_aside
+}
+
+// What a step may have left behind never gets a home, so a deleted file can't come back.
+claim every origin: Origin, home: Home {
+  if origin != :arrival { fate_of(origin, home) != :move_home }
+}
+
+// What a person may have put there is never the last name that's removed, and it replaces nothing.
+claim every origin: Origin, home: Home {
+  if origin != :abandoned and home != :same_file { fate_of(origin, home) != :unlink }
+}
+
+claim every origin: Origin, home: Home {
+  if home != :nothing { fate_of(origin, home) != :move_home }
+}
+
+// A new file with a free name is always taken in.
+claim fate_of(:arrival, :nothing) == :move_home
+
+fn origin_of(stray: Stray, turn: Turn, routed_folders: Set<Text>) -> Origin {
+  claim (result == :arrival) == (turn.spare_folder_of(stray.name) != stray.folder)
+
+  if turn.spare_folder_of(stray.name) != stray.folder { return :arrival }
+
+  is_new_folder = stray.folder != "" and not routed_folders.has(stray.folder)
+  if turn.unfinished is some(:linking(_)) and is_new_folder { :abandoned } else { :unclear }
+}
+
+// How many names met each fate.
+pub data Tally { unlinked: Size = 0, moved_home: Size = 0, set_aside: Size = 0 }
+
+pub fn Tally.summary(self) -> Text {
+  removed = @unlinked.with_noun("leftover name", "leftover names")
+  "removed {removed}, took in {@moved_home.with_noun("file", "files")}, set {@set_aside} aside"
+}
+
+// Undoes a step that hadn't changed the record, or finishes one that had. Either way that means
+// removing the names that the record doesn't lead to.
+pub fn tidy(top: io.Folder, turn: Turn, found: Survey) -> Tally {
+  // A name may go only once its twin is durable, and a killed run may not have synced that.
+  store.sync_folders(top, found.subfolders())
+
+  routed_folders = Set.of(turn.routing.folders())
+  var tally = Tally {}
+  for stray in found.strays {
+    origin = origin_of(stray, turn, routed_folders)
+    fate = settle(top, turn.routing, stray, origin) catch e {
+      // A job may take back its own temporary file at any time.
+      if e.reason == :missing and not top.exists(path_in(stray.folder, stray.name)) { continue }
+      fail e
+    }
+
+    match fate {
+      :unlink => tally.unlinked += 1
+      :move_home => tally.moved_home += 1
+      :set_aside => tally.set_aside += 1
+    }
+  }
+
+  moves.remove_unused_folders(top, found.subfolders(), turn.routing)
+  store.sync_folders(top, found.subfolders() + turn.routing.folders())
+  store.end_step(top)
+  tally
+}
+
+fn settle(top: io.Folder, routing: Routing, stray: Stray, origin: Origin) -> Fate {
+  home_folder = routing.home_of(stray.name)
+  (path, home_path) = (path_in(stray.folder, stray.name), path_in(home_folder, stray.name))
+  home: Home = if moves.are_twins(top, path, home_path) {
+    :same_file
+  } else if top.exists(home_path) {
+    :other_file
+  } else {
+    :nothing
+  }
+
+  fate = fate_of(origin, home)
+  match fate {
+    :unlink => top.remove(path, durable: false)
+    :move_home => {
+      store.make_folder(top, home_folder)
+      top.rename_new(path, home_path, durable: false)
+    }
+    :set_aside => store.set_aside(
+      top,
+      stray.folder,
+      stray.name,
+      if home == :nothing {
+        "it was deleted or written during an interrupted step"
+      } else {
+        "another result has its name"
+      },
+    )
+  }
+
+  fate
+}
