@@ -14,7 +14,7 @@ pub data Outcome { tidied: Tally?, progress: Progress }
 fn default_batch(files: Size) -> Batch { max(files.ceil_div(10), 10_000) }
 
 pub fn step(top: io.Folder, batch: Batch?) -> Outcome {
-  turn = store.take_turn(top)
+  turn = store.take_turn_for_step(top)
   var found = survey(top, turn.routing), tidied: Tally? = none
   if turn.unfinished is not none or found.has_clutter(turn.routing) {
     tidied = recovery.tidy(top, turn, found)

@@ -6,17 +6,20 @@ import ./balance
 import ./lookup
 import ./measure
 import ./plan { Batch }
+import ./results
 import ./routing { Limit, Routing }
 import ./store
 import ./survey { survey }
 
 // Spreads a crowded folder into prefix subfolders, and keeps every file findable.
 type Command =
-  | init(dir: cli.File, Init)          // give a folder a routing record, or change its limit
-  | measure(dir: cli.File, Measure)    // show how the names are distributed
-  | balance(dir: cli.File, Balance)    // split crowded folders and rejoin thin ones
-  | find(dir: cli.File, names: Names)  // print where files are
-  | cat(dir: cli.File, names: Names)   // print what files hold
+  | init(dir: cli.File, Init)            // give a folder a routing record, or change its limit
+  | measure(dir: cli.File, Measure)      // show how the names are distributed
+  | balance(dir: cli.File, Balance)      // split crowded folders and rejoin thin ones
+  | find(dir: cli.File, names: Names)    // print where files are
+  | cat(dir: cli.File, names: Names)     // print what files hold
+  | add(dir: cli.File, files: Files)     // move new results to where they belong
+  | remove(dir: cli.File, names: Names)  // delete results
 
 data Init {
   limit: Limit,  // the most entries that a folder may have
@@ -37,6 +40,7 @@ type FileName = Text
   where it != "" and it != "." and it != ".." and not it.has('/'),
     "has to be a file's name, without a folder"
 
+type Files = List<cli.File> where it.size > 0
 type Names = List<FileName> where it.size > 0
 
 Command is cli.Cli
@@ -113,6 +117,33 @@ fn cat(dir: Path, names: [FileName]) -> u8 {
   code
 }
 
+fn add(dir: Path, files: [cli.File]) -> u8 {
+  top = io.Folder.open_to_edit(dir)
+  turn = store.take_turn_between_steps(top)
+  var code: u8 = 0
+  for file in files {
+    (whole, after_slash) = file.text().cut_last('/')
+    name = system.raw_name_bytes(after_slash else whole)
+    if store.is_reserved(name) { fail store.StoreError.reserved_name(file.text()) }
+    if not results.add(dir, top, turn, file.path(), name) {
+      code = io.report(exit_refused, "prefold: {file.text()}: that name is taken")
+    }
+  }
+
+  code
+}
+
+fn remove(dir: Path, names: [FileName]) -> u8 {
+  top = io.Folder.open_to_edit(dir)
+  turn = store.take_turn_between_steps(top)
+  var code: u8 = 0
+  for name in results.remove(top, turn, names.map(name => system.raw_name_bytes(name))) {
+    code = report_missing(system.decode_file_name(name))
+  }
+
+  code
+}
+
 fn run(command: Command) -> u8 {
   match command {
     :init(dir, options) => {
@@ -126,6 +157,8 @@ fn run(command: Command) -> u8 {
     :balance(dir, options) => run_steps(dir.path(), options)
     :find(dir, names) => find(dir.path(), names)
     :cat(dir, names) => cat(dir.path(), names)
+    :add(dir, files) => add(dir.path(), files)
+    :remove(dir, names) => remove(dir.path(), names)
   }
 }
 

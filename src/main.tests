@@ -262,3 +262,55 @@ test "records that don't follow on from each other are refused" with scenarios {
     expect run_command("init d --limit 4") == trouble("\"d/.prefold\" is damaged")
   })
 }
+
+test "add moves a result home, even from another disk" with scenarios {
+  with_five(() => {
+    _ = succeed("balance d")
+    source = each("new/a3", "/tmp/a3", "d/a3")
+    write_file(source, "a3")
+    expect succeed("add d {source}") == ""
+    expect succeed("find d a3") == "d/@a@/a3\n"
+    expect read_file(source) is none
+    expect_found(five + ["a3"])
+  })
+}
+
+test "add refuses a name that's taken, and goes on with the rest" with scenarios {
+  with_five(() => {
+    _ = succeed("balance d")
+    for path in ["new/a1", "new/a3", "new/a4", "new/@z@", "d/a4/mine"] { write_file(path, "new") }
+    expect run_command("add d new/a1 new/a4 new/a3") == CommandResult {
+      exit_code: 1,
+      stderr: "prefold: new/a1: that name is taken\nprefold: new/a4: that name is taken\n",
+    }
+
+    expect succeed("cat d a1 a3") == "a1new"
+    expect read_file("new/a1") == "new"
+    expect run_command("add d {each("new/@z@", "new", "new/", ".", "new/none")}").exit_code == 2
+  })
+}
+
+test "remove deletes results, and says which weren't there" with scenarios {
+  with_five(() => {
+    _ = succeed("balance d")
+    expect run_command("remove d a1 a9 c")
+      == CommandResult { exit_code: 1, stderr: "prefold: a9: no such result\n" }
+    expect tree() == ["@a@", "@a@/a2", "@b@", "@b@/b1", "@b@/b2"]
+    _ = succeed("remove d b1 b2")
+    _ = succeed("balance d")
+    expect tree() == ["a2"]
+  })
+}
+
+test "during an interrupted split, remove deletes both links and the name is free" with scenarios {
+  with_five(() => {
+    fake_interrupted_split(each(false, true))
+    _ = succeed("remove d a1 b1")
+    expect not tree().any(path => path.ends_with("1"))
+    write_file("new/b1", "second")
+    _ = succeed("add d new/b1")
+    _ = succeed("balance d")
+    expect tree() == ["@b@", "@b@/b1", "@b@/b2", "a2", "c"]
+    expect succeed("cat d b1") == "second"
+  })
+}

@@ -1,4 +1,4 @@
-// The tool's own files in the top folder: the routing record, the lock and what's set aside.
+// The tool's own files in the top folder: the routing record, the locks and what's set aside.
 import file_details
 import io
 import system
@@ -11,6 +11,8 @@ const record_path = ".prefold/routes"
 const next_path = ".prefold/routes.next"
 const previous_path = ".prefold/routes.previous"
 const lock_path = ".prefold/lock"
+const queue_path = ".prefold/queue"
+pub const incoming_path = ".prefold/incoming"
 const aside_path = ".prefold/set-aside"
 
 pub type StoreError = not_set_up | damaged(path: Text) | reserved_name(path: Text)
@@ -55,6 +57,8 @@ pub fn set_up(top: io.Folder, limit: Limit) {
   }
 
   top.make_folders(control_folder)
+  queue = top.open_to_write(queue_path)
+  queue.lock(shared: true)
   lock = top.open_to_write(lock_path)
   lock.lock()
   if read_record(top, record_path) is some(current) {
@@ -68,6 +72,7 @@ pub fn set_up(top: io.Folder, limit: Limit) {
 
   share_like_top(top, control_folder, :folder)
   share_like_top(top, lock_path, :file)
+  share_like_top(top, queue_path, :file)
   top.save(record_path, record.encode(Routing { limit }))
   share_like_top(top, record_path, :file)
 }
@@ -90,7 +95,24 @@ pub fn Turn.spare_folder_of(self, name: [u8]) -> Str? {
   }
 }
 
-pub fn take_turn(top: io.Folder) -> Turn {
+// How long a step holds back for others, so that an endless stream of them can't stop it for good.
+const longest_pause = 5s
+
+// A lock isn't handed out in order, so balancing would take it straight back after each step.
+// Others therefore share a lock on the queue until they've had their turn, and a step waits for
+// them.
+pub fn take_turn_for_step(top: io.Folder) -> Turn {
+  open_lock(top, queue_path).lock(wait: longest_pause) catch io.Error { reason: :busy, .. } {}
+  take_turn(top)
+}
+
+pub fn take_turn_between_steps(top: io.Folder) -> Turn {
+  queue = open_lock(top, queue_path)
+  queue.lock(shared: true)
+  take_turn(top)
+}
+
+fn take_turn(top: io.Folder) -> Turn {
   lock = open_lock(top, lock_path)
   lock.lock()
 

@@ -1,0 +1,73 @@
+// Adds and removes results. Both happen between steps, and neither waits for an interrupted step to
+// be resumed.
+import file_details
+import io
+import ./moves
+import ./prefix { Name }
+import ./routing { path_in }
+import ./store { Turn }
+
+// Moves `source` to the home of `name`, durably. Returns false, and leaves it, if the name is
+// taken.
+pub fn add(dir: Path, top: io.Folder, turn: Turn, source: Path, name: [u8]) -> Bool {
+  stat = io.stat_no_follow(source) else fail io.error(source, :missing)
+  if stat.kind != :file { fail io.error(source, :not_file) }
+
+  // The owner's subfolder or link would stop the result from ever being rejoined into the top.
+  if top.stat(path_in("", name)) is some(other) and other.kind != :file { return false }
+
+  home = turn.routing.home_of(name)
+  if top.exists(path_in(home, name)) { return false }
+
+  store.make_folder(top, home)
+  target = dir.inside(path_in(home, name)) else panic("a file's name is a valid path")
+  io.rename_new(source, target) catch io.Error { reason: :cross_device, .. } {
+    copy_in(dir, source, target)
+  }
+
+  true
+}
+
+// The copy is made among the tool's own files, so a crash can't leave part of one among the
+// results.
+fn copy_in(dir: Path, source: Path, target: Path) {
+  staged = dir.inside(store.incoming_path) else panic("the path is a constant")
+  io.remove(staged, durable: false)
+  file_details.copy_new(source, staged)
+  io.rename_new(staged, target)
+  io.remove(source)
+}
+
+// Durably deletes the results with these names, and returns the names that had none.
+pub fn remove(top: io.Folder, turn: Turn, names: [Name]) -> List<Name> {
+  // Second links go first, while they can still be recognized as twins of the result. An
+  // interrupted step may have left one, and so may an interrupted move from the top folder.
+  var spare_folders = Set<Text>()
+  for name in names {
+    home = turn.routing.home_of(name)
+    for folder in [turn.spare_folder_of(name) else "", ""] {
+      if folder == home { continue }
+
+      spare_folders.add(folder)
+      if moves.are_twins(top, path_in(folder, name), path_in(home, name)) {
+        top.remove(path_in(folder, name), durable: false)
+      }
+    }
+  }
+
+  top.sync_all(spare_folders.keys())
+
+  var homes = Set<Text>(), missing = List<Name>()
+  for name in names {
+    home = turn.routing.home_of(name)
+    homes.add(home)
+    if top.stat(path_in(home, name))?.kind == :file {
+      top.remove(path_in(home, name), durable: false)
+    } else {
+      missing.push(name)
+    }
+  }
+
+  top.sync_all(homes.keys())
+  missing
+}
