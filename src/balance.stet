@@ -16,6 +16,11 @@ fn default_batch(files: Size) -> Batch { max(files.ceil_div(10), 10_000) }
 pub fn step(top: io.Folder, batch: Batch?) -> Outcome {
   turn = store.take_turn_for_step(top)
   var found = survey(top, turn.routing), tidied: Tally? = none
+
+  // A killed run may have linked or renamed files without syncing them.
+  store.sync_set_aside(top)
+  store.sync_folders(top, found.subfolders())
+
   if turn.unfinished is not none or found.has_clutter(turn.routing) {
     tidied = recovery.tidy(top, turn, found)
     found = survey(top, turn.routing)

@@ -1,7 +1,7 @@
 // These tests run the real main on a simulated machine.
 import file_details
 import io
-import server/scenarios { CommandResult, main_host, read_file, run_command, write_file }
+import server/scenarios { CommandResult, main_host, power_loss, read_file, run_command, write_file }
 
 // Runs a scene on a machine whose folder d has these files. Each holds its own name.
 fn with_files(names: [Str], scene: fn()) {
@@ -184,6 +184,7 @@ fn fake_interrupted_split(is_committed: Bool) {
     for (folder, name) in [("@a@", "a1"), ("@a@", "a2"), ("@b@", "b1"), ("@b@", "b2")] {
       top.make_folders(folder)
       file_details.make_hard_link_in(top, name, "{folder}/{name}")
+      top.sync(folder)
     }
   })
 
@@ -312,5 +313,141 @@ test "during an interrupted split, remove deletes both links and the name is fre
     _ = succeed("balance d")
     expect tree() == ["@b@", "@b@/b1", "@b@/b2", "a2", "c"]
     expect succeed("cat d b1") == "second"
+  })
+}
+
+// The kinds of work that balancing does, each set up by `with_work`.
+type Work = split | deepen | rejoin | regroup
+
+// Runs a scene where balancing has `work` to do, and passes it the results. The work moves a1.
+fn with_work(work: Work, scene: fn([Str])) {
+  with_five(() => {
+    if work != :split { _ = succeed("balance d") }
+    added: List<Str> = match work {
+      :split | :rejoin => []
+      :deepen => ["a11", "a12", "a13"]
+      :regroup => ["a0", "e", "f", "g", "h", "i"]
+    }
+
+    for name in added {
+      write_file("new/{name}", name)
+      _ = succeed("add d new/{name}")
+    }
+
+    if work == :rejoin { _ = succeed("init d --limit 20") }
+    scene(five + added)
+  })
+}
+
+// Balances to the end, and checks that the tree has each of `names` once, and no folder is crowded.
+fn expect_finished_with(names: [Str], limit: Int) {
+  expect run_command("balance d").exit_code == 0
+  expect_found(names)
+
+  var entries = Map<Text, Int>(), files = List<Text>()
+  entries[""] = 1
+  for path in tree() {
+    (folder, name) = path.cut_last('/')
+    entries.increment(if name is none { "" } else { folder })
+    if not path.ends_with("@") { files.push(name else folder) }
+  }
+
+  expect files.sorted().join(" ") == names.sorted().join(" ")
+  expect entries.all((_, count) => count <= limit)
+}
+
+fn Work.limit(self) -> Int {
+  if self == :rejoin { 20 } else { 4 }
+}
+
+fn without_a1(names: [Str]) -> List<Str> { names.filter(name => name != "a1") }
+
+type Deletion = by_command | by_hand
+
+fn delete_a1(how: Deletion) {
+  match how {
+    :by_command => _ = succeed("remove d a1")
+    :by_hand => delete_by_hand(succeed("find d a1").trim())
+  }
+}
+
+test "each kind of work moves a1" with scenarios {
+  with_work(each(Work.all), _ => {
+    before = succeed("find d a1")
+    _ = succeed("balance d")
+    expect succeed("find d a1") != before
+  })
+}
+
+test "whatever fails, every file is found and the next run finishes" with scenarios {
+  set_time_limit(300s)
+  work = each(Work.all)
+  with_work(work, names => {
+    _ = simulate(() => run_command("balance d"))
+    expect_found(names)
+    expect_finished_with(names, work.limit())
+    power_loss()
+    expect succeed("balance d").starts_with("balanced")
+    expect_found(names)
+  })
+}
+
+test "whatever fails, a file that's deleted before the next run stays deleted" with scenarios {
+  set_time_limit(300s)
+  (work, how) = (each(Work.all), each(Deletion.all))
+  with_work(work, names => {
+    _ = simulate(() => run_command("balance d"))
+    delete_a1(how)
+    power_loss()
+    expect run_command("find d a1").exit_code == 1
+    expect_finished_with(without_a1(names), work.limit())
+  })
+}
+
+test "whatever fails during recovery, nothing is lost and nothing comes back" with scenarios {
+  set_time_limit(300s)
+  with_work(:split, names => {
+    fake_interrupted_split(each(false, true))
+    delete_a1(:by_hand)
+    _ = simulate(() => run_command("balance d"))
+    expect run_command("find d a1").exit_code == 1
+    expect_found(without_a1(names))
+    expect_finished_with(without_a1(names), 4)
+  })
+}
+
+test "whatever fails, a file written into the top folder is taken in" with scenarios {
+  set_time_limit(300s)
+  with_work(:rejoin, names => {
+    write_file("d/a3", "a3")
+    _ = simulate(() => run_command("balance d"))
+    expect_finished_with(names + ["a3"], 20)
+  })
+}
+
+test "whatever fails, an added file is in its old place or can be found" with scenarios {
+  set_time_limit(300s)
+  with_work(:rejoin, names => {
+    source = each("new/a3", "/tmp/a3")
+    write_file(source, "a3")
+    outcome = simulate(() => run_command("add d {source}"))
+    power_loss()
+    if outcome.exit_code != 0 and run_command("find d a3").exit_code == 1 {
+      _ = succeed("add d {source}")
+    }
+
+    expect_finished_with(names + ["a3"], 20)
+  })
+}
+
+test "whatever fails, a removal from an interrupted split is whole or not at all" with scenarios {
+  set_time_limit(300s)
+  with_work(:split, names => {
+    fake_interrupted_split(each(false, true))
+    outcome = simulate(() => run_command("remove d a1"))
+    power_loss()
+    is_gone = run_command("find d a1").exit_code == 1
+    expect is_gone or outcome.exit_code != 0
+    expect_finished_with(if is_gone { without_a1(names) } else { names }, 4)
   })
 }

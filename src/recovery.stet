@@ -60,11 +60,8 @@ pub fn Tally.summary(self) -> Text {
 }
 
 // Undoes a step that hadn't changed the record, or finishes one that had. Either way that means
-// removing the names that the record doesn't lead to.
+// removing the names that the record doesn't lead to. What `found` lists has to be durable.
 pub fn tidy(top: io.Folder, turn: Turn, found: Survey) -> Tally {
-  // A name may go only once its twin is durable, and a killed run may not have synced that.
-  store.sync_folders(top, found.subfolders())
-
   routed_folders = Set.of(turn.routing.folders())
   var tally = Tally {}
   for stray in found.strays {

@@ -37,7 +37,13 @@ fn read_record(top: io.Folder, path: Str) -> Routing? {
 }
 
 pub fn read_routing(top: io.Folder) -> Routing {
-  read_record(top, record_path) else fail StoreError.not_set_up
+  routing = read_record(top, record_path) else fail StoreError.not_set_up
+
+  // A step may have been killed before it synced this record. If a power cut brought the old one
+  // back, a file that was deleted at its new path would be found again under its old name.
+  if top.exists(previous_path) { top.subfolder(control_folder).sync() }
+
+  routing
 }
 
 // Much quicker than `read_routing` on a large record.
@@ -116,8 +122,8 @@ fn take_turn(top: io.Folder) -> Turn {
   lock = open_lock(top, lock_path)
   lock.lock()
 
-  // A killed run may have changed the record without syncing it. Nothing may be built on a change
-  // that a power cut could still undo.
+  // A killed run may have changed the records without syncing them. Nothing may be built on a
+  // change that a power cut could still undo.
   top.sync(control_folder)
   routing = read_routing(top)
   Turn { lock, unfinished: read_unfinished(top, routing.generation), routing }
@@ -171,6 +177,11 @@ pub fn set_aside(top: io.Folder, folder: Str, name: [u8], reason: LogLine) {
   (from, to) = (path_in(folder, name), path_in("{aside_path}/{shelf}", name))
   top.rename_new(from, to)
   Log.line("prefold: set {top.name_of(from)} aside as {top.name_of(to)}: {reason}")
+}
+
+pub fn sync_set_aside(top: io.Folder) {
+  shelves = top.list_names(aside_path) catch io.Error { reason: :missing, .. } { return }
+  top.sync_all(shelves.map(shelf => "{aside_path}/{shelf}") + [aside_path])
 }
 
 // Makes a folder and those above it, if they're missing.
