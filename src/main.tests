@@ -1,7 +1,12 @@
 // These tests run the real main on a simulated machine.
 import file_details
 import io
-import server/scenarios { CommandResult, main_host, power_loss, read_file, run_command, write_file }
+import sim
+import tasks
+import server/scenarios {
+  CommandResult, check_concurrent, main_host, power_loss, read_file, run_command, start_command,
+  wait, write_file,
+}
 
 // Runs a scene on a machine whose folder d has these files. Each holds its own name.
 fn with_files(names: [Str], scene: fn()) {
@@ -449,5 +454,128 @@ test "whatever fails, a removal from an interrupted split is whole or not at all
     is_gone = run_command("find d a1").exit_code == 1
     expect is_gone or outcome.exit_code != 0
     expect_finished_with(if is_gone { without_a1(names) } else { names }, 4)
+  })
+}
+
+// Pauses a command before its nth file operation, and runs `meanwhile`. Returns none if the command
+// has no such operation.
+fn paused_at(n: Int, command: Str, meanwhile: concurrent fn()) -> CommandResult? {
+  (outcome, paused) =
+    sim.pause_at_file_operation(n, 1m, () => run_command(command), _ => meanwhile())
+  if paused is none { none } else { outcome }
+}
+
+// More than any run of balance in these tests makes.
+const most_operations = 700
+
+test "a lookup survives a split, or a split and a rejoin, at any point" with scenarios {
+  with_five(() => {
+    (operation, rejoins) = (each(1..=60), each(false, true))
+    outcome = paused_at(operation, "cat d a1", () => {
+      _ = succeed("balance d")
+      if rejoins {
+        for command in ["init d --limit 20", "balance d"] { _ = succeed(command) }
+      }
+    })
+
+    if outcome is some(seen) {
+      expect operation < 60 and seen == CommandResult { stdout: "a1" }
+    }
+  })
+}
+
+test "a lookup isn't fooled by a record that has changed back" with scenarios {
+  with_five(() => main_host().run_function(() => {
+    top = io.Folder.open_to_read("d")
+    var routing = store.read_routing(top), looks = 0
+    is_seen = lookup.with_stable_routing(top, edit routing, _ => {
+      looks += 1
+      if looks == 1 { _ = succeed("balance d") }
+      is_there = top.exists("a1")
+      if looks == 1 {
+        for command in ["init d --limit 20", "balance d"] { _ = succeed(command) }
+      }
+
+      is_there
+    })
+
+    expect is_seen and looks == 2
+  }))
+}
+
+test "every file is found at every point of balancing" with scenarios {
+  set_time_limit(300s)
+  with_work(each(Work.all), names => {
+    operation = each(1..=most_operations)
+    if paused_at(operation, "balance d", () => expect_found(names)) is some(outcome) {
+      expect operation < most_operations and outcome.exit_code == 0
+    }
+  })
+}
+
+test "a file that's deleted by hand at any point of balancing stays deleted" with scenarios {
+  set_time_limit(300s)
+  work = each(Work.all)
+  with_work(work, names => {
+    outcome =
+      paused_at(each(1..=most_operations), "balance d", () => delete_a1(:by_hand)) else return
+    expect outcome.exit_code == 0
+    expect_finished_with(without_a1(names), work.limit())
+  })
+}
+
+test "a file that's written into the top folder at any point of balancing is kept" with scenarios {
+  set_time_limit(300s)
+  with_five(() => {
+    outcome =
+      paused_at(each(1..=most_operations), "balance d", () => write_file("d/a3", "a3")) else return
+    expect outcome.exit_code == 0
+    expect_finished_with(five + ["a3"], 4)
+  })
+}
+
+test "add and remove get their turn before the next step" with scenarios {
+  with_five(() => {
+    write_file("new/b3", "b3")
+    (outcome, started) = sim.pause_at_file_operation(
+      60,
+      1m,
+      () => run_command("balance d --batch 1"),
+      _ => {
+        waiting = [start_command("add d new/b3"), start_command("remove d c")]
+        wait(2s)
+        expect waiting.all(process => process.exit_code() is none)
+        waiting
+      },
+    )
+    expect started is not none
+    expect outcome.stdout
+      == "step 1: moved 2 files\nstep 2: moved 3 files\nbalanced: 5 files, 2 subfolders\n"
+  })
+}
+
+test "two balancers, an add, a remove and a reader can all run at once" with scenarios {
+  set_time_limit(300s)
+  with_five(() => {
+    write_file("new/a3", "a3")
+    commands = [
+      "balance d --batch 1",
+      "balance d",
+      "add d new/a3",
+      "remove d a1",
+      "cat d a2 b1 b2 c",
+    ]
+    outcomes = simulate(only: [], () => tasks.map_index(5, i => run_command(commands[i])))
+    expect outcomes.all(outcome => outcome.exit_code == 0 and outcome.stderr == "")
+    expect outcomes[4].stdout == "a2b1b2c"
+    expect_finished_with(without_a1(five) + ["a3"], 4)
+  })
+}
+
+test "of two results with one name, only one is accepted" with scenarios {
+  with_five(() => {
+    write_file("x/n", "first")
+    write_file("y/n", "second")
+    check_concurrent("add d x/n", each("add d y/n", "remove d n"), reads: ["cat d n"])
   })
 }
