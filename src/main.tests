@@ -4,8 +4,8 @@ import io
 import sim
 import tasks
 import server/scenarios {
-  CommandResult, check_concurrent, main_host, power_loss, read_file, run_command, start_command,
-  wait, write_file,
+  CommandResult, check_concurrent, kill, main_host, power_loss, read_file, run_command,
+  start_command, wait, write_file,
 }
 
 // Runs a scene on a machine whose folder d has these files. Each holds its own name.
@@ -344,11 +344,14 @@ fn with_work(work: Work, scene: fn([Str])) {
   })
 }
 
-// Balances to the end, and checks that the tree has each of `names` once, and no folder is crowded.
 fn expect_finished_with(names: [Str], limit: Int) {
   expect run_command("balance d").exit_code == 0
   expect_found(names)
+  expect_tree_has(names, limit)
+}
 
+// Checks that the tree has each of `names` once and nothing else, and that no folder is crowded.
+fn expect_tree_has(names: [Str], limit: Int) {
   var entries = Map<Text, Int>(), files = List<Text>()
   entries[""] = 1
   for path in tree() {
@@ -577,5 +580,63 @@ test "of two results with one name, only one is accepted" with scenarios {
     write_file("x/n", "first")
     write_file("y/n", "second")
     check_concurrent("add d x/n", each("add d y/n", "remove d n"), reads: ["cat d n"])
+  })
+}
+
+type Operation = Int where 1 <= it <= 300
+type SmallLimit = Int where 3 <= it <= 12
+
+const pool: List<Str> = ["a", "aa", "aaa", "aab", "ab", "ac", "b", "ba", "bb", "c", "d", "é"]
+
+type Pick = Int where 0 <= it < pool.size
+
+type Event =
+  | add(Pick)
+  | remove(Pick)
+  | delete_by_hand(Pick)
+  | set_limit(SmallLimit)
+  | one_step
+  | killed_balance(Operation)
+  | power_cut
+
+type Story = List<Event> where it.size <= 20
+
+test "after any story, the folder holds just what a plain map would" (story: Story) with scenarios {
+  set_time_limit(300s)
+  with_files(pool[..9], () => {
+    var model = Map.of(pool[..9], name => (name, Text(name))), limit = 4
+    _ = succeed("init d --limit 4")
+    for at, event in story {
+      match event {
+        :add(pick) => {
+          name = pool[pick]
+          write_file("new/{name}", "v{at}")
+          expect run_command("add d new/{name}").exit_code == if model.has(name) { 1 } else { 0 }
+          _ = model.get_or_insert(name, "v{at}")
+        }
+        :remove(pick) => {
+          expected = if model.swap_remove(pool[pick]) is none { 1 } else { 0 }
+          expect run_command("remove d {pool[pick]}").exit_code == expected
+        }
+        :delete_by_hand(pick) => if model.swap_remove(pool[pick]) is not none {
+          delete_by_hand(succeed("find d {pool[pick]}").trim())
+        }
+        :set_limit(new_limit) => {
+          limit = new_limit
+          _ = succeed("init d --limit {limit}")
+        }
+        :one_step => {
+          expect run_command("balance d --steps 1 --batch 1").exit_code is 0 | 3
+        }
+        :killed_balance(operation) => _ = paused_at(operation, "balance d", () => kill())
+        :power_cut => power_loss()
+      }
+
+      expect run_command("cat d {pool.join(" ")}").stdout
+        == pool.filter_map(name => model.get(name)).join("")
+    }
+
+    expect run_command("balance d").exit_code == 0
+    expect_tree_has(model.keys(), limit)
   })
 }
