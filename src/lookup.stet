@@ -10,6 +10,10 @@ pub fn with_stable_routing<T: Owned, E>(
   edit routing: Routing,
   look: fn(Routing) -> T fails E,
 ) -> T {
+  claim if succeeds {
+    last store.read_generation returned latest and latest == routing.generation
+  }
+
   loop {
     seen = look(routing)
     if store.read_generation(top) == routing.generation { return seen }

@@ -12,6 +12,19 @@ fn Move.new_path(self) -> Text { path_in(@to, @name) }
 
 // Returns how many files moved. `names` has every file, each at its home under `current`.
 pub fn apply(top: io.Folder, current: Routing, next: Routing, names: [Name]) -> Size {
+  // Links come first, then the record, and old names go last. A failure stops all that follows it.
+  claim before link_new_names(_, _, _) { store.draft returned _ }
+  claim before store.commit(_) { link_new_names returned _ }
+  claim before remove_old_names(_, _, _, _) { store.commit returned _ }
+  claim before store.end_step(_) { remove_old_names returned _ }
+  claim never uses files except [
+    store.draft,
+    link_new_names,
+    store.commit,
+    remove_old_names,
+    store.end_step,
+  ]
+
   var moves = List<Move>()
   for name in names {
     (from, to) = (current.home_of(name), next.home_of(name))
@@ -55,6 +68,11 @@ fn link_again(top: io.Folder, move: Move) -> Bool {
 }
 
 fn remove_old_names(top: io.Folder, moves: [Move], old_folders: [Text], next: Routing) {
+  // A name is removed only just after its file was seen under a second one.
+  claim before io.Folder.remove(_, removed, _) {
+    last are_twins(_, checked, _) returned true and checked == removed
+  }
+
   for move in moves {
     if are_twins(top, move.old_path(), move.new_path()) {
       top.remove(move.old_path(), durable: false)
