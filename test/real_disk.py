@@ -1,0 +1,129 @@
+#!/usr/bin/env python3
+# Runs the built program, $PROGRAM, on a real disk: with awkward names, and on a large folder while
+# it's killed over and over. An argument sets the size of that folder.
+import os
+import random
+import subprocess
+import sys
+import tempfile
+import threading
+import time
+from urllib.parse import unquote_to_bytes
+
+PROGRAM = os.path.abspath(os.environ["PROGRAM"])
+
+
+def run(*arguments):
+    return subprocess.run([PROGRAM, *arguments], check=True, stdout=subprocess.PIPE).stdout
+
+
+# The lookup rule, as README.md gives it.
+def lookup(top, name):
+    def record():
+        with open(top + b"/.prefold/routes", "rb") as file:
+            return file.read()
+
+    while True:
+        before, folder = record(), top
+        for word, *fields in map(bytes.split, before.splitlines()):
+            if word == b"route":
+                first, last = map(unquote_to_bytes, fields[:2])
+                if first <= name[: len(first)] <= last:
+                    folder = top + b"/" + fields[2]
+        path = folder + b"/" + name
+        found = os.path.isfile(path)
+        if record() == before:
+            return path if found else None
+
+
+def make_folder(top, names, limit):
+    os.mkdir(top)
+    for name in names:
+        os.mknod(top + b"/" + name, 0o644)
+    run("init", top, "--limit", str(limit))
+
+
+def check_finished(top, names, limit):
+    seen = []
+    for folder, subfolders, files in os.walk(top):
+        assert len(subfolders) + len(files) <= limit, folder
+        if folder == top:
+            subfolders.remove(b".prefold")
+        seen += files
+    assert sorted(seen) == sorted(names)
+
+
+def awkward_names(limit):
+    top = b"awkward-%d" % limit
+    names = {b"\xff" * 254 + bytes([last]) for last in range(1, 256) if last != ord("/")}
+    names |= {b"\xe9" * size for size in range(1, 256)}
+    names |= {b"-n", b".hidden", b"...", b"a b", b"new\nline", b"100%", b"@", b"@@", b"x~y"}
+    make_folder(top, names, limit)
+    run("balance", top)
+    check_finished(top, names, limit)
+    assert run("find", top, "--", *names) == b"".join(lookup(top, name) + b"\n" for name in names)
+
+    run("remove", top, "--", *(names - {b"-n"}))
+    run("balance", top)
+    assert sorted(os.listdir(top)) == [b"-n", b".prefold"]
+
+
+def killed_repeatedly(size):
+    top, limit, choose = b"large", 1000, random.Random(1)
+    kept = [b"result-%07d.csv" % number for number in range(size)]
+    # These are spread among the others, so every step moves some.
+    doomed = [name + b".old" for name in kept[:: size // 200]]
+    choose.shuffle(doomed)
+    make_folder(top, kept + doomed, limit)
+
+    missed, done = [], threading.Event()
+
+    def keep_looking():
+        while not done.wait(0.001):
+            name = random.choice(kept)
+            if lookup(top, name) is None:
+                missed.append(name)
+
+    reader = threading.Thread(target=keep_looking)
+    reader.start()
+    try:
+        began = time.monotonic()
+        assert subprocess.run([PROGRAM, "balance", top, "--steps", "1"]).returncode == 3
+        step_time = time.monotonic() - began
+
+        added = []
+        for turn in range(10):
+            with subprocess.Popen([PROGRAM, "balance", top]) as balancer:
+                time.sleep(choose.uniform(0, 1.5 * step_time))
+                balancer.kill()
+
+            run("remove", top, *doomed[-10:])
+            for name in doomed[-20:-10]:
+                os.remove(lookup(top, name))
+            del doomed[-20:]
+
+            added.append(choose.choice(kept) + b".%d" % turn)
+            os.mknod(added[-1], 0o644)
+            run("add", top, added[-1])
+        run("balance", top)
+    finally:
+        done.set()
+        reader.join()
+
+    assert not missed, missed
+    check_finished(top, kept + doomed + added, limit)
+
+    run("init", top, "--limit", str(4 * size))
+    run("balance", top)
+    assert len(os.listdir(top)) == len(kept + doomed + added) + 1
+
+
+with tempfile.TemporaryDirectory(dir=".") as scratch:
+    start = os.getcwd()
+    os.chdir(scratch)
+    try:
+        for limit in (3, 100):
+            awkward_names(limit)
+        killed_repeatedly(int(sys.argv[1]) if sys.argv[1:] else 60_000)
+    finally:
+        os.chdir(start)
