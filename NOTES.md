@@ -20,7 +20,7 @@
 - A subfolder is rejoined when it has at most one file, or when its parent would then be at most half full.
 - The names `.prefold` and `@…@`, with only letters, digits and `-._%~+` in between, are reserved. `init`, `measure`, `balance` and `add` refuse a file that has one. A folder that's given one after `init` is taken for prefold's own.
 - Anything but a result or a prefix folder inside a prefix folder stops `measure` and `balance`, until it's moved out.
-- `add` takes only regular files, and never replaces a result. From another disk, it copies the file and then removes the original.
+- `add` takes only regular files, and never replaces a result. A file that's already at home is accepted as it is. From another disk, it copies the file and then removes the original.
 - A file that's written into the top folder under the name of a result in a subfolder is set aside, and the result stays.
 - New folders and records get the top folder's mode, and its owner and group as far as the user may give them.
 - Before each step, balancing holds back for up to 5 s for any `add`, `remove` or `init` that's waiting.

@@ -281,6 +281,14 @@ test "add moves a result home, even from another disk" with scenarios {
   })
 }
 
+test "add accepts a file that's already at home" with scenarios {
+  with_five(() => {
+    write_file("d/e", "e")
+    expect succeed("add d d/e") == ""
+    expect_found(["e"])
+  })
+}
+
 test "add refuses a name that's taken, and goes on with the rest" with scenarios {
   with_five(() => {
     _ = succeed("balance d")

@@ -7,8 +7,8 @@ import ./prefix { Name }
 import ./routing { path_in }
 import ./store { Turn }
 
-// Moves `source` to the home of `name`, durably. Returns false, and leaves it, if the name is
-// taken.
+// Moves `source` to the home of `name`, durably. Returns false, and leaves it, if another file
+// has the name.
 pub fn add(dir: Path, top: io.Folder, turn: Turn, source: Path, name: [u8]) -> Bool {
   stat = io.stat_no_follow(source) else fail io.error(source, :missing)
   if stat.kind != :file { fail io.error(source, :not_file) }
@@ -17,10 +17,17 @@ pub fn add(dir: Path, top: io.Folder, turn: Turn, source: Path, name: [u8]) -> B
   if top.stat(path_in("", name)) is some(other) and other.kind != :file { return false }
 
   home = turn.routing.home_of(name)
-  if top.exists(path_in(home, name)) { return false }
+  target = dir.inside(path_in(home, name)) else panic("a file's name is a valid path")
+  if top.stat(path_in(home, name)) is some(present) {
+    if not present.is_same_file(stat) { return false }
+
+    // A job wrote it into the top folder, which happens to be its home.
+    io.sync(target)
+    top.sync(home)
+    return true
+  }
 
   store.make_folder(top, home)
-  target = dir.inside(path_in(home, name)) else panic("a file's name is a valid path")
   io.rename_new(source, target) catch io.Error { reason: :cross_device, .. } {
     copy_in(dir, source, target)
   }
