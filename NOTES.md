@@ -17,7 +17,7 @@
 - A folder's entries are its files and its subfolders, and `.prefold` counts in the top one. The limit doesn't apply inside `.prefold`.
 - The limit is at least 3. Balancing fails if the top folder is crowded, and what can't be moved leaves no room there for two subfolders.
 - A folder is split once it's over the limit, largest prefixes first, until it's half full or nothing more can be grouped.
-- A subfolder is rejoined when it has at most one file, or when its parent would then be at most half full.
+- A subfolder is rejoined when it has at most one file, or when its parent would then be at most half full. But a result is kept out of the top folder while a subfolder, link or pipe there has its name, so its own subfolder stays.
 - The names `.prefold` and `@…@`, with only letters, digits and `-._%~+` in between, are reserved. `init`, `measure`, `balance` and `add` refuse a file that has one. A folder that's given one after `init` is taken for prefold's own.
 - Anything but a result or a prefix folder inside a prefix folder stops `measure` and `balance`, until it's moved out.
 - `add` takes only regular files, and never replaces a result. A file that's already at home is accepted as it is. From another disk, it copies the file and then removes the original.

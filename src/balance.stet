@@ -36,7 +36,7 @@ fn advance(top: io.Folder, current: Routing, found: Survey, batch: Batch?) -> Pr
   }
 
   moves_wanted = batch else default_batch(found.names.size)
-  routes = plan.next_routes(current, found.names, found.fixed_entries, moves_wanted)
+  routes = plan.next_routes(current, found.names, found.fixed, moves_wanted)
   if routes != current.routes {
     next = Routing { ..current, generation: current.generation + 1, routes }
     return :moved(moves.apply(top, current, next, found.names))

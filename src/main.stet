@@ -59,7 +59,7 @@ fn print_measures(dir: Path, limit: Limit?) {
   if limit is some(tried) and not top.exists(store.control_folder) {
     flat = Routing { limit: tried }
     var found = survey(top, flat)
-    found.fixed_entries += 1  // init will add its own folder.
+    found.fixed.push(copy store.control_folder.bytes)  // init will add it.
     return io.write_stdout(measure.report(flat, found))
   }
 

@@ -179,6 +179,21 @@ test "the owner's subfolders stay, and count against the limit" with scenarios {
   })
 }
 
+test "a subfolder isn't rejoined while the top folder has one of its names" with scenarios {
+  with_five(() => {
+    for command in ["balance d", "init d --limit 20"] { _ = succeed(command) }
+    write_file("d/a1/mine", "mine")
+    _ = succeed("balance d")
+    expect tree() == ["@a@", "@a@/a1", "@a@/a2", "a1", "a1/mine", "b1", "b2", "c"]
+    expect succeed("balance d") == "balanced: 5 files, 1 subfolder\n"
+    expect_found(five)
+
+    for path in ["d/a1/mine", "d/a1"] { delete_by_hand(path) }
+    _ = succeed("balance d")
+    expect tree() == ["a1", "a2", "b1", "b2", "c"]
+  })
+}
+
 const flat_record = "prefold 1\ngeneration 0\nlimit 4\nend\n"
 const split_record = "prefold 1\ngeneration 1\nlimit 4\nroute a a @a@\nroute b b @b@\nend\n"
 

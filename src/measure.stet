@@ -7,7 +7,7 @@ import ./survey { Survey }
 const prefixes_shown = 10
 
 pub fn report(routing: Routing, found: Survey) -> Text {
-  target = plan.final_routing(routing, found.names, found.fixed_entries)
+  target = plan.final_routing(routing, found.names, found.fixed)
   moves = found.names.count(name => routing.home_of(name) != target.home_of(name))
   fullest = found.entries.values().max() else panic("a survey always has the top folder")
   figures = [

@@ -16,16 +16,12 @@ NoRoom is Shown {
 }
 
 // Returns the routes to use after one more step, or the same routes if no folder is crowded or
-// thin. `names` has every file, sorted, and `fixed_entries` counts what else is in the top folder.
-pub fn next_routes(
-  current: Routing,
-  names: [Name],
-  fixed_entries: Size,
-  batch: Batch,
-) -> List<Route> {
-  top = Parent { folder: "", inherited: 0, room: current.limit - fixed_entries }
+// thin. `names` has every file, sorted, and `fixed` has what else is in the top folder.
+pub fn next_routes(current: Routing, names: [Name], fixed: [Name], batch: Batch) -> List<Route> {
+  barred = fixed.filter(entry => names.get(names.partition_point(name => name < entry)) == entry)
+  top = Parent { folder: "", inherited: 0, room: current.limit - fixed.size, barred }
   if top.room < 2 and entry_count(current.routes, names) > top.room {
-    fail NoRoom { fixed_entries }
+    fail NoRoom { fixed_entries: fixed.size }
   }
 
   var planner = Planner { limit: current.limit, moves_left: batch }
@@ -33,18 +29,35 @@ pub fn next_routes(
 }
 
 // Where the steps would end if no file came or went.
-pub fn final_routing(current: Routing, names: [Name], fixed_entries: Size) -> Routing {
+pub fn final_routing(current: Routing, names: [Name], fixed: [Name]) -> Routing {
   var routing = current
   loop {
-    routes = next_routes(routing, names, fixed_entries, Int.max_value())
+    routes = next_routes(routing, names, fixed, Int.max_value())
     if routes == routing.routes { return routing }
 
     routing.routes = routes
   }
 }
 
-// A folder whose subfolders are being chosen. Its names all share `inherited` bytes.
-type Parent { folder: Str, inherited: Size, room: Int }
+// A folder whose subfolders are being chosen.
+type Parent {
+  folder: Str,
+  inherited: Size,  // how many bytes its names all share
+  room: Int,
+  barred: List<Name> = [],  // files that can't live here, since a fixed entry has their name
+}
+
+fn Parent.needs(self, child: Route) -> Bool { @barred.any(name => child.prefix.covers(name)) }
+
+// Gives a subfolder to each barred name that regrouping has left loose. That adds no entry, since
+// the subfolder takes the place of the file.
+fn Parent.shelter_barred(self, edit routes: List<Route>) {
+  for name in @barred {
+    if not routes.any(route => route.prefix.covers(name)) {
+      routes = in_order(routes + [Route(Prefix.exactly(name), @folder, @inherited)])
+    }
+  }
+}
 
 // A folder is split once it's over the limit, but rejoined only while the result is at most half
 // full, so that a few files coming and going don't move the rest back and forth.
@@ -60,6 +73,8 @@ fn Planner.revise(edit self, parent: Parent, children: [Route], names: [Name]) -
     kept
   }
 
+  parent.shelter_barred(edit routes)
+
   // When subfolders are regrouped, their new homes all have to be ready in this step. Otherwise
   // their files would fall back into the parent, and crowd it.
   if kept.any(route => not routes.any(other => other.prefix == route.prefix)) {
@@ -68,6 +83,10 @@ fn Planner.revise(edit self, parent: Parent, children: [Route], names: [Name]) -
     @moves_left -= names.size
   } else {
     @develop(edit routes, names)
+  }
+
+  for edit route in routes {
+    if parent.needs(route) { route.is_live = true }
   }
 
   routes.retain(route => route.is_live or not route.children.is_empty())
@@ -95,7 +114,7 @@ fn Planner.rejoin_thin(edit self, parent: Parent, children: [Route], names: [Nam
   for child in children.sorted_by(child => count_in(child.prefix, names)) {
     count = count_in(child.prefix, names)
     is_thin = count <= 1 or entries - 1 + count <= parent.half_full()
-    if count == 0 or (is_thin and @moves_left > 0) {
+    if count == 0 or (is_thin and @moves_left > 0 and not parent.needs(child)) {
       entries += count - 1
       @moves_left -= count
     } else {

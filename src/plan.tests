@@ -21,9 +21,11 @@ fn home_by_readme(text: Str, name: [u8]) -> Text {
   home
 }
 
-fn most_entries(routing: Routing, names: [Name]) -> Int {
+const own_folder: List<Name> = sorted_names([".prefold"])
+
+fn most_entries(routing: Routing, names: [Name], fixed: [Name]) -> Int {
   var entries = Map<Text, Int>()
-  entries[""] = 1  // The top has the tool's own folder too.
+  entries[""] = fixed.size
   for name in names { entries.increment(routing.home_of(name)) }
   for folder in routing.folders() {
     (parent, last) = folder.cut_last('/')
@@ -34,12 +36,18 @@ fn most_entries(routing: Routing, names: [Name]) -> Int {
 }
 
 // Takes steps until the plan stops changing, and returns how many times a file moved.
-fn balance(edit routing: Routing, names: [Name], batch: Batch = 1_000_000) -> Int {
+fn balance(
+  edit routing: Routing,
+  names: [Name],
+  batch: Batch = 1_000_000,
+  fixed: [Name] = own_folder,
+) -> Int {
   var moves = 0
   for _ in 0..10 * names.size + 100 {
-    next = Routing { ..routing, routes: next_routes(routing, names, 1, batch) }
+    next = Routing { ..routing, routes: next_routes(routing, names, fixed, batch) }
+    expect not fixed.any(entry => names.has(entry) and next.home_of(entry) == "")
     if next == routing {
-      expect most_entries(routing, names) <= routing.limit
+      expect most_entries(routing, names, fixed) <= routing.limit
       text = record.encode(routing)
       for name in names { expect routing.home_of(name) == home_by_readme(text, name) }
       return moves
@@ -74,7 +82,7 @@ test "each file moves once, however small the steps" {
 
 test "a step moves about a batch" {
   names = sorted_names(numbered("a", 500))
-  routing = Routing { limit: 12, routes: next_routes(Routing { limit: 12 }, names, 1, 25) }
+  routing = Routing { limit: 12, routes: next_routes(Routing { limit: 12 }, names, own_folder, 25) }
   expect names.count(name => routing.home_of(name) != "") == 30
 }
 
@@ -108,17 +116,39 @@ test "awkward names fit any limit" {
 }
 
 test "a top folder with no room for subfolders is refused only if it's crowded" {
-  expect next_routes(Routing { limit: 5 }, sorted_names(["a"]), 4, 9) == []
-  expect next_routes(Routing { limit: 5 }, sorted_names(["a", "b"]), 4, 9) fails NoRoom { .. }
-  expect next_routes(Routing { limit: 5 }, [], 6, 9) fails NoRoom { .. }
+  (four, six) = (sorted_names(numbered("x", 4)), sorted_names(numbered("x", 6)))
+  expect next_routes(Routing { limit: 5 }, sorted_names(["a"]), four, 9) == []
+  expect next_routes(Routing { limit: 5 }, sorted_names(["a", "b"]), four, 9) fails NoRoom { .. }
+  expect next_routes(Routing { limit: 5 }, [], six, 9) fails NoRoom { .. }
+}
+
+test "regrouping doesn't bring a file into the top folder if its name is taken there" {
+  var routing = Routing { limit: 4 }
+  _ = balance(edit routing, sorted_names(["a", "a1", "b", "b1"]))
+  expect routing.folders() == ["@a@", "@b@"]
+
+  // The top has room for just "a" and one subfolder, which is how the plan would regroup these.
+  names = sorted_names(["a", "b", "b1", "c"])
+  _ = balance(edit routing, names, each(1, 1000), sorted_names([".prefold", "a"]))
+  expect routing.home_of("a") != ""
+}
+
+test "nor does rejoining it into a subfolder that's only planned" {
+  flat = Routing { limit: 12 }
+  names = sorted_names(numbered("a", 300))
+  var routing = Routing { ..flat, routes: next_routes(flat, names, own_folder, 1) }
+  expect (routing.home_of("a009"), routing.home_of("a010")) == ("@a0@/@0@", "")
+
+  _ = balance(edit routing, names[9..], 1, sorted_names([".prefold", "a009"]))
 }
 
 type Letter = u8 where 'a' <= it <= 'f'
 type Word = List<Letter> where 1 <= it.size <= 4
 type Small = Int where 3 <= it <= 9
 
-// Each round adds a family of names, removes those with a prefix, and may change the limit.
-type Round { stem: Word, added: List<Word>, removed: Word, limit: Small?, batch: Small }
+// Each round adds a family of names, removes those with a prefix, and may change the limit. The top
+// folder may also have an entry with the name of a file in a subfolder.
+type Round { stem: Word, added: List<Word>, removed: Word, limit: Small?, batch: Small, clash: u8? }
 
 test "every folder fits after each round of changes" (limit: Small, rounds: List<Round>) {
   var routing = Routing { limit }, names = Set<Name>()
@@ -130,7 +160,13 @@ test "every folder fits after each round of changes" (limit: Small, rounds: List
     }
 
     routing.limit = round.limit else routing.limit
-    _ = balance(edit routing, names.keys().sorted(), round.batch - 2)
-    if names.size <= (routing.limit - 1) / 2 { expect routing.routes == [] }
+    var fixed = own_folder
+    below = names.keys().filter(name => routing.home_of(name) != "")
+    if round.clash is some(pick) and not below.is_empty() and routing.limit > 3 {
+      fixed.push(below[Int(pick) % below.size])
+    }
+
+    _ = balance(edit routing, names.keys().sorted(), round.batch - 2, fixed)
+    if fixed == own_folder and names.size <= (routing.limit - 1) / 2 { expect routing.routes == [] }
   }
 }

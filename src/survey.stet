@@ -13,7 +13,7 @@ pub data Survey {
   names: List<Name> = [],  // the files that are at home, sorted
   strays: List<Stray> = [],
   entries: Map<Text, Int> = Map(),  // how many each folder has, parents first
-  fixed_entries: Size = 0,          // those in the top folder that are never moved
+  fixed: List<Name> = [],           // the top folder's entries that are never moved
 }
 
 // Something in a prefix folder that's neither a result nor another prefix folder.
@@ -46,7 +46,7 @@ pub fn survey(top: io.Folder, routing: Routing) -> Survey {
 
     if kind != :file {
       if folder != "" { fail Foreign { path: top.name_of(path) } }
-      found.fixed_entries += 1
+      found.fixed.push(copy entry.name)
     } else if routing.home_of(entry.name) == folder {
       found.names.push(copy entry.name)
     } else {

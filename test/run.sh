@@ -47,5 +47,13 @@ expect_exit 0 "$PROGRAM" remove d a3
 expect_exit 1 "$PROGRAM" find d a3
 expect_text err 'no such result'
 
+# A result stays in its subfolder while a link has its name in the top one, even a dangling link.
+ln -s nowhere d/a1
+expect_exit 0 "$PROGRAM" init d --limit 50
+expect_exit 0 "$PROGRAM" balance d
+expect_exit 0 "$PROGRAM" find d a1 b1
+test "$(xargs < out)" = 'd/@a@/a1 d/b1'
+test -L d/a1
+
 expect_exit 0 "$PROGRAM" --help
 expect_text out usage
