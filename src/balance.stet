@@ -15,12 +15,9 @@ fn default_batch(files: Size) -> Batch { max(files.ceil_div(10), 10_000) }
 
 pub fn step(top: io.Folder, batch: Batch?) -> Outcome {
   turn = store.take_turn_for_step(top)
-  var found = survey(top, turn.routing), tidied: Tally? = none
+  recovery.confirm_interrupted(top, turn)
 
-  // A killed run may have linked or renamed files without syncing them.
-  store.sync_set_aside(top)
-  store.sync_folders(top, found.subfolders())
-
+  var found = recovery.durable_survey(top, turn.routing), tidied: Tally? = none
   if turn.unfinished is not none or found.has_clutter(turn.routing) {
     tidied = recovery.tidy(top, turn, found)
     found = survey(top, turn.routing)

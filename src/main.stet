@@ -119,7 +119,7 @@ fn cat(dir: Path, names: [FileName]) -> u8 {
 
 fn add(dir: Path, files: [cli.File]) -> u8 {
   top = io.Folder.open_to_edit(dir)
-  turn = store.take_turn_between_steps(top)
+  turn = results.take_turn(top)
   var code: u8 = 0
   for file in files {
     (whole, after_slash) = file.text().cut_last('/')
@@ -135,7 +135,7 @@ fn add(dir: Path, files: [cli.File]) -> u8 {
 
 fn remove(dir: Path, names: [FileName]) -> u8 {
   top = io.Folder.open_to_edit(dir)
-  turn = store.take_turn_between_steps(top)
+  turn = results.take_turn(top)
   var code: u8 = 0
   for name in results.remove(top, turn, names.map(name => system.raw_name_bytes(name))) {
     code = report_missing(system.decode_file_name(name))

@@ -4,7 +4,7 @@ import io
 import sim
 import tasks
 import server/scenarios {
-  CommandResult, check_concurrent, kill, main_host, power_loss, read_file, run_command,
+  CommandResult, HostProcess, check_concurrent, kill, main_host, power_loss, read_file, run_command,
   start_command, wait, write_file,
 }
 
@@ -547,6 +547,119 @@ test "a file that's deleted by hand at any point of balancing stays deleted" wit
       paused_at(each(1..=most_operations), "balance d", () => delete_a1(:by_hand)) else return
     expect outcome.exit_code == 0
     expect_finished_with(without_a1(names), work.limit())
+  })
+}
+
+// What a user may do at the path that a lookup gave.
+type Change = delete | replace | delete_and_write_again
+
+// Makes a change at once, and then makes it durable.
+fn change_by_hand(change: Change, path: Str, version: Str) {
+  write_file("new/draft", version)
+  main_host().run_function(() => {
+    here = io.Folder.open_to_edit(".")
+    if change != :replace { here.remove(path, durable: false) }
+    if change != :delete { here.rename("new/draft", path, durable: false) }
+    here.sync_all([path.cut_last('/').0, "new"])
+  })
+}
+
+fn has_record(suffix: Str) -> Bool {
+  main_host().run_function(() => io.Folder.open_to_read("d").exists(".prefold/routes.{suffix}"))
+}
+
+// Starts balancing, and returns when a step is just about to change the record.
+fn balance_up_to_commit() -> HostProcess {
+  balancer = start_command("balance d")
+  while not has_record("previous") { sim.sleep(100us) }
+  expect has_record("next")
+  balancer
+}
+
+// More than any step in these tests makes once it's about to change the record.
+const most_operations_to_end = 200
+
+// Changes a1 just before a step changes the record, and kills that step `n` file operations later.
+fn change_a1_and_kill(change: Change, n: Int = 1) {
+  path = succeed("find d a1").trim()
+  balancer = balance_up_to_commit()
+  change_by_hand(change, path, "second")
+  _ = sim.pause_at_file_operation(n, 1m, () => balancer.wait_for_exit(1m), _ => kill())
+  if n == 1 { expect has_record("previous") and balancer.stdout() == "" }
+  if n == most_operations_to_end { expect balancer.stdout().starts_with("step 1") }
+}
+
+fn expect_a1_changed(change: Change) {
+  expect run_command("cat d a1").stdout == if change == :delete { "" } else { "second" }
+}
+
+fn expect_finished_after(change: Change, names: [Str], limit: Int) {
+  expect run_command("balance d").exit_code == 0
+  expect_a1_changed(change)
+  expect_found(without_a1(names))
+  expect_tree_has(if change == :delete { without_a1(names) } else { names }, limit)
+}
+
+test "a change just before the record's isn't undone, wherever the step is killed" with scenarios {
+  set_time_limit(300s)
+  (work, change) = (each(Work.all), each(Change.all))
+  with_work(work, names => {
+    change_a1_and_kill(change, each(1..=most_operations_to_end))
+    if each(false, true) { power_loss() }
+    expect_finished_after(change, names, work.limit())
+  })
+}
+
+test "whatever fails during recovery, such a change isn't undone" with scenarios {
+  set_time_limit(300s)
+  (work, change) = (each(Work.split, Work.rejoin), each(:delete, Change.replace))
+  with_work(work, names => {
+    change_a1_and_kill(change)
+    _ = simulate(() => run_command("balance d"))
+    expect_finished_after(change, names, work.limit())
+  })
+}
+
+test "the version that was deleted or replaced as it moved is set aside" with scenarios {
+  with_five(() => {
+    change_a1_and_kill(each(Change.all))
+    expect run_command("balance d").stderr.ends_with(" as it moved\n")
+    expect read_file("d/.prefold/set-aside/1/a1") == "a1"
+    expect main_host().run_function(() => io.list_names("d/.prefold"))
+      == ["lock", "queue", "routes", "set-aside"]
+  })
+}
+
+test "a file that's replaced at its new name stays replaced, even by an older one" with scenarios {
+  with_five(() => {
+    write_file("new/older", "older")
+    wait(1s)
+    _ = balance_up_to_commit()
+    while has_record("next") { sim.sleep(100us) }
+    kill()
+
+    main_host().run_function(() => io.rename("new/older", "d/@a@/a1"))
+    expect run_command("balance d").exit_code == 0
+    expect succeed("cat d a1") == "older"
+    expect read_file("d/.prefold/set-aside/1/a1") == "a1"
+  })
+}
+
+test "add and remove see such a change before balancing is resumed" with scenarios {
+  (work, change) = (each(Work.all), each(Change.all))
+  with_work(work, names => {
+    change_a1_and_kill(change)
+    write_file("new/a1", "a1")
+    if each(false, true) {
+      expect run_command("remove d a1").exit_code == if change == :delete { 1 } else { 0 }
+    } else if change != :delete {
+      expect run_command("add d new/a1").exit_code == 1
+      return expect_finished_after(change, names, work.limit())
+    }
+
+    expect run_command("add d new/a1").exit_code == 0
+    power_loss()
+    expect_finished_with(names, work.limit())
   })
 }
 

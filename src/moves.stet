@@ -5,7 +5,7 @@ import ./prefix { Name }
 import ./routing { Routing, path_in }
 import ./store
 
-type Move { name: [u8], from: Str, to: Str }
+pub type Move { name: [u8], from: Str, to: Str }
 
 fn Move.old_path(self) -> Text { path_in(@from, @name) }
 fn Move.new_path(self) -> Text { path_in(@to, @name) }
@@ -15,28 +15,36 @@ pub fn apply(top: io.Folder, current: Routing, next: Routing, names: [Name]) -> 
   // Links come first, then the record, and old names go last. A failure stops all that follows it.
   claim before link_new_names(_, _, _) { store.draft returned _ }
   claim before store.commit(_) { link_new_names returned _ }
-  claim before remove_old_names(_, _, _, _) { store.commit returned _ }
-  claim before store.end_step(_) { remove_old_names returned _ }
+  claim before confirm(_, _, _) { store.commit returned _ }
+  claim before remove_old_names(_, _, _, _) { confirm returned _ }
+  claim before store.end_step(_, _) { remove_old_names returned _ }
   claim never uses files except [
     store.draft,
     link_new_names,
     store.commit,
+    confirm,
     remove_old_names,
     store.end_step,
   ]
 
+  moves = moves_between(current, next, names)
+  store.draft(top, next)
+  linked = link_new_names(top, next, moves)
+  store.commit(top)
+  confirmed = confirm(top, next.generation, linked)
+  remove_old_names(top, confirmed, current.folders(), next)
+  store.end_step(top, next.generation)
+  confirmed.size
+}
+
+pub fn moves_between(current: Routing, next: Routing, names: [Name]) -> List<Move> {
   var moves = List<Move>()
   for name in names {
     (from, to) = (current.home_of(name), next.home_of(name))
     if from != to { moves.push(Move { name, from, to }) }
   }
 
-  store.draft(top, next)
-  linked = link_new_names(top, next, moves)
-  store.commit(top)
-  remove_old_names(top, linked, current.folders(), next)
-  store.end_step(top)
-  linked.size
+  moves
 }
 
 // Returns the moves whose files still exist, once their new names are durable.
@@ -67,6 +75,44 @@ fn link_again(top: io.Folder, move: Move) -> Bool {
   link(top, move)
 }
 
+// What a user has done at a file's old name, which lookups led to until the record changed.
+type Change = unchanged | deleted | replaced
+
+// The step is asked about last. If it's still unconfirmed, it can't have removed the old name.
+fn change_to(top: io.Folder, generation: Int, move: Move) -> Change {
+  if are_twins(top, move.old_path(), move.new_path()) { return :unchanged }
+
+  (at_old, at_new) = (file_at(top, move.old_path()), file_at(top, move.new_path()))
+  began = store.unconfirmed_since(top, generation) else return :unchanged
+  old_file = at_old else return :deleted
+  new_file = at_new else return :unchanged
+
+  // The links can't tell which of two different files is the one that moved, but their ages can.
+  if new_file.modified < began <= old_file.modified { :replaced } else { :unchanged }
+}
+
+// Once the record has changed, does to each new name what a user has done to the old one. That has
+// to come before any old name is removed, since the step's removal would look just like a user's.
+// Returns the moves whose files still exist.
+pub fn confirm(top: io.Folder, generation: Int, moves: [Move]) -> List<Move> {
+  var confirmed = List<Move>()
+  for move in moves {
+    match change_to(top, generation, move) {
+      :unchanged => confirmed.push(move)
+      :deleted => if file_at(top, move.new_path()) is not none {
+        store.set_aside(top, move.to, move.name, "it was deleted as it moved")
+      }
+      :replaced => {
+        store.supersede(top, move.to, move.name, move.old_path(), "it was replaced as it moved")
+        confirmed.push(move)
+      }
+    }
+  }
+
+  store.mark_confirmed(top, generation)
+  confirmed
+}
+
 fn remove_old_names(top: io.Folder, moves: [Move], old_folders: [Text], next: Routing) {
   // A name is removed only just after its file was seen under a second one.
   claim before io.Folder.remove(_, removed, _) {
@@ -93,6 +139,11 @@ pub fn remove_unused_folders(top: io.Folder, folders: [Text], routing: Routing) 
   for folder in reverse folders {
     if not used.has(folder) { _ = top.remove_folder_if_empty(folder, durable: false) }
   }
+}
+
+fn file_at(top: io.Folder, path: Str) -> io.Stat? {
+  stat = try top.stat(path)
+  if stat.kind == :file { stat } else { none }
 }
 
 // Whether these are two links to one file, so that either can go and nothing is lost. The count of

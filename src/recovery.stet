@@ -4,7 +4,7 @@ import io
 import ./moves
 import ./routing { Routing, path_in }
 import ./store { Turn }
-import ./survey { Stray, Survey }
+import ./survey { Stray, Survey, survey }
 
 // How a name may have come to be where it is.
 type Origin =
@@ -59,6 +59,28 @@ pub fn Tally.summary(self) -> Text {
   "removed {removed}, took in {@moved_home.with_noun("file", "files")}, set {@set_aside} aside"
 }
 
+// Confirms a step that was interrupted just after it changed the record, so that what's at a name's
+// home can be trusted.
+pub fn confirm_interrupted(top: io.Folder, turn: Turn) {
+  some(:unlinking(previous)) = turn.unfinished else return
+  if store.unconfirmed_since(top, turn.routing.generation) is none { return }
+
+  found = durable_survey(top, turn.routing)
+  _ = moves.confirm(
+    top,
+    turn.routing.generation,
+    moves.moves_between(previous, turn.routing, found.names),
+  )
+}
+
+// A killed run may have linked or renamed files without syncing them.
+pub fn durable_survey(top: io.Folder, routing: Routing) -> Survey {
+  found = survey(top, routing)
+  store.sync_set_aside(top)
+  store.sync_folders(top, found.subfolders())
+  found
+}
+
 // Undoes a step that hadn't changed the record, or finishes one that had. Either way that means
 // removing the names that the record doesn't lead to. What `found` lists has to be durable.
 pub fn tidy(top: io.Folder, turn: Turn, found: Survey) -> Tally {
@@ -81,7 +103,7 @@ pub fn tidy(top: io.Folder, turn: Turn, found: Survey) -> Tally {
 
   moves.remove_unused_folders(top, found.subfolders(), turn.routing)
   store.sync_folders(top, found.subfolders() + turn.routing.folders())
-  store.end_step(top)
+  store.end_step(top, turn.routing.generation)
   tally
 }
 

@@ -4,8 +4,15 @@ import file_details
 import io
 import ./moves
 import ./prefix { Name }
+import ./recovery
 import ./routing { path_in }
 import ./store { Turn }
+
+pub fn take_turn(top: io.Folder) -> Turn {
+  turn = store.take_turn_between_steps(top)
+  recovery.confirm_interrupted(top, turn)
+  turn
+}
 
 // Moves `source` to the home of `name`, durably. Returns false, and leaves it, if another file
 // has the name.

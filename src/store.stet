@@ -15,6 +15,11 @@ const queue_path = ".prefold/queue"
 pub const incoming_path = ".prefold/incoming"
 const aside_path = ".prefold/set-aside"
 
+// This file exists from the start of the step that leads to `generation`, until that step has
+// changed the record and then looked at each old name again. Until then, the step has removed none
+// of them.
+fn unconfirmed_path(generation: Int) -> Text { "{control_folder}/unconfirmed-{generation}" }
+
 pub type StoreError = not_set_up | damaged(path: Text) | reserved_name(path: Text)
 
 pub StoreError is Shown {
@@ -152,7 +157,15 @@ fn open_lock(top: io.Folder, path: Str) -> io.File {
 pub fn draft(top: io.Folder, next: Routing) {
   top.save(next_path, record.encode(next))
   share_like_top(top, next_path, :file)
+  top.save(unconfirmed_path(next.generation), "")
 }
+
+// When the step that led to `generation` began, or none if it has been confirmed.
+pub fn unconfirmed_since(top: io.Folder, generation: Int) -> system.FileTime? {
+  top.stat(unconfirmed_path(generation))?.modified
+}
+
+pub fn mark_confirmed(top: io.Folder, generation: Int) { top.remove(unconfirmed_path(generation)) }
 
 // Replaces the record with the draft, in one rename. The old one keeps a name until `end_step`.
 pub fn commit(top: io.Folder) {
@@ -163,19 +176,42 @@ pub fn commit(top: io.Folder) {
 
 // Says that no name is left over from the step, so call it only once their removal is durable.
 // The draft goes last, since without it `routes.previous` would mean that the record had changed.
-pub fn end_step(top: io.Folder) {
+pub fn end_step(top: io.Folder, generation: Size) {
+  top.remove(unconfirmed_path(generation + 1))
   top.remove(previous_path)
   top.remove(next_path)
 }
 
 // Moves a file to where no lookup finds it, for a person to decide about.
 pub fn set_aside(top: io.Folder, folder: Str, name: [u8], reason: LogLine) {
+  (from, to) = (path_in(folder, name), path_in(shelf_for(top, name), name))
+  top.rename_new(from, to)
+  report_set_aside(top, from, to, reason)
+}
+
+// Like `set_aside`, but gives the name to the file at `successor` in the same moment.
+pub fn supersede(top: io.Folder, folder: Str, name: [u8], successor: Str, reason: LogLine) {
+  shelf = shelf_for(top, name)
+  (from, to) = (path_in(folder, name), path_in(shelf, name))
+  file_details.make_hard_link_in(top, from, to)
+  top.sync(shelf)
+  report_set_aside(top, from, to, reason)
+
+  top.remove(incoming_path, durable: false)
+  file_details.make_hard_link_in(top, successor, incoming_path)
+  top.rename(incoming_path, from)
+}
+
+// Returns a folder for what's set aside, in which this name is free.
+fn shelf_for(top: io.Folder, name: [u8]) -> Text {
   var shelf = 1
   while top.exists(path_in("{aside_path}/{shelf}", name)) { shelf += 1 }
 
   make_folder(top, "{aside_path}/{shelf}")
-  (from, to) = (path_in(folder, name), path_in("{aside_path}/{shelf}", name))
-  top.rename_new(from, to)
+  "{aside_path}/{shelf}"
+}
+
+fn report_set_aside(top: io.Folder, from: Str, to: Str, reason: LogLine) {
   Log.line("prefold: set {top.name_of(from)} aside as {top.name_of(to)}: {reason}")
 }
 
