@@ -1,5 +1,6 @@
 // Finds a result by its name. A lookup takes no lock and writes nothing.
 import io
+import ./moves
 import ./routing { Routing, path_in }
 import ./store
 
@@ -24,19 +25,31 @@ pub fn with_stable_routing<T: Owned, E>(
 
 // Returns the file's path below `top`. `routing` may be out of date, and is brought up to date.
 pub fn find(top: io.Folder, edit routing: Routing, name: [u8]) -> Text? {
-  with_stable_routing(top, edit routing, current => {
-    path = path_in(current.home_of(name), name)
-    if top.stat(path)?.kind == :file { some(path) } else { none }
+  look_up(top, edit routing, name, path => {
+    if top.stat(path)?.kind == :file { some(Text(path)) } else { none }
   })
 }
 
 // Like `find`, but a later step can't take the answer away.
 pub fn open(top: io.Folder, edit routing: Routing, name: [u8]) -> io.File? {
-  with_stable_routing(
-    top,
-    edit routing,
-    current => open_file(top, path_in(current.home_of(name), name)),
-  )
+  look_up(top, edit routing, name, path => open_file(top, path))
+}
+
+fn look_up<T: Owned>(
+  top: io.Folder,
+  edit routing: Routing,
+  name: [u8],
+  look_at: fn(Str) -> T? fails io.Error,
+) -> T? {
+  with_stable_routing(top, edit routing, current => {
+    // If the file was deleted or replaced as it moved, its home still has the version before that.
+    if moves.changed_old_path(top, current, name) is some(old_path) {
+      seen = look_at(old_path)
+      if moves.changed_old_path(top, current, name) is not none { return seen }
+    }
+
+    look_at(path_in(current.home_of(name), name))
+  })
 }
 
 fn open_file(top: io.Folder, path: Str) -> io.File? {

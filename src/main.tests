@@ -589,9 +589,11 @@ fn change_a1_and_kill(change: Change, n: Int = 1) {
   if n == most_operations_to_end { expect balancer.stdout().starts_with("step 1") }
 }
 
-fn expect_a1_changed(change: Change) {
-  expect run_command("cat d a1").stdout == if change == :delete { "" } else { "second" }
+fn Change.contents(self) -> Text {
+  if self == :delete { "" } else { "second" }
 }
+
+fn expect_a1_changed(change: Change) { expect run_command("cat d a1").stdout == change.contents() }
 
 fn expect_finished_after(change: Change, names: [Str], limit: Int) {
   expect run_command("balance d").exit_code == 0
@@ -606,6 +608,7 @@ test "a change just before the record's isn't undone, wherever the step is kille
   with_work(work, names => {
     change_a1_and_kill(change, each(1..=most_operations_to_end))
     if each(false, true) { power_loss() }
+    expect_a1_changed(change)
     expect_finished_after(change, names, work.limit())
   })
 }
@@ -616,7 +619,20 @@ test "whatever fails during recovery, such a change isn't undone" with scenarios
   with_work(work, names => {
     change_a1_and_kill(change)
     _ = simulate(() => run_command("balance d"))
+    expect_a1_changed(change)
     expect_finished_after(change, names, work.limit())
+  })
+}
+
+test "a lookup sees such a change, even if the step is resumed in the middle of it" with scenarios {
+  (change, operation) = (each(Change.all), each(1..=60))
+  with_five(() => {
+    change_a1_and_kill(change)
+    outcome = paused_at(operation, "cat d a1", () => {
+      expect run_command("balance d").exit_code == 0
+    }) else return
+
+    expect operation < 60 and outcome.stdout == change.contents()
   })
 }
 

@@ -91,6 +91,16 @@ fn change_to(top: io.Folder, generation: Int, move: Move) -> Change {
   if new_file.modified < began <= old_file.modified { :replaced } else { :unchanged }
 }
 
+// Returns the old path of a file that was deleted or replaced there, if its step has yet to notice.
+pub fn changed_old_path(top: io.Folder, routing: Routing, name: [u8]) -> Text? {
+  _ = try store.unconfirmed_since(top, routing.generation)
+  previous = try store.read_previous(top)
+  move = Move { name, from: previous.home_of(name), to: routing.home_of(name) }
+  if move.from == move.to or change_to(top, routing.generation, move) == :unchanged { return none }
+
+  move.old_path()
+}
+
 // Once the record has changed, does to each new name what a user has done to the old one. That has
 // to come before any old name is removed, since the step's removal would look just like a user's.
 // Returns the moves whose files still exist.

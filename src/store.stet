@@ -51,6 +51,9 @@ pub fn read_routing(top: io.Folder) -> Routing {
   routing
 }
 
+// The routing before the last step, if that step hasn't ended.
+pub fn read_previous(top: io.Folder) -> Routing? { read_record(top, previous_path) }
+
 // Much quicker than `read_routing` on a large record.
 pub fn read_generation(top: io.Folder) -> Int {
   var head = List<u8>()
@@ -142,7 +145,7 @@ fn read_unfinished(top: io.Folder, generation: Size) -> UnfinishedStep? {
     return :linking(next)
   }
 
-  previous = try read_record(top, previous_path)
+  previous = try read_previous(top)
   if previous.generation != generation - 1 { fail StoreError.damaged(top.name_of(previous_path)) }
   :unlinking(previous)
 }
