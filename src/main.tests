@@ -689,6 +689,48 @@ test "a file that's written into the top folder at any point of balancing is kep
   })
 }
 
+// Every version of a name that has been set aside.
+fn versions_aside(name: Str) -> List<Text> {
+  main_host().run_function(() => {
+    shelves = io.list_names("d/.prefold/set-aside") catch _ { return [] }
+    shelves.filter_map(shelf => {
+      io.Folder.open_to_read("d").read_text(".prefold/set-aside/{shelf}/{name}") catch _ { none }
+    })
+  })
+}
+
+test "a job's file with the name of a result is never lost, at any point of a rejoin"
+    with scenarios {
+  set_time_limit(300s)
+  with_work(:rejoin, names => {
+    outcome = paused_at(each(1..=most_operations), "balance d", () => {
+      change_by_hand(:replace, "d/a1", "rival")
+    }) else return
+
+    expect outcome.exit_code == 0 and run_command("balance d").exit_code == 0
+    expect (versions_aside("a1") + [succeed("cat d a1")]).has("rival")
+    expect_tree_has(names, 20)
+  })
+}
+
+test "a subfolder that takes a result's name at any point of balancing stays put" with scenarios {
+  set_time_limit(300s)
+  (work, is_deleted) = each((Work.rejoin, false), (Work.rejoin, true), (Work.split, true))
+  with_work(work, names => {
+    _ = paused_at(each(1..=most_operations), "balance d", () => {
+      if is_deleted { delete_a1(:by_hand) }
+      main_host().run_function(() => io.Folder.open_to_edit("d").make_folders("a1") catch _ {})
+    }) else return
+
+    was_made = main_host().edit_disk(disk => disk.is_folder("d/a1"))
+    _ = succeed("init d --limit 20")
+    expect run_command("balance d").exit_code == 0
+    expect main_host().edit_disk(disk => disk.is_folder("d/a1")) == was_made
+    expect not main_host().edit_disk(disk => disk.is_folder("d/.prefold/set-aside/1/a1"))
+    expect_found(if is_deleted { without_a1(names) } else { names })
+  })
+}
+
 test "add and remove get their turn before the next step" with scenarios {
   with_five(() => {
     write_file("new/b3", "b3")

@@ -63,6 +63,12 @@ fn link_new_names(top: io.Folder, next: Routing, moves: [Move]) -> List<Move> {
 // Returns false if the file has been deleted.
 fn link(top: io.Folder, move: Move) -> Bool {
   file_details.make_hard_link_in(top, move.old_path(), move.new_path()) catch e {
+    if e.reason == :exists and move.to == "" and file_at(top, move.new_path()) is not none {
+      // A job has written it into the top folder since that was listed.
+      store.set_aside(top, move.to, move.name, "another result has its name")
+      return link(top, move)
+    }
+
     if e.reason == :missing and not top.exists(move.old_path()) { return false }
     fail e
   }
@@ -71,8 +77,14 @@ fn link(top: io.Folder, move: Move) -> Bool {
 }
 
 fn link_again(top: io.Folder, move: Move) -> Bool {
-  top.remove(move.new_path(), durable: false)
-  link(top, move)
+  if move.to != "" {
+    top.remove(move.new_path(), durable: false)
+  } else if file_at(top, move.new_path()) is not none {
+    // In the top folder, a job may have replaced the step's link with a file of its own.
+    store.set_aside(top, move.to, move.name, "it was deleted or replaced as it moved")
+  }
+
+  file_at(top, move.old_path()) is not none and link(top, move)
 }
 
 // What a user has done at a file's old name, which lookups led to until the record changed.
@@ -132,9 +144,9 @@ fn remove_old_names(top: io.Folder, moves: [Move], old_folders: [Text], next: Ro
   for move in moves {
     if are_twins(top, move.old_path(), move.new_path()) {
       top.remove(move.old_path(), durable: false)
-    } else if top.exists(move.old_path()) {
+    } else if file_at(top, move.old_path()) is not none {
       store.set_aside(top, move.from, move.name, "it was deleted or replaced as it moved")
-    } else if top.exists(move.new_path()) {
+    } else if file_at(top, move.new_path()) is not none {
       store.set_aside(top, move.to, move.name, "it was deleted as it moved")
     }
   }
@@ -161,5 +173,5 @@ fn file_at(top: io.Folder, path: Str) -> io.Stat? {
 pub fn are_twins(top: io.Folder, one_path: Str, other_path: Str) -> Bool {
   one = file_details.metadata_in(top, one_path) else return false
   other = file_details.metadata_in(top, other_path) else return false
-  one.is_same_file(other) and one.links >= 2
+  one.kind == :file and one.is_same_file(other) and one.links >= 2
 }
