@@ -1,6 +1,7 @@
 // These tests run the real main on a simulated machine.
 import file_details
 import io
+import random
 import sim
 import tasks
 import server/scenarios {
@@ -636,6 +637,20 @@ test "a lookup sees such a change, even if the step is resumed in the middle of 
   })
 }
 
+test "a replaced file can be changed again at any point of recovery" with scenarios {
+  (change, operation) = (each(:delete, Change.replace), each(1..=most_operations))
+  with_five(() => {
+    change_a1_and_kill(:replace)
+    outcome = paused_at(
+      operation,
+      "balance d",
+      () => change_by_hand(change, path_of("a1"), "third"),
+    ) else return
+    expect outcome.exit_code == 0 and operation < most_operations
+    expect run_command("cat d a1").stdout == if change == :delete { "" } else { "third" }
+  })
+}
+
 test "the version that was deleted or replaced as it moved is set aside" with scenarios {
   with_five(() => {
     change_a1_and_kill(each(Change.all))
@@ -778,16 +793,21 @@ test "of two results with one name, only one is accepted" with scenarios {
 }
 
 type Operation = Int where 1 <= it <= 300
-type SmallLimit = Int where 3 <= it <= 12
+type SmallLimit = Int where 3 <= it <= 30
 
 const pool: List<Str> = ["a", "aa", "aaa", "aab", "ab", "ac", "b", "ba", "bb", "c", "d", "é"]
 
 type Pick = Int where 0 <= it < pool.size
 
+// When a user makes a change beside a running step.
+type Moment = at_operation(Operation) | before_commit
+
 type Event =
   | add(Pick)
   | remove(Pick)
-  | delete_by_hand(Pick)
+  | change(Pick, Change)
+  | change_and_kill(Pick, Change, Moment, operations_later: Operation)
+  | job_writes(Pick)
   | set_limit(SmallLimit)
   | one_step
   | killed_balance(Operation)
@@ -795,42 +815,179 @@ type Event =
 
 type Story = List<Event> where it.size <= 20
 
-test "after any story, the folder holds just what a plain map would" (story: Story) with scenarios {
-  set_time_limit(300s)
-  with_files(pool[..9], () => {
-    var model = Map.of(pool[..9], name => (name, Text(name))), limit = 4
-    _ = succeed("init d --limit 4")
-    for at, event in story {
-      match event {
-        :add(pick) => {
-          name = pool[pick]
-          write_file("new/{name}", "v{at}")
-          expect run_command("add d new/{name}").exit_code == if model.has(name) { 1 } else { 0 }
-          _ = model.get_or_insert(name, "v{at}")
-        }
-        :remove(pick) => {
-          expected = if model.swap_remove(pool[pick]) is none { 1 } else { 0 }
-          expect run_command("remove d {pool[pick]}").exit_code == expected
-        }
-        :delete_by_hand(pick) => if model.swap_remove(pool[pick]) is not none {
-          delete_by_hand(succeed("find d {pool[pick]}").trim())
-        }
-        :set_limit(new_limit) => {
-          limit = new_limit
-          _ = succeed("init d --limit {limit}")
-        }
-        :one_step => {
-          expect run_command("balance d --steps 1 --batch 1").exit_code is 0 | 3
-        }
-        :killed_balance(operation) => _ = paused_at(operation, "balance d", () => kill())
-        :power_cut => power_loss()
+// A file that a job wrote into the top folder, and that no lookup has found yet. It may be set
+// aside only if a step was unfinished when it came, or its name has been taken since.
+type Arrival { name: Str, version: Text, may_be_set_aside: Bool }
+
+// Runs balance, calls `meanwhile` at that moment or else at the end, and kills it later.
+fn beside_killed_balance(moment: Moment, operations_later: Int, meanwhile: concurrent fn()) {
+  match moment {
+    :at_operation(n) => {
+      last_operation = sim.file_operations() + n + operations_later
+      (_, paused) = sim.pause_at_file_operation(
+        n,
+        1m,
+        () => {
+          balancer = start_command("balance d")
+          while balancer.exit_code() is none and sim.file_operations() < last_operation {
+            sim.sleep(100us)
+          }
+
+          balancer.signal(:kill)
+          expect balancer.wait_for_exit(1m) is some(0 | 137)
+        },
+        _ => meanwhile(),
+      )
+      if paused is none { meanwhile() }
+    }
+    :before_commit => {
+      balancer = start_command("balance d")
+      while balancer.exit_code() is none and not (has_record("previous") and has_record("next")) {
+        sim.sleep(100us)
       }
 
-      expect run_command("cat d {pool.join(" ")}").stdout
-        == pool.filter_map(name => model.get(name)).join("")
+      meanwhile()
+      _ = sim.pause_at_file_operation(
+        operations_later,
+        1m,
+        () => balancer.wait_for_exit(1m),
+        _ => kill(),
+      )
+    }
+  }
+}
+
+// Where a lookup leads, without the time that a command would take to start.
+fn path_of(name: Str) -> Text {
+  main_host().run_function(() => {
+    top = io.Folder.open_to_read("d")
+    var routing = store.read_routing(top)
+    "d/{lookup.find(top, edit routing, name) else panic("{name} is missing")}"
+  })
+}
+
+fn exists_in_top(name: Str) -> Bool {
+  main_host().run_function(() => io.Folder.open_to_read("d").exists(name))
+}
+
+// What the folder should hold.
+type Model { files: Map<Str, Text>, arrivals: List<Arrival> = [], limit: Int = 4 }
+
+fn Model.note(edit self, name: Str, change: Change, version: Str) {
+  from name
+
+  if change == :delete { _ = @files.swap_remove(name) } else { @files[name] = version }
+}
+
+fn Model.play(edit self, event: Event, version: Str) {
+  match event {
+    :add(pick) => {
+      name = pool[pick]
+      write_file("new/{name}", version)
+      expect run_command("add d new/{name}").exit_code == if @files.has(name) { 1 } else { 0 }
+      _ = @files.get_or_insert(name, version)
+    }
+    :remove(pick) => {
+      expected = if @files.swap_remove(pool[pick]) is none { 1 } else { 0 }
+      expect run_command("remove d {pool[pick]}").exit_code == expected
+    }
+    :change(pick, change) => if @files.has(pool[pick]) {
+      change_by_hand(change, path_of(pool[pick]), version)
+      @note(pool[pick], change, version)
+    }
+    :change_and_kill(pick, change, moment, later) => if @files.has(pool[pick]) {
+      beside_killed_balance(
+        moment,
+        later,
+        () => change_by_hand(change, path_of(pool[pick]), version),
+      )
+      @note(pool[pick], change, version)
+    }
+    :job_writes(pick) => if not exists_in_top(pool[pick]) {
+      is_interrupted = has_record("next") or has_record("previous")
+      change_by_hand(:replace, "d/{pool[pick]}", version)
+      @arrivals.push(Arrival { name: pool[pick], version, may_be_set_aside: is_interrupted })
+    }
+    :set_limit(limit) => {
+      @limit = limit
+      _ = succeed("init d --limit {limit}")
+    }
+    :one_step => {
+      expect run_command("balance d --steps 1 --batch 1").exit_code is 0 | 3
+    }
+    :killed_balance(operation) => _ = paused_at(operation, "balance d", () => kill())
+    :power_cut => power_loss()
+  }
+}
+
+// Looks up every name. Once a lookup has found a job's file, the model expects it like any other.
+fn Model.expect_match(edit self, was_killed: Bool = false) {
+  for edit arrival in @arrivals {
+    if @files.has(arrival.name) {
+      arrival.may_be_set_aside = true
+    } else if run_command("cat d {arrival.name}").stdout == arrival.version {
+      @files[arrival.name] = arrival.version
+
+      // It needn't count yet if the step was killed, so a power cut could send it back to the top.
+      if was_killed {
+        main_host().run_function(() => io.Folder.open_to_edit("d").sync_tree())
+      }
+    }
+  }
+
+  @arrivals.retain(arrival => @files.get(arrival.name) != arrival.version)
+  expect run_command("cat d {pool.join(" ")}").stdout
+    == pool.filter_map(name => @files.get(name)).join("")
+}
+
+fn expect_story_ends_well(story: [Event]) {
+  with_files(pool[..9], () => {
+    var model = Model { files: Map.of(pool[..9], name => (name, Text(name))) }
+    _ = succeed("init d --limit 4")
+    for at, event in story {
+      model.play(event, "v{at};")
+      model.expect_match(was_killed: event is :killed_balance(_) | :change_and_kill(_, _, _, _))
     }
 
     expect run_command("balance d").exit_code == 0
-    expect_tree_has(model.keys(), limit)
+    model.expect_match()
+    expect_tree_has(model.files.keys(), model.limit)
+    for arrival in model.arrivals {
+      expect arrival.may_be_set_aside and versions_aside(arrival.name).has(arrival.version)
+    }
+
+    expect succeed("balance d").starts_with("balanced")
   })
+}
+
+test "after any story, the folder holds just what a plain map would" (story: Story) with scenarios {
+  set_time_limit(300s)
+  expect_story_ends_well(story)
+}
+
+// Most drawn stories are short, and seldom come back to a name. These dwell on three names, and
+// keep changing the limit so that steps have work to do.
+fn busy_story(seed: Int) -> List<Event> {
+  var rng = random.new(seed)
+  first = rng.below(pool.size - 2)
+  List.filled_by(20, _ => {
+    (pick, change) = (first + rng.below(3), Change.all[rng.below(3)])
+    (operation, soon) = (1 + rng.below(300), 1 + rng.below(60))
+    match rng.below(12) {
+      0 => Event.add(pick)
+      1 => :remove(pick)
+      2 => :change(pick, change)
+      3 => :change_and_kill(pick, change, :at_operation(operation), soon)
+      4 | 5 => :change_and_kill(pick, change, :before_commit, soon)
+      6 | 7 => :job_writes(pick)
+      8 | 9 => :set_limit([3, 4, 30][rng.below(3)])
+      10 => :killed_balance(operation)
+      else => :power_cut
+    }
+  })
+}
+
+test "and so it does after a busy story" with scenarios {
+  set_time_limit(300s)
+  expect_story_ends_well(busy_story(each(0..500)))
 }

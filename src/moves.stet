@@ -100,7 +100,8 @@ fn change_to(top: io.Folder, generation: Int, move: Move) -> Change {
   new_file = at_new else return :unchanged
 
   // The links can't tell which of two different files is the one that moved, but their ages can.
-  if new_file.modified < began <= old_file.modified { :replaced } else { :unchanged }
+  is_rewritten = old_file.modified >= began and old_file.modified > new_file.modified
+  if is_rewritten { :replaced } else { :unchanged }
 }
 
 // Returns the old path of a file that was deleted or replaced there, if its step has yet to notice.
@@ -117,22 +118,32 @@ pub fn changed_old_path(top: io.Folder, routing: Routing, name: [u8]) -> Text? {
 // to come before any old name is removed, since the step's removal would look just like a user's.
 // Returns the moves whose files still exist.
 pub fn confirm(top: io.Folder, generation: Int, moves: [Move]) -> List<Move> {
-  var confirmed = List<Move>()
-  for move in moves {
+  var confirmed = copy moves
+  confirmed.retain(move => carry_over(top, generation, move))
+  store.mark_confirmed(top, generation)
+  confirmed
+}
+
+// Returns false if the file has been deleted.
+fn carry_over(top: io.Folder, generation: Int, move: Move) -> Bool {
+  // Lookups lead to a replacement's old name until it has the new one, so it may change again.
+  loop {
     match change_to(top, generation, move) {
-      :unchanged => confirmed.push(move)
-      :deleted => if file_at(top, move.new_path()) is not none {
-        store.set_aside(top, move.to, move.name, "it was deleted as it moved")
+      :unchanged => return true
+      :deleted => {
+        if file_at(top, move.new_path()) is not none {
+          store.set_aside(top, move.to, move.name, "it was deleted as it moved")
+        }
+
+        return false
       }
       :replaced => {
-        store.supersede(top, move.to, move.name, move.old_path(), "it was replaced as it moved")
-        confirmed.push(move)
+        store.supersede(top, move.to, move.name, move.old_path()) catch e {
+          if e.reason != :missing or top.exists(move.old_path()) { fail e }
+        }
       }
     }
   }
-
-  store.mark_confirmed(top, generation)
-  confirmed
 }
 
 fn remove_old_names(top: io.Folder, moves: [Move], old_folders: [Text], next: Routing) {

@@ -193,12 +193,12 @@ pub fn set_aside(top: io.Folder, folder: Str, name: [u8], reason: LogLine) {
 }
 
 // Like `set_aside`, but gives the name to the file at `successor` in the same moment.
-pub fn supersede(top: io.Folder, folder: Str, name: [u8], successor: Str, reason: LogLine) {
+pub fn supersede(top: io.Folder, folder: Str, name: [u8], successor: Str) {
   shelf = shelf_for(top, name)
   (from, to) = (path_in(folder, name), path_in(shelf, name))
   file_details.make_hard_link_in(top, from, to)
   top.sync(shelf)
-  report_set_aside(top, from, to, reason)
+  report_set_aside(top, from, to, "it was replaced as it moved")
 
   top.remove(incoming_path, durable: false)
   file_details.make_hard_link_in(top, successor, incoming_path)
