@@ -54,6 +54,7 @@ fn balance(
     }
 
     expect record.decode(record.encode(next)) == next
+    expect Set.of(next.folders()).size == next.folders().size
     moves += names.count(name => routing.home_of(name) != next.home_of(name))
     routing = next
   }
@@ -142,21 +143,39 @@ test "nor does rejoining it into a subfolder that's only planned" {
   _ = balance(edit routing, names[9..], 1, sorted_names([".prefold", "a009"]))
 }
 
-type Letter = u8 where 'a' <= it <= 'f'
+// A test draws the bytes that its six letters stand for, so that names still share prefixes.
+type Letter = Int where 0 <= it < 6
+type NameByte = u8 where it != 0 and it != '/'
+type Alphabet = [NameByte; 6]
 type Word = List<Letter> where 1 <= it.size <= 4
+
+fn spelled(word: [Letter], alphabet: [NameByte]) -> Name {
+  word.map(letter => u8(alphabet[letter]))
+}
+
 type Small = Int where 3 <= it <= 9
 
 // Each round adds a family of names, removes those with a prefix, and may change the limit. The top
 // folder may also have an entry with the name of a file in a subfolder.
 type Round { stem: Word, added: List<Word>, removed: Word, limit: Small?, batch: Small, clash: u8? }
 
-test "every folder fits after each round of changes" (limit: Small, rounds: List<Round>) {
+test "every folder fits after each round of changes" (
+  limit: Small,
+  drawn: Alphabet,
+  rounds: List<Round>,
+) {
+  alphabet: Alphabet = each(
+    ['a', 'b', 'c', 'd', 'e', 'f'],
+    [0x01, '\n', ' ', 0x7f, 0x80, 0xff],
+    ['%', '+', '.', '@', '~', 'A'],
+    drawn,
+  )
   var routing = Routing { limit }, names = Set<Name>()
   for round in rounds {
-    names.retain(name => not name.starts_with(round.removed.map(letter => u8(letter))))
+    names.retain(name => not name.starts_with(spelled(round.removed, alphabet)))
     for word in round.added {
-      names.add(word.map(letter => u8(letter)))
-      names.add((round.stem + word).map(letter => u8(letter)))
+      names.add(spelled(word, alphabet))
+      names.add(spelled(round.stem + word, alphabet))
     }
 
     routing.limit = round.limit else routing.limit
@@ -169,4 +188,15 @@ test "every folder fits after each round of changes" (limit: Small, rounds: List
     _ = balance(edit routing, names.keys().sorted(), round.batch - 2, fixed)
     if fixed == own_folder and names.size <= (routing.limit - 1) / 2 { expect routing.routes == [] }
   }
+}
+
+test "any names fit any limit, under a stem of any length" (
+  limit: Small,
+  stem: List<NameByte>,
+  ends: List<List<NameByte>>,
+) {
+  whole = ends.flat_map(end => [end, stem + end]).filter(name => not name.is_empty())
+  names = Set.of(whole.map(name => name.first_items(255).map(byte => u8(byte)))).keys().sorted()
+  var routing = Routing { limit }
+  _ = balance(edit routing, names, each(1, 1000))
 }

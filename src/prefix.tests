@@ -1,20 +1,25 @@
 type Letter = u8 where 'a' <= it <= 'd'
 
-fn bytes_of(letters: [Letter]) -> List<u8> { letters.map(letter => u8(letter)) }
+// Spells the letters with four bytes in a row, from `start`.
+fn bytes_of(letters: [Letter], start: u8) -> List<u8> {
+  letters.map(letter => start + (letter - 'a'))
+}
 
 test "a prefix covers the names whose beginning is from its first to its last" (
   stem: List<Letter>,
   ends: (Letter, Letter),
   words: List<List<Letter>>,
 ) {
-  prefix = Prefix { stem: bytes_of(stem), low: min(ends.0, ends.1), high: max(ends.0, ends.1) }
-  names = words.flat_map(word => [bytes_of(word), bytes_of(stem + word)]).sorted()
+  start: u8 = each('a', 0x01, 0x7e, 0xfc)
+  [low, high] = bytes_of([ends.0, ends.1], start).sorted() else panic("there are two")
+  prefix = Prefix { stem: bytes_of(stem, start), low, high }
+  names = words.flat_map(word => [bytes_of(word, start), bytes_of(stem + word, start)]).sorted()
   expected = names.filter(name => {
     prefix.first() <= copy name.first_items(stem.size + 1) <= prefix.last()
   })
 
-  (start, end) = prefix.range_in(names)
-  expect names[start..end] == expected
+  (from, to) = prefix.range_in(names)
+  expect names[from..to] == expected
   expect names.filter(name => prefix.covers(name)) == expected
 }
 
