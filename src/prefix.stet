@@ -1,4 +1,6 @@
 // Prefixes of file names, and the names of the folders that hold them.
+part proofs/prefix
+
 import codec
 import sha256
 
@@ -27,8 +29,27 @@ pub fn Prefix.shared(self) -> List<u8> {
 
 pub type Position = below | inside | above
 
+pub spec fn beginning_of(name: [u8], size: Int) -> [u8] { name[..min(name.size, max(size, 0))] }
+
+// README.md's test. A name is inside if its first bytes, as many as FIRST has, are from FIRST to
+// LAST.
+pub spec fn Prefix.place_of(self, name: [u8]) -> Position {
+  beginning = beginning_of(name, @stem.size + 1)
+  if beginning < @stem + [@low] {
+    :below
+  } else if @stem + [@high] < beginning {
+    :above
+  } else {
+    :inside
+  }
+}
+
 // Where a name sorts, compared with the names that this prefix covers.
 pub fn Prefix.position_of(self, name: [u8]) -> Position {
+  claim result == @place_of(name)
+
+  proof compare_beginning(name, @stem, @low)
+  proof compare_beginning(name, @stem, @high)
   if not name.starts_with(@stem) {
     return if name < @stem[..] { :below } else { :above }
   }
@@ -40,8 +61,34 @@ pub fn Prefix.position_of(self, name: [u8]) -> Position {
 pub fn Prefix.covers(self, name: [u8]) -> Bool {
   claim result
     == (name.size > @stem.size and name.starts_with(@stem) and @low <= name[@stem.size] <= @high)
+  claim result == (@place_of(name) == :inside)
 
+  proof compare_beginning(name, @stem, @low)
+  proof compare_beginning(name, @stem, @high)
   @position_of(name) == :inside
+}
+
+// Whether this prefix's names all sort before the other's.
+pub fn Prefix.is_before(self, other: Prefix) -> Bool {
+  claim result == precedes(self, other)
+
+  @position_of(other.first()) == :above
+}
+
+// Whether this prefix covers some of the other's names, and no more.
+pub fn Prefix.is_part_of(self, outer: Prefix) -> Bool {
+  claim if result { is_within(self, outer) }
+
+  self != outer and outer.covers(@first()) and outer.covers(@last())
+}
+
+pub spec fn precedes(one: Prefix, other: Prefix) -> Bool {
+  one.place_of(other.stem + [other.low]) == :above
+}
+
+pub spec fn is_within(inner: Prefix, outer: Prefix) -> Bool {
+  outer.place_of(inner.stem + [inner.low]) == :inside
+    and outer.place_of(inner.stem + [inner.high]) == :inside
 }
 
 // The covered part of a sorted list of names, as a start and an end.

@@ -1,7 +1,7 @@
 // The routing record's text. It has a format of its own, which README.md gives, so that a few lines
 // in any language can follow the lookup rule.
 import ./prefix { Prefix, escape }
-import ./routing { Limit, Route, Routing }
+import ./routing { Limit, Route, Routes, Routing }
 
 const heading = "prefold 1"
 
@@ -31,7 +31,7 @@ pub fn decode(bytes: [u8]) -> Routing? {
   generation = try Size.of(try number_after("generation ", lines[1]))
   limit = try Limit.of(try number_after("limit ", lines[2]))
   var at: Size = 3
-  routes = try read_routes(lines, edit at, none, "")
+  routes = try Routes.of(try read_routes(lines, edit at, none, ""))
   if at != lines.size - 1 { return none }
 
   Routing { generation, limit, routes }
@@ -56,10 +56,7 @@ fn read_routes(lines: [Str], edit at: Size, parent: Prefix?, folder: Str) -> Lis
     if folder != "" and not path.starts_with("{folder}/") { break }
 
     prefix = try read_prefix(first, last)
-    if parent is some(outer) and not is_part_of(prefix, outer) { return none }
-    if routes.last() is some(previous) and previous.prefix.position_of(prefix.first()) != :above {
-      return none
-    }
+    if parent is some(outer) and not prefix.is_part_of(outer) { return none }
 
     var route = Route(prefix, folder, inherited)
     route.is_live = word == "route"
@@ -80,8 +77,4 @@ fn read_prefix(first_text: [u8], last_text: [u8]) -> Prefix? {
   if low > high { return none }
 
   Prefix { stem: copy first[..first.size - 1], low, high }
-}
-
-fn is_part_of(inner: Prefix, outer: Prefix) -> Bool {
-  inner != outer and outer.covers(inner.first()) and outer.covers(inner.last())
 }

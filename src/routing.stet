@@ -1,4 +1,6 @@
 // The routing: which folder is a name's home. Folders are paths below the top one, which is "".
+part proofs/routing
+
 import system
 import ./prefix { Prefix }
 
@@ -10,9 +12,32 @@ pub type Limit = Int where it >= 3, "has to be at least 3"
 // isn't live holds only its children so far, and its other names still belong further up.
 pub data Route { prefix: Prefix, folder: Text, is_live: Bool, children: List<Route> = [] }
 
+// Routes that a lookup can search. Whatever makes them is checked as it runs.
+pub type Routes = List<Route> where are_well_formed(it)
+
+pub fn are_well_formed(routes: [Route]) -> Bool {
+  claim if result { are_nested(routes) }
+
+  for at, route in routes {
+    if at > 0 and not routes[at - 1].prefix.is_before(route.prefix) { return false }
+    if not route.children.all(child => child.prefix.is_part_of(route.prefix)) { return false }
+    if not are_well_formed(route.children) { return false }
+  }
+
+  true
+}
+
+spec fn are_nested(routes: [Route]) -> Bool {
+  (every at in 1..routes.size { prefix.precedes(routes[at - 1].prefix, routes[at].prefix) })
+    and every route in routes {
+      are_nested(route.children)
+        and every child in route.children { prefix.is_within(child.prefix, route.prefix) }
+    }
+}
+
 // The generation grows whenever the routes change, so a reader can tell even a split and a rejoin
 // that led back to the same routes.
-pub data Routing { generation: Size = 0, limit: Limit, routes: List<Route> = [] }
+pub data Routing { generation: Size = 0, limit: Limit, routes: Routes = [] }
 
 fn join(folder: Str, name: Str) -> Text {
   if folder == "" { name } else { "{folder}/{name}" }
@@ -30,10 +55,31 @@ pub fn Route.new(prefix: Prefix, parent: Str, inherited: Size) -> Route {
 }
 
 // The lookup rule: a name's home is the deepest live route that covers it, or else the top.
-pub fn Routing.home_of(self, name: [u8]) -> Str { deepest_cover(@routes, name) else "" }
+pub fn Routing.home_of(self, name: [u8]) -> Str {
+  // README.md's rule: the folder of the last `route` line that covers the name, or else the top.
+  claim result == (last_cover(lines_of(@routes), name) else "")
+
+  deepest_cover(@routes, name) else ""
+}
+
+// The routes in the order of the record's lines.
+pub spec fn lines_of(routes: [Route]) -> [Route] {
+  routes.flat_map(route => [route] + lines_of(route.children))
+}
+
+pub spec fn last_cover(lines: [Route], name: [u8]) -> Text? {
+  line = try lines.last()
+  if line.is_live and line.prefix.place_of(name) == :inside { return line.folder }
+
+  last_cover(lines[..lines.size - 1], name)
+}
 
 fn deepest_cover(routes: [Route], name: [u8]) -> Str? {
+  proved require are_nested(routes)
+  claim result == last_cover(lines_of(routes), name)
+
   at = routes.partition_point(route => route.prefix.position_of(name) == :above)
+  proof only_candidate(routes, at, name)
   route = try routes.get(at)
   if not route.prefix.covers(name) { return none }
   if deepest_cover(route.children, name) is some(folder) { return folder }

@@ -1,0 +1,66 @@
+// Lemmas about the order of prefixes.
+part of prefix
+
+// Two strings are ordered by their first `size` bytes, or by the rest if those are the same.
+proof fn compare_at(a: [u8], b: [u8], size: Int) {
+  require 0 <= size <= a.size, size <= b.size
+  claim if a[..size] != b[..size] { (a < b) == (a[..size] < b[..size]) }
+  claim if a[..size] == b[..size] and size == min(a.size, b.size) { (a < b) == (a.size < b.size) }
+  claim if a[..size] == b[..size] and size < min(a.size, b.size) and a[size] != b[size] {
+    (a < b) == (a[size] < b[size])
+  }
+
+  if a[..size] == b[..size] { less_past(a, b, size) } else { less_before(a, b, size) }
+}
+
+proof fn compare_beginning(name: [u8], stem: [u8], byte: u8) {
+  spec beginning = beginning_of(name, stem.size + 1)
+  claim if name.size > stem.size and name[..stem.size] == stem {
+    (beginning < stem + [byte]) == (name[stem.size] < byte)
+      and (stem + [byte] < beginning) == (byte < name[stem.size])
+  } else {
+    (beginning < stem + [byte]) == (name <= stem) and (stem + [byte] < beginning) == (stem < name)
+  }
+
+  size = min(name.size, stem.size)
+  prove beginning[..size] == name[..size]
+  prove (stem + [byte])[..size] == stem[..size]
+  compare_at(beginning, stem + [byte], size)
+  compare_at(stem + [byte], beginning, size)
+  compare_at(name, stem, size)
+  compare_at(stem, name, size)
+}
+
+proof fn beginnings_keep_order(a: [u8], b: [u8], size: Int) {
+  require a <= b, size >= 0
+  claim beginning_of(a, size) <= beginning_of(b, size)
+
+  shared = min(size, min(a.size, b.size))
+  prove beginning_of(a, size)[..shared] == a[..shared]
+  prove beginning_of(b, size)[..shared] == b[..shared]
+  compare_at(b, a, shared)
+  compare_at(beginning_of(b, size), beginning_of(a, size), shared)
+}
+
+pub proof fn inside_outer(inner: Prefix, outer: Prefix, name: [u8]) {
+  require is_within(inner, outer), inner.place_of(name) == :inside
+  claim outer.place_of(name) == :inside
+
+  (beginning, size) = (beginning_of(name, inner.stem.size + 1), outer.stem.size + 1)
+  compare_beginning(inner.stem + [inner.low], outer.stem, outer.low)
+  compare_beginning(inner.stem + [inner.low], outer.stem, outer.high)
+  prove inner.stem.size >= outer.stem.size
+  prove beginning_of(beginning, size) == beginning_of(name, size)
+  beginnings_keep_order(inner.stem + [inner.low], beginning, size)
+  beginnings_keep_order(beginning, inner.stem + [inner.high], size)
+}
+
+pub proof fn above_earlier(earlier: Prefix, later: Prefix, name: [u8]) {
+  require precedes(earlier, later), later.place_of(name) != :below
+  claim earlier.place_of(name) == :above
+
+  beginning = beginning_of(name, later.stem.size + 1)
+  compare_at(name, beginning, beginning.size)
+  prove later.stem + [later.low] <= name
+  beginnings_keep_order(later.stem + [later.low], name, earlier.stem.size + 1)
+}

@@ -1,0 +1,91 @@
+// Lemmas that show that a search of the tree finds the last line that covers a name.
+part of routing
+
+proof fn last_cover_of_joined(a: [Route], b: [Route], name: [u8]) {
+  claim last_cover(a + b, name) == (last_cover(b, name) else last_cover(a, name))
+
+  if b.size > 0 {
+    prove (a + b)[..a.size + b.size - 1] == a + b[..b.size - 1]
+    last_cover_of_joined(a, b[..b.size - 1], name)
+  }
+}
+
+// The last cover among a route's own line and those of the routes inside it.
+spec fn cover_from(route: Route, name: [u8]) -> Text? {
+  last_cover(lines_of(route.children), name) else last_cover([route], name)
+}
+
+proof fn split_off_last(routes: [Route], name: [u8]) {
+  require routes.size > 0
+  claim last_cover(lines_of(routes), name)
+    == (cover_from(routes[routes.size - 1], name)
+      else last_cover(lines_of(routes[..routes.size - 1]), name))
+
+  (earlier, last) = (routes[..routes.size - 1], routes[routes.size - 1])
+  prove lines_of(routes) == lines_of(earlier) + ([last] + lines_of(last.children))
+  last_cover_of_joined(lines_of(earlier), [last] + lines_of(last.children), name)
+  last_cover_of_joined([last], lines_of(last.children), name)
+}
+
+proof fn cover_from_one(routes: [Route], at: Int, name: [u8]) {
+  require every i in 0..routes.size { i == at or cover_from(routes[i], name) is none }
+  claim last_cover(lines_of(routes), name)
+    == if 0 <= at < routes.size { cover_from(routes[at], name) } else { none }
+
+  if routes.size > 0 {
+    split_off_last(routes, name)
+    cover_from_one(routes[..routes.size - 1], at, name)
+  }
+}
+
+proof fn no_cover_outside(route: Route, name: [u8]) {
+  require are_nested(route.children), route.prefix.place_of(name) != :inside
+  require every child in route.children { prefix.is_within(child.prefix, route.prefix) }
+  claim cover_from(route, name) is none
+
+  prove every child in route.children { cover_from(child, name) is none } by {
+    if child.prefix.place_of(name) == :inside {
+      prefix.inside_outer(child.prefix, route.prefix, name)
+    }
+
+    no_cover_outside(child, name)
+  }
+
+  cover_from_one(route.children, -1, name)
+}
+
+proof fn above_all_earlier(routes: [Route], at: Int, name: [u8]) {
+  require are_nested(routes), 0 <= at < routes.size, routes[at].prefix.place_of(name) != :below
+  claim every i in 0..at { routes[i].prefix.place_of(name) == :above }
+
+  if at > 0 {
+    prefix.above_earlier(routes[at - 1].prefix, routes[at].prefix, name)
+    above_all_earlier(routes, at - 1, name)
+  }
+}
+
+// Only the first route that the name isn't above can have a line that covers it.
+proof fn only_candidate(routes: [Route], at: Int, name: [u8]) {
+  require are_nested(routes), 0 <= at <= routes.size
+  require at == 0 or routes[at - 1].prefix.place_of(name) == :above
+  require at == routes.size or routes[at].prefix.place_of(name) != :above
+  claim last_cover(lines_of(routes), name)
+    == if at < routes.size and routes[at].prefix.place_of(name) == :inside {
+      cover_from(routes[at], name)
+    } else {
+      none
+    }
+
+  if at > 0 { above_all_earlier(routes, at - 1, name) }
+  prove every i in at + 1..routes.size { routes[i].prefix.place_of(name) == :below } by {
+    if routes[i].prefix.place_of(name) != :below { above_all_earlier(routes, i, name) }
+  }
+
+  prove every i in 0..routes.size {
+    routes[i].prefix.place_of(name) == :inside or cover_from(routes[i], name) is none
+  } by {
+    if routes[i].prefix.place_of(name) != :inside { no_cover_outside(routes[i], name) }
+  }
+
+  cover_from_one(routes, at, name)
+}
