@@ -11,17 +11,30 @@ pub fn with_stable_routing<T: Owned, E>(
   edit routing: Routing,
   look: fn(Routing) -> T fails E,
 ) -> T {
+  // The answer is that of a look that was made under this routing.
+  claim if succeeds {
+    any look_under<T>(used, _) returned seen { used == routing and identical(seen, result) }
+  }
+
+  // The record was last read after that look, and it still had the routing's generation.
+  claim if succeeds {
+    after look_under<T>(_, _) returned _ { store.read_generation returned _ }
+  }
+
   claim if succeeds {
     last store.read_generation returned latest and latest == routing.generation
   }
 
   loop {
-    seen = look(routing)
+    seen = look_under(routing, look)
     if store.read_generation(top) == routing.generation { return seen }
 
     routing = store.read_routing(top)
   }
 }
+
+// A claim can name the calls of this function, but not those of a closure.
+fn look_under<T: Owned, E>(routing: Routing, look: fn(Routing) -> T fails E) -> T { look(routing) }
 
 // Returns the file's path below `top`. `routing` may be out of date, and is brought up to date.
 pub fn find(top: io.Folder, edit routing: Routing, name: [u8]) -> Text? {
