@@ -2,7 +2,7 @@
 import file_details
 import io
 import ./prefix { Name }
-import ./routing { Routing, path_in }
+import ./routing { Routing, lines_of, path_in }
 import ./store
 
 pub type Move { name: [u8], from: Str, to: Str }
@@ -12,6 +12,26 @@ fn Move.new_path(self) -> Text { path_in(@to, @name) }
 
 // Returns how many files moved. `names` has every file, each at its home under `current`.
 pub fn apply(top: io.Folder, current: Routing, next: Routing, names: [Name]) -> Size {
+  // When the record changes, each file whose home changes has been linked there, or seen to be
+  // gone.
+  claim before store.commit(_) {
+    every name in names {
+      (from, to) = (current.home_of(name), next.home_of(name))
+      from == to
+        or was_linked(path_in(from, name), path_in(to, name))
+        or was_gone(path_in(from, name))
+    }
+  }
+
+  // And every file's new home has been synced since the last link was made.
+  claim before store.commit(_) {
+    after file_details.make_hard_link_in(_, _, _) returned _ {
+      any io.Folder.sync_all(_, synced) returned _ {
+        every name in names { synced.has(next.home_of(name)) }
+      }
+    }
+  }
+
   // Links come first, then the record, and old names go last. A failure stops all that follows it.
   claim before link_new_names(_, _, _) { store.draft returned _ }
   claim before store.commit(_) { link_new_names returned _ }
@@ -37,7 +57,24 @@ pub fn apply(top: io.Folder, current: Routing, next: Routing, names: [Name]) -> 
   confirmed.size
 }
 
+spec fn was_linked(old_path: Str, new_path: Str) -> Bool {
+  any file_details.make_hard_link_in(_, from, at) returned _ { from == old_path and at == new_path }
+}
+
+spec fn was_gone(path: Str) -> Bool {
+  any file_at(_, asked) returned none { asked == path }
+}
+
+spec fn is_linked_or_gone(move: Move) -> Bool {
+  was_linked(move.old_path(), move.new_path()) or was_gone(move.old_path())
+}
+
 pub fn moves_between(current: Routing, next: Routing, names: [Name]) -> List<Move> {
+  claim every name in names {
+    (from, to) = (current.home_of(name), next.home_of(name))
+    from == to or result.has(Move { name, from, to })
+  }
+
   var moves = List<Move>()
   for name in names {
     (from, to) = (current.home_of(name), next.home_of(name))
@@ -49,19 +86,64 @@ pub fn moves_between(current: Routing, next: Routing, names: [Name]) -> List<Mov
 
 // Returns the moves whose files still exist, once their new names are durable.
 fn link_new_names(top: io.Folder, next: Routing, moves: [Move]) -> List<Move> {
+  claim if succeeds {
+    every move in moves { is_linked_or_gone(move) }
+  }
+
+  claim if succeeds {
+    every move in moves { result.has(move) or was_gone(move.old_path()) }
+  }
+
+  claim if succeeds {
+    after file_details.make_hard_link_in(_, _, _) returned _ {
+      any io.Folder.sync_all(_, synced) returned _ {
+        synced.has("") and every line in lines_of(next.routes) { synced.has(line.folder) }
+      }
+    }
+  }
+
+  claim never uses files except [
+    files.read,
+    store.make_folder,
+    link,
+    link_again,
+    store.sync_folders,
+  ]
+
   for folder in next.folders() { store.make_folder(top, folder, durable: false) }
 
-  var linked = copy moves
-  linked.retain(move => link(top, move))
+  var linked = List<Move>()
+  for at, move in moves {
+    invariant every done in moves[..at] { is_linked_or_gone(done) }
+    invariant every done in moves[..at] { linked.has(done) or was_gone(done.old_path()) }
+
+    if link(top, move) { linked.push(move) }
+  }
 
   // Linking can take minutes, in which a user may delete or replace a file by hand.
-  linked.retain(move => are_twins(top, move.old_path(), move.new_path()) or link_again(top, move))
+  var checked = List<Move>()
+  for at, move in linked {
+    invariant every done in linked[..at] { checked.has(done) or was_gone(done.old_path()) }
+
+    if are_twins(top, move.old_path(), move.new_path()) or link_again(top, move) {
+      checked.push(move)
+    }
+  }
+
   store.sync_folders(top, next.folders())
-  linked
+  checked
 }
 
 // Returns false if the file has been deleted.
 fn link(top: io.Folder, move: Move) -> Bool {
+  claim if succeeds {
+    if result { was_linked(move.old_path(), move.new_path()) } else { was_gone(move.old_path()) }
+  }
+
+  claim if succeeds {
+    after store.set_aside(_, _, _, _) returned _ { is_linked_or_gone(move) }
+  }
+
   file_details.make_hard_link_in(top, move.old_path(), move.new_path()) catch e {
     if e.reason == :exists and move.to == "" and file_at(top, move.new_path()) is not none {
       // A job has written it into the top folder since that was listed.
@@ -69,7 +151,7 @@ fn link(top: io.Folder, move: Move) -> Bool {
       return link(top, move)
     }
 
-    if e.reason == :missing and not top.exists(move.old_path()) { return false }
+    if e.reason == :missing and file_at(top, move.old_path()) is none { return false }
     fail e
   }
 
@@ -77,6 +159,18 @@ fn link(top: io.Folder, move: Move) -> Bool {
 }
 
 fn link_again(top: io.Folder, move: Move) -> Bool {
+  claim if succeeds { result or was_gone(move.old_path()) }
+
+  // It removes only a new name, and never from the top folder. Then it makes that name again.
+  claim before io.Folder.remove(_, removed, _) { removed == move.new_path() and move.to != "" }
+  claim if succeeds {
+    after io.Folder.remove(_, _, _) returned _ { is_linked_or_gone(move) }
+  }
+
+  claim if succeeds {
+    after store.set_aside(_, _, _, _) returned _ { is_linked_or_gone(move) }
+  }
+
   if move.to != "" {
     top.remove(move.new_path(), durable: false)
   } else if file_at(top, move.new_path()) is not none {
@@ -175,6 +269,12 @@ pub fn remove_unused_folders(top: io.Folder, folders: [Text], routing: Routing) 
 }
 
 fn file_at(top: io.Folder, path: Str) -> io.Stat? {
+  claim if succeeds {
+    last io.Folder.stat(_, asked) returned stat
+      and asked == path
+      and (result is not none) == (stat?.kind == :file)
+  }
+
   stat = try top.stat(path)
   if stat.kind == :file { stat } else { none }
 }
@@ -182,6 +282,16 @@ fn file_at(top: io.Folder, path: Str) -> io.Stat? {
 // Whether these are two links to one file, so that either can go and nothing is lost. The count of
 // links rules out two spellings of a single name, as on a disk that ignores case.
 pub fn are_twins(top: io.Folder, one_path: Str, other_path: Str) -> Bool {
+  claim if succeeds and result {
+    any file_details.metadata_in(_, first) returned some(one) {
+      any file_details.metadata_in(_, second) returned some(other) {
+        (first, second) == (one_path, other_path)
+          and (one.device, one.inode) == (other.device, other.inode)
+          and one.links >= 2
+      }
+    }
+  }
+
   one = file_details.metadata_in(top, one_path) else return false
   other = file_details.metadata_in(top, other_path) else return false
   one.kind == :file and one.is_same_file(other) and one.links >= 2

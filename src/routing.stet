@@ -68,6 +68,10 @@ pub spec fn lines_of(routes: [Route]) -> [Route] {
 }
 
 pub spec fn last_cover(lines: [Route], name: [u8]) -> Text? {
+  claim if result is some(folder) {
+    any line in lines { line.folder == folder }
+  }
+
   line = try lines.last()
   if line.is_live and line.prefix.place_of(name) == :inside { return line.folder }
 
@@ -88,9 +92,15 @@ fn deepest_cover(routes: [Route], name: [u8]) -> Str? {
 }
 
 // Every subfolder that the routing needs, each before those inside it.
-pub fn Routing.folders(self) -> List<Text> { folders_of(@routes) }
+pub fn Routing.folders(self) -> List<Text> {
+  claim every line in lines_of(@routes) { result.has(line.folder) }
+
+  folders_of(@routes)
+}
 
 fn folders_of(routes: [Route]) -> List<Text> {
+  claim every line in lines_of(routes) { result.has(line.folder) }
+
   var folders = List<Text>()
   for route in routes {
     folders.push(route.folder)
