@@ -14,6 +14,9 @@ pub data Outcome { tidied: Tally?, progress: Progress }
 fn default_batch(files: Size) -> Batch { max(files.ceil_div(10), 10_000) }
 
 pub fn step(top: io.Folder, batch: Batch?) -> Outcome {
+  // Recovery removes old names too, so an interrupted step is confirmed first.
+  claim before recovery.tidy(_, _, _) { recovery.confirm_interrupted returned _ }
+
   turn = store.take_turn_for_step(top)
   recovery.confirm_interrupted(top, turn)
 

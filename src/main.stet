@@ -6,6 +6,7 @@ import ./balance
 import ./lookup
 import ./measure
 import ./plan { Batch }
+import ./recovery
 import ./results
 import ./routing { Limit, Routing }
 import ./store
@@ -145,6 +146,10 @@ fn remove(dir: Path, names: [FileName]) -> u8 {
 }
 
 fn run(command: Command) -> u8 {
+  // No result is added or removed while a deleted file may still have its new name.
+  claim before results.add(_, _, _, _, _) { recovery.confirm_interrupted returned _ }
+  claim before results.remove(_, _, _) { recovery.confirm_interrupted returned _ }
+
   match command {
     :init(dir, options) => {
       store.set_up(io.Folder.open_to_edit(dir.path()), options.limit)

@@ -32,6 +32,15 @@ pub fn apply(top: io.Folder, current: Routing, next: Routing, names: [Name]) -> 
     }
   }
 
+  // No old name is removed until each has been looked at again, and the step is marked as
+  // confirmed.
+  claim before remove_old_names(_, _, _, _) {
+    store.mark_confirmed(_, next.generation) returned _ and every name in names {
+      move = Move { name, from: current.home_of(name), to: next.home_of(name) }
+      move.from == move.to or was_gone(move.old_path()) or was_carried_over(move)
+    }
+  }
+
   // Links come first, then the record, and old names go last. A failure stops all that follows it.
   claim before link_new_names(_, _, _) { store.draft returned _ }
   claim before store.commit(_) { link_new_names returned _ }
@@ -67,6 +76,10 @@ spec fn was_gone(path: Str) -> Bool {
 
 spec fn is_linked_or_gone(move: Move) -> Bool {
   was_linked(move.old_path(), move.new_path()) or was_gone(move.old_path())
+}
+
+spec fn was_carried_over(move: Move) -> Bool {
+  any carry_over(_, _, seen) returned _ { seen == move }
 }
 
 pub fn moves_between(current: Routing, next: Routing, names: [Name]) -> List<Move> {
@@ -184,8 +197,20 @@ fn link_again(top: io.Folder, move: Move) -> Bool {
 // What a user has done at a file's old name, which lookups led to until the record changed.
 type Change = unchanged | deleted | replaced
 
-// The step is asked about last. If it's still unconfirmed, it can't have removed the old name.
 fn change_to(top: io.Folder, generation: Int, move: Move) -> Change {
+  // A file counts as deleted only if its old name was missing, and the step was still unconfirmed
+  // after that, so that it can't have removed the name itself.
+  claim if succeeds and result == :deleted {
+    was_gone(move.old_path()) and after file_at(_, _) returned _ {
+      any store.unconfirmed_since(_, asked) returned some(_) { asked == generation }
+    }
+  }
+
+  // And then it always does.
+  claim if succeeds and result != :deleted and move.old_path() != move.new_path() {
+    not was_gone(move.old_path()) or store.unconfirmed_since(_, generation) returned none
+  }
+
   if are_twins(top, move.old_path(), move.new_path()) { return :unchanged }
 
   (at_old, at_new) = (file_at(top, move.old_path()), file_at(top, move.new_path()))
@@ -212,14 +237,35 @@ pub fn changed_old_path(top: io.Folder, routing: Routing, name: [u8]) -> Text? {
 // to come before any old name is removed, since the step's removal would look just like a user's.
 // Returns the moves whose files still exist.
 pub fn confirm(top: io.Folder, generation: Int, moves: [Move]) -> List<Move> {
-  var confirmed = copy moves
-  confirmed.retain(move => carry_over(top, generation, move))
+  claim before store.mark_confirmed(_, _) {
+    every move in moves { was_carried_over(move) }
+  }
+
+  claim if succeeds { store.mark_confirmed(_, generation) returned _ }
+  claim if succeeds {
+    every move in moves { was_carried_over(move) }
+  }
+
+  var confirmed = List<Move>()
+  for at, move in moves {
+    invariant every done in moves[..at] { was_carried_over(done) }
+
+    if carry_over(top, generation, move) { confirmed.push(move) }
+  }
+
   store.mark_confirmed(top, generation)
   confirmed
 }
 
 // Returns false if the file has been deleted.
 fn carry_over(top: io.Folder, generation: Int, move: Move) -> Bool {
+  // A new name is set aside just when the old one has been deleted.
+  claim before store.set_aside(_, _, _, _) { last change_to(_, _, move) returned :deleted }
+  claim if succeeds and result { last change_to(_, generation, move) returned :unchanged }
+  claim if succeeds and not result {
+    store.set_aside(_, move.to, move.name) returned _ or was_gone(move.new_path())
+  }
+
   // Lookups lead to a replacement's old name until it has the new one, so it may change again.
   loop {
     match change_to(top, generation, move) {
