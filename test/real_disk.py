@@ -1,8 +1,10 @@
 #!/usr/bin/env python3
 # Runs the built program, $PROGRAM, on a real disk: with awkward names, and on a large folder while
 # it's killed over and over. An argument sets the size of that folder.
+import contextlib
 import os
 import random
+import signal
 import subprocess
 import sys
 import tempfile
@@ -68,11 +70,23 @@ def awkward_names(limit):
     assert sorted(os.listdir(top)) == [b"-n", b".prefold"]
 
 
+# Holds a process still, so that a path that's looked up stays the file's own.
+@contextlib.contextmanager
+def stopped(process):
+    if process.poll() is None:
+        os.kill(process.pid, signal.SIGSTOP)
+        os.waitid(os.P_PID, process.pid, os.WSTOPPED | os.WEXITED | os.WNOWAIT)
+    try:
+        yield
+    finally:
+        process.send_signal(signal.SIGCONT)
+
+
 def killed_repeatedly(size):
     top, limit, choose = b"large", 1000, random.Random(1)
     kept = [b"result-%07d.csv" % number for number in range(size)]
     # These are spread among the others, so every step moves some.
-    doomed = [name + b".old" for name in kept[:: size // 200]]
+    doomed = [name + b".old" for name in kept[:: size // 300]]
     choose.shuffle(doomed)
     make_folder(top, kept + doomed, limit)
 
@@ -94,13 +108,17 @@ def killed_repeatedly(size):
         added = []
         for turn in range(10):
             with subprocess.Popen([PROGRAM, "balance", top]) as balancer:
-                time.sleep(choose.uniform(0, 1.5 * step_time))
+                time.sleep(choose.uniform(0, step_time))
+                with stopped(balancer):
+                    for name in doomed[-30:-20]:
+                        os.remove(lookup(top, name))
+                time.sleep(choose.uniform(0, 0.5 * step_time))
                 balancer.kill()
 
             run("remove", top, *doomed[-10:])
             for name in doomed[-20:-10]:
                 os.remove(lookup(top, name))
-            del doomed[-20:]
+            del doomed[-30:]
 
             added.append(choose.choice(kept) + b".%d" % turn)
             os.mknod(added[-1], 0o644)
