@@ -696,11 +696,27 @@ test "add and remove see such a change before balancing is resumed" with scenari
 
 test "a file that's written into the top folder at any point of balancing is kept" with scenarios {
   set_time_limit(300s)
-  with_five(() => {
+  work = each(Work.all)
+  with_work(work, names => {
     outcome =
       paused_at(each(1..=most_operations), "balance d", () => write_file("d/a3", "a3")) else return
     expect outcome.exit_code == 0
-    expect_finished_with(five + ["a3"], 4)
+
+    // It counts once a step that began after it was written has ended.
+    expect run_command("balance d --steps 1").exit_code is 0 | 3
+    power_loss()
+    expect_found(["a3"])
+    expect_finished_with(names + ["a3"], work.limit())
+  })
+}
+
+test "if that step is then killed, the job's file is taken in or set aside" with scenarios {
+  set_time_limit(300s)
+  with_work(each(Work.split, Work.rejoin), names => {
+    beside_killed_balance(:at_operation(each(1..=300)), each(1, 40), () => write_file("d/a3", "a3"))
+    expect run_command("balance d").exit_code == 0
+    expect versions_aside("a3").join("") + run_command("cat d a3").stdout == "a3"
+    expect_found(names)
   })
 }
 
