@@ -45,6 +45,7 @@ pub fn apply(top: io.Folder, current: Routing, next: Routing, names: [Name]) -> 
   claim before link_new_names(_, _, _) { store.draft returned _ }
   claim before store.commit(_) { link_new_names returned _ }
   claim before confirm(_, _, _) { store.commit returned _ }
+  claim before change_to(_, _, _) { store.commit returned _ }
   claim before remove_old_names(_, _, _, _) { confirm returned _ }
   claim before store.end_step(_, _) { remove_old_names returned _ }
   claim never uses files except [
@@ -289,7 +290,9 @@ fn carry_over(top: io.Folder, generation: Int, move: Move) -> Bool {
 fn remove_old_names(top: io.Folder, moves: [Move], old_folders: [Text], next: Routing) {
   // A name is removed only just after its file was seen under a second one.
   claim before io.Folder.remove(_, removed, _) {
-    last are_twins(_, checked, _) returned true and checked == removed
+    last are_twins(_, checked, second) returned true
+      and checked == removed
+      and any move in moves { (checked, second) == (move.old_path(), move.new_path()) }
   }
 
   for move in moves {

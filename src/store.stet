@@ -158,6 +158,11 @@ fn open_lock(top: io.Folder, path: Str) -> io.File {
 
 // Writes the record that `commit` will put in place. Lookups don't read it yet.
 pub fn draft(top: io.Folder, next: Routing) {
+  claim before io.Folder.save(_, path) { path != record_path }
+  claim if succeeds {
+    io.Folder.save(_, unconfirmed_path(next.generation), durable: true) returned _
+  }
+
   top.save(next_path, record.encode(next))
   share_like_top(top, next_path, :file)
   top.save(unconfirmed_path(next.generation), "")
@@ -168,10 +173,29 @@ pub fn unconfirmed_since(top: io.Folder, generation: Int) -> system.FileTime? {
   top.stat(unconfirmed_path(generation))?.modified
 }
 
-pub fn mark_confirmed(top: io.Folder, generation: Int) { top.remove(unconfirmed_path(generation)) }
+// This has to be durable. If a power cut brought the marker back, every file whose old name had
+// been removed would count as deleted.
+pub fn mark_confirmed(top: io.Folder, generation: Int) {
+  claim if succeeds {
+    io.Folder.remove(_, unconfirmed_path(generation), durable: true) returned _
+  }
+
+  top.remove(unconfirmed_path(generation))
+}
 
 // Replaces the record with the draft, in one rename. The old one keeps a name until `end_step`.
 pub fn commit(top: io.Folder) {
+  claim before io.Folder.rename(_, _, _) {
+    file_details.make_hard_link_in(_, record_path, previous_path) returned _
+      and after file_details.make_hard_link_in(_, _, _) returned _ {
+        io.Folder.sync(_, control_folder) returned _
+      }
+  }
+
+  claim if succeeds {
+    io.Folder.rename(_, next_path, record_path, durable: true) returned _
+  }
+
   file_details.make_hard_link_in(top, record_path, previous_path)
   top.sync(control_folder)
   top.rename(next_path, record_path)
