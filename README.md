@@ -33,25 +33,34 @@ Each is `route FIRST LAST FOLDER`. FIRST and LAST are percent-encoded, and diffe
 
 It needs no lock. `lookup` in test/real_disk.py is the rule in a few lines of Python. A later step can move the file, so use `cat`, or open it as you look, and don't keep the path.
 
+`find` and `cat` do one thing more. If a file is deleted or replaced just before the record changes, its new link has the old version until the step is confirmed, as below. They see that from the old name, while the rule alone leads to that link in the meantime.
+
 ## How a step works
-A step lists the tree and writes the next record as `routes.next`. It links the files into their new places, renames that record over `routes`, and removes the old names last. Until they're gone, the old record is kept as `routes.previous`. There's no journal: the next run sees from these records how far the step got, and from the links which names are left over.
+A step lists the tree and writes the next record as `routes.next`. It links the files into their new places, and renames that record over `routes`. It then *confirms* the step: it looks at each old name again, does to the new name what a user has done there, and removes an empty marker, `unconfirmed-GENERATION`. It removes the old names last. Until they're gone, the old record is kept as `routes.previous`. There's no journal: the next run sees from these files how far the step got, and from the links which names are left over.
 
-Jobs can keep writing into the top folder, and the next step takes their files in. Until then a lookup may miss them, and a file may be moved while it's being written, so `add` is safer.
+A file counts, so that every lookup finds it, if it was there at the first `init`, once `add` has accepted it, or once a step has taken it in from the top folder and ended. Jobs can keep writing into the top folder, and the next step that begins takes their files in. Until then a lookup may miss them, and a file may be moved while it's being written. One is set aside if its name is taken, or may be if it came during a step that was interrupted. So `add` is safer.
 
-You can also `rm` the path that a lookup gave, even while a split is interrupted. While `balance` is *running*, use `remove`, or do both under `flock results/.prefold/lock`. Otherwise a file that's deleted just before the record changes is found again until that step ends, or for good if the step is then killed.
+You can also `rm` the path that a lookup gives, or rename a new version over it, even while a step is running or interrupted. But that path is only the file's own until the record changes. To rule out a change between the lookup and the `rm`, use `remove`, or do both under `flock results/.prefold/lock`. NOTES.md has the fine points.
 
 A file that prefold can neither keep nor safely delete goes to `.prefold/set-aside/`, with a message. No lookup finds it there. Delete it, or `add` it.
 
 ## What's proved, and what's tested
-Proved:
-- A step changes the record only after its linking has succeeded, and starts removing old names only after the record has changed. It removes an old name only just after a check that the file has a second one. The linking and that check are only tested.
-- Recovery's table of decisions never takes in a name that an unfinished step may have left, and never gives a file a name that's taken. It removes a name only if that's a second link, or is in a folder that the step abandoned. Telling which case a name is in is only tested.
-- A lookup answers only if the generation that it last read is that of its routing.
+The proofs are about the calls that prefold makes, and their order. What the disk then holds is only tested, and so is joining a folder and a name into a path.
 
-Checked on every run: `balance` says "balanced" only after a listing in which no folder is over the limit.
+Proved:
+- The folder that prefold takes for a name's home is the one that the lookup rule gives: that of the last route that covers it, or else the top. Writing and reading the record's text is only tested.
+- When a step changes the record, each listed file whose home changes has been linked there or seen to be gone, and every new home has been synced since the last link. That the listing has every file is only tested.
+- After that, a step looks again at the old name of each file that it linked, and marks itself confirmed, before it removes any old name. It takes a file for deleted just when its old name is missing and the step is still unconfirmed, and then sets the new name aside. Handling a replaced file is only tested, and so is finding the files to confirm after a kill.
+- A step removes an old name only just after it has seen the same file under a second one. Something else can still happen between that look and the removal.
+- Recovery's table of decisions never takes in a name that an unfinished step may have left, and never gives a file a name that's taken. It removes a name only if that's a second link, or is in a folder that the step abandoned. Telling which case a name is in is only tested.
+- A lookup's answer comes from a look under its routing, and the record was read after that look and still had that routing's generation. Where it looks, and reading the generation, are only tested.
+
+Checked on every run:
+- `balance` says "balanced" only after a listing in which no folder is over the limit.
+- The routes of each record and plan are nested and in order, which the proof of the lookup rule relies on.
 
 Only tested:
-- That the planner reaches that limit and then stops, on generated and awkward names.
-- That files stay findable, are never lost and stay deleted. A simulated disk has kills, power cuts and errors, and other commands run in the middle of a step. A real disk has repeated kills, with a reader beside them. slow/millions.sh does that with two million files.
+- That the planner reaches the limit and then stops, and keeps a result out of the top folder while another entry there has its name. It gets awkward names, and generated ones of any bytes.
+- That files stay findable, are never lost and stay deleted. A simulated disk has kills, power cuts and errors, and other commands run in the middle of a step. A file is deleted or replaced just before the record changes, and the step is killed at each later point. Generated stories mix those with jobs that write into the top folder. A real disk has repeated kills, with deletions and a reader beside them. slow/millions.sh does that with two million files.
 
 Not tested: NFS, Lustre and other network file systems. There the lock needs `flock` to work across machines, and a lookup needs a client that doesn't cache a stale record. Linux usually refuses to link a file that you neither own nor may write, so run `balance` as a user who can.
