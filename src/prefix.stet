@@ -63,8 +63,6 @@ pub fn Prefix.covers(self, name: [u8]) -> Bool {
     == (name.size > @stem.size and name.starts_with(@stem) and @low <= name[@stem.size] <= @high)
   claim result == (@place_of(name) == :inside)
 
-  proof compare_beginning(name, @stem, @low)
-  proof compare_beginning(name, @stem, @high)
   @position_of(name) == :inside
 }
 

@@ -9,8 +9,6 @@ proof fn compare_at(a: [u8], b: [u8], size: Int) {
   claim if a[..size] == b[..size] and size < min(a.size, b.size) and a[size] != b[size] {
     (a < b) == (a[size] < b[size])
   }
-
-  if a[..size] == b[..size] { less_past(a, b, size) } else { less_before(a, b, size) }
 }
 
 proof fn compare_beginning(name: [u8], stem: [u8], byte: u8) {
@@ -23,10 +21,7 @@ proof fn compare_beginning(name: [u8], stem: [u8], byte: u8) {
   }
 
   size = min(name.size, stem.size)
-  prove beginning[..size] == name[..size]
-  prove (stem + [byte])[..size] == stem[..size]
   compare_at(beginning, stem + [byte], size)
-  compare_at(stem + [byte], beginning, size)
   compare_at(name, stem, size)
   compare_at(stem, name, size)
 }
@@ -39,7 +34,6 @@ proof fn beginnings_keep_order(a: [u8], b: [u8], size: Int) {
   prove beginning_of(a, size)[..shared] == a[..shared]
   prove beginning_of(b, size)[..shared] == b[..shared]
   compare_at(b, a, shared)
-  compare_at(beginning_of(b, size), beginning_of(a, size), shared)
 }
 
 pub proof fn inside_outer(inner: Prefix, outer: Prefix, name: [u8]) {
@@ -47,9 +41,6 @@ pub proof fn inside_outer(inner: Prefix, outer: Prefix, name: [u8]) {
   claim outer.place_of(name) == :inside
 
   (beginning, size) = (beginning_of(name, inner.stem.size + 1), outer.stem.size + 1)
-  compare_beginning(inner.stem + [inner.low], outer.stem, outer.low)
-  compare_beginning(inner.stem + [inner.low], outer.stem, outer.high)
-  prove inner.stem.size >= outer.stem.size
   prove beginning_of(beginning, size) == beginning_of(name, size)
   beginnings_keep_order(inner.stem + [inner.low], beginning, size)
   beginnings_keep_order(beginning, inner.stem + [inner.high], size)
@@ -61,6 +52,5 @@ pub proof fn above_earlier(earlier: Prefix, later: Prefix, name: [u8]) {
 
   beginning = beginning_of(name, later.stem.size + 1)
   compare_at(name, beginning, beginning.size)
-  prove later.stem + [later.low] <= name
   beginnings_keep_order(later.stem + [later.low], name, earlier.stem.size + 1)
 }

@@ -4,10 +4,7 @@ part of routing
 proof fn last_cover_of_joined(a: [Route], b: [Route], name: [u8]) {
   claim last_cover(a + b, name) == (last_cover(b, name) else last_cover(a, name))
 
-  if b.size > 0 {
-    prove (a + b)[..a.size + b.size - 1] == a + b[..b.size - 1]
-    last_cover_of_joined(a, b[..b.size - 1], name)
-  }
+  if b.size > 0 { last_cover_of_joined(a, b[..b.size - 1], name) }
 }
 
 // The last cover among a route's own line and those of the routes inside it.
@@ -24,7 +21,6 @@ proof fn split_off_last(routes: [Route], name: [u8]) {
   (earlier, last) = (routes[..routes.size - 1], routes[routes.size - 1])
   prove lines_of(routes) == lines_of(earlier) + ([last] + lines_of(last.children))
   last_cover_of_joined(lines_of(earlier), [last] + lines_of(last.children), name)
-  last_cover_of_joined([last], lines_of(last.children), name)
 }
 
 proof fn cover_from_one(routes: [Route], at: Int, name: [u8]) {
