@@ -3,7 +3,7 @@ import file_details
 import io
 import ./prefix { Name }
 import ./routing { Routing, lines_of, path_in }
-import ./store
+import ./store { Unconfirmed }
 
 pub type Move { name: [u8], from: Str, to: Str }
 
@@ -198,38 +198,39 @@ fn link_again(top: io.Folder, move: Move) -> Bool {
 // What a user has done at a file's old name, which lookups led to until the record changed.
 type Change = unchanged | deleted | replaced
 
-fn change_to(top: io.Folder, generation: Int, move: Move) -> Change {
+fn change_to(top: io.Folder, step: Unconfirmed, move: Move) -> Change {
   // A file counts as deleted only if its old name was missing, and the step was still unconfirmed
   // after that, so that it can't have removed the name itself.
   claim if succeeds and result == :deleted {
     was_gone(move.old_path()) and after file_at(_, _) returned _ {
-      any store.unconfirmed_since(_, asked) returned some(_) { asked == generation }
+      any store.unconfirmed_step(_, asked) returned some(_) { asked == step.generation }
     }
   }
 
   // And then it always does.
   claim if succeeds and result != :deleted and move.old_path() != move.new_path() {
-    not was_gone(move.old_path()) or store.unconfirmed_since(_, generation) returned none
+    not was_gone(move.old_path()) or store.unconfirmed_step(_, step.generation) returned none
   }
 
-  if are_twins(top, move.old_path(), move.new_path()) { return :unchanged }
+  // The links can't tell which of two different files is the one that moved, but their ages can.
+  at_old = file_at(top, move.old_path())
+  if at_old is some(file) and file.modified < step.began { return :unchanged }
 
-  (at_old, at_new) = (file_at(top, move.old_path()), file_at(top, move.new_path()))
-  began = store.unconfirmed_since(top, generation) else return :unchanged
+  at_new = file_at(top, move.new_path())
+  if store.unconfirmed_step(top, step.generation) is none { return :unchanged }
+
   old_file = at_old else return :deleted
   new_file = at_new else return :unchanged
-
-  // The links can't tell which of two different files is the one that moved, but their ages can.
-  is_rewritten = old_file.modified >= began and old_file.modified > new_file.modified
+  is_rewritten = not old_file.is_same_file(new_file) and old_file.modified > new_file.modified
   if is_rewritten { :replaced } else { :unchanged }
 }
 
 // Returns the old path of a file that was deleted or replaced there, if its step has yet to notice.
 pub fn changed_old_path(top: io.Folder, routing: Routing, name: [u8]) -> Text? {
-  _ = try store.unconfirmed_since(top, routing.generation)
+  step = try store.unconfirmed_step(top, routing.generation)
   previous = try store.read_previous(top)
   move = Move { name, from: previous.home_of(name), to: routing.home_of(name) }
-  if move.from == move.to or change_to(top, routing.generation, move) == :unchanged { return none }
+  if move.from == move.to or change_to(top, step, move) == :unchanged { return none }
 
   move.old_path()
 }
@@ -247,11 +248,13 @@ pub fn confirm(top: io.Folder, generation: Int, moves: [Move]) -> List<Move> {
     every move in moves { was_carried_over(move) }
   }
 
+  step = store.unconfirmed_step(top, generation)
+    else fail store.StoreError.damaged(top.name_of(store.control_folder))
   var confirmed = List<Move>()
   for at, move in moves {
     invariant every done in moves[..at] { was_carried_over(done) }
 
-    if carry_over(top, generation, move) { confirmed.push(move) }
+    if carry_over(top, step, move) { confirmed.push(move) }
   }
 
   store.mark_confirmed(top, generation)
@@ -259,17 +262,17 @@ pub fn confirm(top: io.Folder, generation: Int, moves: [Move]) -> List<Move> {
 }
 
 // Returns false if the file has been deleted.
-fn carry_over(top: io.Folder, generation: Int, move: Move) -> Bool {
+fn carry_over(top: io.Folder, step: Unconfirmed, move: Move) -> Bool {
   // A new name is set aside just when the old one has been deleted.
   claim before store.set_aside(_, _, _, _) { last change_to(_, _, move) returned :deleted }
-  claim if succeeds and result { last change_to(_, generation, move) returned :unchanged }
+  claim if succeeds and result { last change_to(_, _, move) returned :unchanged }
   claim if succeeds and not result {
     store.set_aside(_, move.to, move.name) returned _ or was_gone(move.new_path())
   }
 
   // Lookups lead to a replacement's old name until it has the new one, so it may change again.
   loop {
-    match change_to(top, generation, move) {
+    match change_to(top, step, move) {
       :unchanged => return true
       :deleted => {
         if file_at(top, move.new_path()) is not none {

@@ -168,9 +168,12 @@ pub fn draft(top: io.Folder, next: Routing) {
   top.save(unconfirmed_path(next.generation), "")
 }
 
-// When the step that led to `generation` began, or none if it has been confirmed.
-pub fn unconfirmed_since(top: io.Folder, generation: Int) -> system.FileTime? {
-  top.stat(unconfirmed_path(generation))?.modified
+pub data Unconfirmed { generation: Int, began: system.FileTime }
+
+// The step that led to `generation`, or none if it has been confirmed.
+pub fn unconfirmed_step(top: io.Folder, generation: Int) -> Unconfirmed? {
+  marker = try top.stat(unconfirmed_path(generation))
+  Unconfirmed { generation, began: marker.modified }
 }
 
 // This has to be durable. If a power cut brought the marker back, every file whose old name had
