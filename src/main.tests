@@ -882,6 +882,8 @@ fn path_of(name: Str) -> Text {
   })
 }
 
+fn is_interrupted() -> Bool { has_record("next") or has_record("previous") }
+
 fn exists_in_top(name: Str) -> Bool {
   main_host().run_function(() => io.Folder.open_to_read("d").exists(name))
 }
@@ -920,9 +922,8 @@ fn Model.play(edit self, event: Event, version: Str) {
       @note(pool[pick], change, version)
     }
     :job_writes(pick) => if not exists_in_top(pool[pick]) {
-      is_interrupted = has_record("next") or has_record("previous")
       change_by_hand(:replace, "d/{pool[pick]}", version)
-      @arrivals.push(Arrival { name: pool[pick], version, may_be_set_aside: is_interrupted })
+      @arrivals.push(Arrival { name: pool[pick], version, may_be_set_aside: is_interrupted() })
     }
     :set_limit(limit) => {
       @limit = limit
@@ -932,7 +933,15 @@ fn Model.play(edit self, event: Event, version: Str) {
       expect run_command("balance d --steps 1 --batch 1").exit_code is 0 | 3
     }
     :killed_balance(operation) => _ = paused_at(operation, "balance d", () => kill())
-    :power_cut => power_loss()
+    :power_cut => {
+      seemed_ended = not is_interrupted()
+      power_loss()
+
+      // A step that was killed before its end was durable turns out to be unfinished after all.
+      if seemed_ended and is_interrupted() {
+        for edit arrival in @arrivals { arrival.may_be_set_aside = true }
+      }
+    }
   }
 }
 
@@ -1006,4 +1015,9 @@ fn busy_story(seed: Int) -> List<Event> {
 test "and so it does after a busy story" with scenarios {
   set_time_limit(300s)
   expect_story_ends_well(busy_story(each(0..500)))
+}
+
+test "a job's file is kept if a power cut brings back a step that seemed to have ended"
+    with scenarios {
+  expect_story_ends_well(busy_story(2066))
 }
