@@ -10,6 +10,7 @@ import sys
 import tempfile
 import threading
 import time
+from pathlib import Path
 from urllib.parse import unquote_to_bytes
 
 PROGRAM = os.path.abspath(os.environ["PROGRAM"])
@@ -68,6 +69,29 @@ def awkward_names(limit):
     run("remove", top, "--", *(names - {b"-n"}))
     run("balance", top)
     assert sorted(os.listdir(top)) == [b"-n", b".prefold"]
+
+
+def lookups_after_a_kill():
+    top, names = b"routed", [b"%05d" % number for number in range(20_000)]
+    make_folder(top, names, 10)
+    run("balance", top)
+
+    def time_to_find():
+        began = time.monotonic()
+        run("find", top, *names)
+        return time.monotonic() - began
+
+    usual = time_to_find()
+
+    # What a step that moves no file leaves if it's killed just after it has changed the record.
+    record = Path("routed/.prefold/routes")
+    heading, generation, rest = record.read_text().split("\n", 2)
+    following = int(generation.split()[1]) + 1
+    record.rename(record.with_name("routes.previous"))
+    record.write_text(f"{heading}\ngeneration {following}\n{rest}")
+    record.with_name(f"unconfirmed-{following}").touch()
+    after_kill = time_to_find()
+    assert after_kill < 10 * usual + 3, (usual, after_kill)
 
 
 # Holds a process still, so that a path that's looked up stays the file's own.
@@ -142,6 +166,7 @@ with tempfile.TemporaryDirectory(dir=".") as scratch:
     try:
         for limit in (3, 100):
             awkward_names(limit)
+        lookups_after_a_kill()
         killed_repeatedly(int(sys.argv[1]) if sys.argv[1:] else 60_000)
     finally:
         os.chdir(start)
