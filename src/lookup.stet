@@ -36,29 +36,35 @@ pub fn with_stable_routing<T: Owned, E>(
 // A claim can name the calls of this function, but not those of a closure.
 fn look_under<T: Owned, E>(routing: Routing, look: fn(Routing) -> T fails E) -> T { look(routing) }
 
-// Returns the file's path below `top`. `routing` may be out of date, and is brought up to date.
-pub fn find(top: io.Folder, edit routing: Routing, name: [u8]) -> Text? {
-  look_up(top, edit routing, name, path => {
+// What lookups have read so far, since a record is too large to read for each name. It may be out
+// of date, and each lookup brings it up to date.
+pub type View { routing: Routing, previous: Routing? = none }
+
+pub fn View.new(top: io.Folder) -> View { View { routing: store.read_routing(top) } }
+
+// Returns the file's path below `top`.
+pub fn find(top: io.Folder, edit view: View, name: [u8]) -> Text? {
+  look_up(top, edit view, name, path => {
     if top.stat(path)?.kind == :file { some(Text(path)) } else { none }
   })
 }
 
 // Like `find`, but a later step can't take the answer away.
-pub fn open(top: io.Folder, edit routing: Routing, name: [u8]) -> io.File? {
-  look_up(top, edit routing, name, path => open_file(top, path))
+pub fn open(top: io.Folder, edit view: View, name: [u8]) -> io.File? {
+  look_up(top, edit view, name, path => open_file(top, path))
 }
 
 fn look_up<T: Owned>(
   top: io.Folder,
-  edit routing: Routing,
+  edit view: View,
   name: [u8],
   look_at: fn(Str) -> T? fails io.Error,
 ) -> T? {
-  with_stable_routing(top, edit routing, current => {
+  with_stable_routing(top, edit view.routing, current => {
     // If the file was deleted or replaced as it moved, its home still has the version before that.
-    if moves.changed_old_path(top, current, name) is some(old_path) {
+    if moves.changed_old_path(top, current, edit view.previous, name) is some(old_path) {
       seen = look_at(old_path)
-      if moves.changed_old_path(top, current, name) is not none { return seen }
+      if moves.changed_old_path(top, current, edit view.previous, name) is not none { return seen }
     }
 
     look_at(path_in(current.home_of(name), name))

@@ -24,12 +24,12 @@ test "more lookups read only the record's head again, wherever balancing has sto
   if Fs.failing_changes != [] { return }
   expect changes < 200
 
-  var routing = store.read_routing(top)
-  for name in names { expect find(top, edit routing, name) is not none }
+  var view = View(top)
+  for name in names { expect find(top, edit view, name) is not none }
   before = bytes_read()
   for name in names {
-    expect find(top, edit routing, name) is not none
-    expect open(top, edit routing, name) is not none
+    expect find(top, edit view, name) is not none
+    expect open(top, edit view, name) is not none
   }
 
   expect 0 < bytes_read() - before <= 2 * names.size * record.head_size

@@ -94,9 +94,9 @@ fn run_steps(dir: Path, options: Balance) -> u8 {
 
 fn find(dir: Path, names: [FileName]) -> u8 {
   top = io.Folder.open_to_read(dir)
-  var routing = store.read_routing(top), code: u8 = 0
+  var view = lookup.View(top), code: u8 = 0
   for name in names {
-    match lookup.find(top, edit routing, system.raw_name_bytes(name)) {
+    match lookup.find(top, edit view, system.raw_name_bytes(name)) {
       some(path) => io.write_stdout(system.raw_name_bytes("{top.name_of(path)}\n"))
       none => code = report_missing(name)
     }
@@ -107,9 +107,9 @@ fn find(dir: Path, names: [FileName]) -> u8 {
 
 fn cat(dir: Path, names: [FileName]) -> u8 {
   top = io.Folder.open_to_read(dir)
-  var routing = store.read_routing(top), code: u8 = 0
+  var view = lookup.View(top), code: u8 = 0
   for name in names {
-    match lookup.open(top, edit routing, system.raw_name_bytes(name)) {
+    match lookup.open(top, edit view, system.raw_name_bytes(name)) {
       some(file) => file.read_with(chunk => io.write_stdout(chunk))
       none => code = report_missing(name)
     }

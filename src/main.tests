@@ -877,8 +877,8 @@ fn beside_killed_balance(moment: Moment, operations_later: Int, meanwhile: concu
 fn path_of(name: Str) -> Text {
   main_host().run_function(() => {
     top = io.Folder.open_to_read("d")
-    var routing = store.read_routing(top)
-    "d/{lookup.find(top, edit routing, name) else panic("{name} is missing")}"
+    var view = lookup.View(top)
+    "d/{lookup.find(top, edit view, name) else panic("{name} is missing")}"
   })
 }
 

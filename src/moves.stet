@@ -226,10 +226,17 @@ fn change_to(top: io.Folder, step: Unconfirmed, move: Move) -> Change {
 }
 
 // Returns the old path of a file that was deleted or replaced there, if its step has yet to notice.
-pub fn changed_old_path(top: io.Folder, routing: Routing, name: [u8]) -> Text? {
+// `previous` keeps the routing before that step, from one call to the next.
+pub fn changed_old_path(
+  top: io.Folder,
+  routing: Routing,
+  edit previous: Routing?,
+  name: [u8],
+) -> Text? {
   step = try store.unconfirmed_step(top, routing.generation)
-  previous = try store.read_previous(top)
-  move = Move { name, from: previous.home_of(name), to: routing.home_of(name) }
+  if previous?.generation != routing.generation - 1 { previous = store.read_previous(top) }
+
+  move = Move { name, from: (try previous).home_of(name), to: routing.home_of(name) }
   if move.from == move.to or change_to(top, step, move) == :unchanged { return none }
 
   move.old_path()
