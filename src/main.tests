@@ -676,6 +676,41 @@ test "a file that's replaced at its new name stays replaced, even by an older on
   })
 }
 
+fn set_modified(path: Str, seconds: Int) {
+  main_host().run_function(() => {
+    here = io.Folder.open_to_edit(".")
+    file_details.set_metadata(here, path, modified: system.FileTime.from_seconds(seconds))
+    here.sync(path)
+  })
+}
+
+const year_2100 = 4_102_444_800
+
+test "a file that's dated in the future doesn't come back over its successor" with scenarios {
+  with_five(() => {
+    set_modified("d/a1", year_2100)
+    _ = balance_up_to_commit()
+    while has_record("next") { sim.sleep(100us) }
+    kill()
+
+    change_by_hand(:delete_and_write_again, path_of("a1"), "second")
+    expect_a1_changed(:delete_and_write_again)
+    expect_finished_after(:delete_and_write_again, five, 4)
+  })
+}
+
+test "a version that was written before the step can replace a file as it moves" with scenarios {
+  with_five(() => {
+    wait(1s)
+    write_file("new/a1", "second")
+    wait(1s)
+    balancer = balance_up_to_commit()
+    main_host().run_function(() => io.rename("new/a1", "d/a1", durable: false))
+    expect balancer.wait_for_exit(1m) == 0
+    expect_a1_changed(:replace)
+  })
+}
+
 test "add and remove see such a change before balancing is resumed" with scenarios {
   (work, change) = (each(Work.all), each(Change.all))
   with_work(work, names => {
