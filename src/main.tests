@@ -554,11 +554,30 @@ test "a file that's deleted by hand at any point of balancing stays deleted" wit
 // What a user may do at the path that a lookup gave.
 type Change = delete | replace | delete_and_write_again
 
+// A file's modification time, which says nothing of when it was put in its place.
+type Date = now | long_ago | far_ahead
+
+table time_of(date: Date) -> system.FileTime? {
+  :now       => none
+  :long_ago  => system.FileTime.from_seconds(1_000_000_000)
+  :far_ahead => system.FileTime.from_seconds(4_000_000_000)
+}
+
+fn set_date(path: Str, date: Date) {
+  main_host().run_function(() => {
+    file_details.set_metadata(io.Folder.open_to_edit("."), path, modified: time_of(date))
+  })
+}
+
 // Makes a change at once, and then makes it durable.
-fn change_by_hand(change: Change, path: Str, version: Str) {
+fn change_by_hand(change: Change, path: Str, version: Str, date: Date = :now) {
   write_file("new/draft", version)
   main_host().run_function(() => {
     here = io.Folder.open_to_edit(".")
+    if time_of(date) is some(modified) {
+      file_details.set_metadata(here, "new/draft", modified: modified)
+    }
+
     if change != :replace { here.remove(path, durable: false) }
     if change != :delete { here.rename("new/draft", path, durable: false) }
     here.sync_all([path.cut_last('/').0, "new"])
@@ -579,6 +598,9 @@ fn balance_up_to_commit() -> HostProcess {
 
 // More than any step in these tests makes once it's about to change the record.
 const most_operations_to_end = 200
+
+// More than balancing makes until the end of its first step.
+const most_operations_to_step = 300
 
 // Changes a1 just before a step changes the record, and kills that step `n` file operations later.
 fn change_a1_and_kill(change: Change, n: Int = 1) {
@@ -676,19 +698,9 @@ test "a file that's replaced at its new name stays replaced, even by an older on
   })
 }
 
-fn set_modified(path: Str, seconds: Int) {
-  main_host().run_function(() => {
-    here = io.Folder.open_to_edit(".")
-    file_details.set_metadata(here, path, modified: system.FileTime.from_seconds(seconds))
-    here.sync(path)
-  })
-}
-
-const year_2100 = 4_102_444_800
-
 test "a file that's dated in the future doesn't come back over its successor" with scenarios {
   with_five(() => {
-    set_modified("d/a1", year_2100)
+    set_date("d/a1", :far_ahead)
     _ = balance_up_to_commit()
     while has_record("next") { sim.sleep(100us) }
     kill()
@@ -708,6 +720,27 @@ test "a version that was written before the step can replace a file as it moves"
     main_host().run_function(() => io.rename("new/a1", "d/a1", durable: false))
     expect balancer.wait_for_exit(1m) == 0
     expect_a1_changed(:replace)
+  })
+}
+
+test "a file that's replaced at any point stays replaced, whatever the dates" with scenarios {
+  set_time_limit(300s)
+  (work, operation) = (each(Work.split, Work.rejoin), each(1..=most_operations_to_step))
+  (first, second) =
+    each((Date.far_ahead, Date.now), (Date.now, Date.long_ago), (Date.far_ahead, Date.far_ahead))
+  with_work(work, names => {
+    old_path = path_of("a1")
+    set_date(old_path, first)
+    beside_killed_balance(:at_operation(operation), each(1, 20), () => {
+      if operation == most_operations_to_step {
+        expect path_of("a1") != old_path and not is_interrupted()
+      }
+
+      change_by_hand(:delete_and_write_again, path_of("a1"), "second", second)
+    })
+
+    expect_a1_changed(:delete_and_write_again)
+    expect_finished_after(:delete_and_write_again, names, work.limit())
   })
 }
 
@@ -932,7 +965,7 @@ fn Model.note(edit self, name: Str, change: Change, version: Str) {
   if change == :delete { _ = @files.swap_remove(name) } else { @files[name] = version }
 }
 
-fn Model.play(edit self, event: Event, version: Str) {
+fn Model.play(edit self, event: Event, version: Str, date: Date) {
   match event {
     :add(pick) => {
       name = pool[pick]
@@ -945,19 +978,19 @@ fn Model.play(edit self, event: Event, version: Str) {
       expect run_command("remove d {pool[pick]}").exit_code == expected
     }
     :change(pick, change) => if @files.has(pool[pick]) {
-      change_by_hand(change, path_of(pool[pick]), version)
+      change_by_hand(change, path_of(pool[pick]), version, date)
       @note(pool[pick], change, version)
     }
     :change_and_kill(pick, change, moment, later) => if @files.has(pool[pick]) {
       beside_killed_balance(
         moment,
         later,
-        () => change_by_hand(change, path_of(pool[pick]), version),
+        () => change_by_hand(change, path_of(pool[pick]), version, date),
       )
       @note(pool[pick], change, version)
     }
     :job_writes(pick) => if not exists_in_top(pool[pick]) {
-      change_by_hand(:replace, "d/{pool[pick]}", version)
+      change_by_hand(:replace, "d/{pool[pick]}", version, date)
       @arrivals.push(Arrival { name: pool[pick], version, may_be_set_aside: is_interrupted() })
     }
     :set_limit(limit) => {
@@ -1003,9 +1036,10 @@ fn Model.expect_match(edit self, was_killed: Bool = false) {
 fn expect_story_ends_well(story: [Event]) {
   with_files(pool[..9], () => {
     var model = Model { files: Map.of(pool[..9], name => (name, Text(name))) }
+    for at, name in pool[..9] { set_date("d/{name}", Date.all[at % 3]) }
     _ = succeed("init d --limit 4")
     for at, event in story {
-      model.play(event, "v{at};")
+      model.play(event, "v{at};", Date.all[at % 3])
       model.expect_match(was_killed: event is :killed_balance(_) | :change_and_kill(_, _, _, _))
     }
 
