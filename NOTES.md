@@ -4,12 +4,12 @@
 - **What is a result?** The spec only says "files". Every regular file in the folder is one, even a hidden one. Symbolic links, pipes and the owner's own subfolders can't be moved safely by hard links, so they stay in the top folder, count against its limit, and aren't looked up.
 - **How do results arrive and leave?** Both through the tool and by hand: a job may keep writing into the top folder, and a user may `rm` the path that a lookup gave. In one case the links can't tell those apart: an interrupted step was moving a name, and only one of its two places has the file. That file is set aside, where no lookup finds it, so that it neither comes back nor is lost. Would the owner rather have it deleted?
 - **Should an old name still count once the record has changed?** A step sees what was done at a file's old name up to that moment, even if it's killed. But a path that was looked up before then and is used later may be just a leftover link. Removing it then doesn't reliably delete the result, and a file that's renamed over it in the instant before the step unlinks it is lost before it ever counts. Closing that would take a rename for every file, on top of its link and unlink. Is that worth the time?
-- **Is a file's age good enough to tell which name was replaced?** Until a step is confirmed, two different files at the old and the new name look the same whichever one a user put there. The one at the old name wins if it was modified since the step began, and later than the other. So if an *older* file is put at the old name just then, as by `mv` or `cp -p`, the step keeps the version that it linked, even if that was deleted first. The loser is always set aside.
+- **May a step keep a list of its links?** The spec has an interrupted split inferred from the record and the links. It still is, but those can't tell which of a file's two names a user has put another file at, and a wrong guess brings a deleted file back. So until a step is confirmed, its marker lists the inodes that it linked. It's used for nothing else.
 
 ## Rules that must always hold
 1. If my file exists, the lookup finds it: before, during and after a split or a rejoin, and after a crash at any point. A file counts if it was there at the first `init`, once `add` has accepted it, or once a step has taken it in from the top folder and ended.
 2. When balancing says that it has finished, no folder has more entries than the limit, however alike the names are.
-3. A file that I deleted never comes back, even if a split was running or interrupted at the time, or is killed afterward. I delete a file with `remove`, or at the path that a lookup leads to at that moment. The last open question has the one exception, which takes putting an older file in its place.
+3. A file that I deleted never comes back, even if a split was running or interrupted at the time, or is killed afterward. I delete a file with `remove`, or at the path that a lookup leads to at that moment.
 4. Balancing never destroys or overwrites a result.
 5. A result that was accepted stays, even if it arrived in the middle of balancing or the power fails afterward.
 6. Running it again always finishes the job, and then changes nothing more.
@@ -23,6 +23,7 @@
 - Anything but a result or a prefix folder inside a prefix folder stops `measure` and `balance`, until it's moved out.
 - `add` takes only regular files, and never replaces a result. A file that's already at home is accepted as it is. From another disk, it copies the file and then removes the original.
 - A file that's written into the top folder under the name of a result in a subfolder is set aside, and the result stays. But if it replaces a link that an unfinished step has there, it may become the result, and the version before it is set aside.
+- If a folder is copied while a step is unconfirmed, so that a file's two names get different inodes, the one at the new name stays and the other is set aside.
 - New folders and records get the top folder's mode, and its owner and group as far as the user may give them.
 - If a step was killed before it was confirmed, the next `add` or `remove` confirms it first, which takes a listing of the whole tree.
 - Before each step, balancing holds back for up to 5 s for any `add`, `remove` or `init` that's waiting.

@@ -36,7 +36,7 @@ It needs no lock. `lookup` in test/real_disk.py is the rule in a few lines of Py
 `find` and `cat` do one thing more. If a file is deleted or replaced just before the record changes, its new link has the old version until the step is confirmed, as below. They see that from the old name, while the rule alone leads to that link in the meantime.
 
 ## How a step works
-A step lists the tree and writes the next record as `routes.next`. It links the files into their new places, and renames that record over `routes`. It then *confirms* the step: it looks at each old name again, does to the new name what a user has done there, and removes an empty marker, `unconfirmed-GENERATION`. It removes the old names last. Until they're gone, the old record is kept as `routes.previous`. There's no journal: the next run sees from these files how far the step got, and from the links which names are left over.
+A step lists the tree and writes the next record as `routes.next`. It links the files into their new places, and renames that record over `routes`. It then *confirms* the step: it looks at each old name again, does to the new name what a user has done there, and removes a marker, `unconfirmed-GENERATION`. It removes the old names last. Until they're gone, the old record is kept as `routes.previous`. There's no journal: the next run sees from these files how far the step got, and from the links which names are left over. The marker lists the inode of each link, which is read only if a file's two names have different files, to tell which of them a user put there.
 
 A file counts, so that every lookup finds it, if it was there at the first `init`, once `add` has accepted it, or once a step has taken it in from the top folder and ended. Jobs can keep writing into the top folder, and the next step that begins takes their files in. Until then a lookup may miss them, and a file may be moved while it's being written. One is set aside if its name is taken, or may be if it came during a step that was interrupted. So `add` is safer.
 

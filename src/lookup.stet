@@ -38,7 +38,7 @@ fn look_under<T: Owned, E>(routing: Routing, look: fn(Routing) -> T fails E) -> 
 
 // What lookups have read so far, since a record is too large to read for each name. It may be out
 // of date, and each lookup brings it up to date.
-pub type View { routing: Routing, previous: Routing? = none }
+pub type View { routing: Routing, step: moves.Unconfirmed? = none }
 
 pub fn View.new(top: io.Folder) -> View { View { routing: store.read_routing(top) } }
 
@@ -62,9 +62,9 @@ fn look_up<T: Owned>(
 ) -> T? {
   with_stable_routing(top, edit view.routing, current => {
     // If the file was deleted or replaced as it moved, its home still has the version before that.
-    if moves.changed_old_path(top, current, edit view.previous, name) is some(old_path) {
+    if moves.changed_old_path(top, current, edit view.step, name) is some(old_path) {
       seen = look_at(old_path)
-      if moves.changed_old_path(top, current, edit view.previous, name) is not none { return seen }
+      if moves.changed_old_path(top, current, edit view.step, name) is not none { return seen }
     }
 
     look_at(path_in(current.home_of(name), name))

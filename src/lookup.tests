@@ -25,6 +25,10 @@ test "more lookups read only the record's head again, wherever balancing has sto
   expect changes < 200
 
   var view = View(top)
+
+  // Telling which of a file's two names was replaced takes the step's marker.
+  top.save(find(top, edit view, names[15]) else panic("it's missing"), "second")
+
   for name in names { expect find(top, edit view, name) is not none }
   before = bytes_read()
   for name in names {

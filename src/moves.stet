@@ -3,7 +3,7 @@ import file_details
 import io
 import ./prefix { Name }
 import ./routing { Routing, lines_of, path_in }
-import ./store { Unconfirmed }
+import ./store { Link, Marker }
 
 pub type Move { name: [u8], from: Str, to: Str }
 
@@ -43,7 +43,8 @@ pub fn apply(top: io.Folder, current: Routing, next: Routing, names: [Name]) -> 
 
   // Links come first, then the record, and old names go last. A failure stops all that follows it.
   claim before link_new_names(_, _, _) { store.draft returned _ }
-  claim before store.commit(_) { link_new_names returned _ }
+  claim before store.mark_unconfirmed(_, _, _) { link_new_names returned _ }
+  claim before store.commit(_) { store.mark_unconfirmed(_, next.generation) returned _ }
   claim before confirm(_, _, _) { store.commit returned _ }
   claim before change_to(_, _, _) { store.commit returned _ }
   claim before remove_old_names(_, _, _, _) { confirm returned _ }
@@ -51,6 +52,7 @@ pub fn apply(top: io.Folder, current: Routing, next: Routing, names: [Name]) -> 
   claim never uses files except [
     store.draft,
     link_new_names,
+    store.mark_unconfirmed,
     store.commit,
     confirm,
     remove_old_names,
@@ -59,7 +61,8 @@ pub fn apply(top: io.Folder, current: Routing, next: Routing, names: [Name]) -> 
 
   moves = moves_between(current, next, names)
   store.draft(top, next)
-  linked = link_new_names(top, next, moves)
+  (linked, links) = link_new_names(top, next, moves)
+  store.mark_unconfirmed(top, next.generation, links)
   store.commit(top)
   confirmed = confirm(top, next.generation, linked)
   remove_old_names(top, confirmed, current.folders(), next)
@@ -98,14 +101,14 @@ pub fn moves_between(current: Routing, next: Routing, names: [Name]) -> List<Mov
   moves
 }
 
-// Returns the moves whose files still exist, once their new names are durable.
-fn link_new_names(top: io.Folder, next: Routing, moves: [Move]) -> List<Move> {
+// Returns the moves whose files still exist, and their new links, once those are durable.
+fn link_new_names(top: io.Folder, next: Routing, moves: [Move]) -> (List<Move>, List<Link>) {
   claim if succeeds {
     every move in moves { is_linked_or_gone(move) }
   }
 
   claim if succeeds {
-    every move in moves { result.has(move) or was_gone(move.old_path()) }
+    every move in moves { result.0.has(move) or was_gone(move.old_path()) }
   }
 
   claim if succeeds {
@@ -135,17 +138,22 @@ fn link_new_names(top: io.Folder, next: Routing, moves: [Move]) -> List<Move> {
   }
 
   // Linking can take minutes, in which a user may delete or replace a file by hand.
-  var checked = List<Move>()
+  var checked = List<Move>(), links = List<Link>()
   for at, move in linked {
     invariant every done in linked[..at] { checked.has(done) or was_gone(done.old_path()) }
 
-    if are_twins(top, move.old_path(), move.new_path()) or link_again(top, move) {
-      checked.push(move)
+    var at_new = file_at(top, move.new_path())
+    if at_new is none or at_new?.inode != file_at(top, move.old_path())?.inode {
+      if not link_again(top, move) { continue }
+      at_new = file_at(top, move.new_path())
     }
+
+    checked.push(move)
+    if at_new is some(file) { links.push(Link { name: move.name, inode: file.inode }) }
   }
 
   store.sync_folders(top, next.folders())
-  checked
+  (checked, links)
 }
 
 // Returns false if the file has been deleted.
@@ -198,46 +206,59 @@ fn link_again(top: io.Folder, move: Move) -> Bool {
 // What a user has done at a file's old name, which lookups led to until the record changed.
 type Change = unchanged | deleted | replaced
 
-fn change_to(top: io.Folder, step: Unconfirmed, move: Move) -> Change {
+fn change_to(top: io.Folder, edit marker: Marker, move: Move) -> Change {
   // A file counts as deleted only if its old name was missing, and the step was still unconfirmed
   // after that, so that it can't have removed the name itself.
   claim if succeeds and result == :deleted {
     was_gone(move.old_path()) and after file_at(_, _) returned _ {
-      any store.unconfirmed_step(_, asked) returned some(_) { asked == step.generation }
+      store.is_unconfirmed(_, old marker.generation) returned true
     }
   }
 
   // And then it always does.
   claim if succeeds and result != :deleted and move.old_path() != move.new_path() {
-    not was_gone(move.old_path()) or store.unconfirmed_step(_, step.generation) returned none
+    not was_gone(move.old_path()) or store.is_unconfirmed(_, old marker.generation) returned false
   }
 
-  // The links can't tell which of two different files is the one that moved, but their ages can.
-  at_old = file_at(top, move.old_path())
-  if at_old is some(file) and file.modified < step.began { return :unchanged }
+  // What's at the new name gives way only if the marker lists it.
+  claim if succeeds and result == :replaced {
+    last Marker.has(_, _, asked) returned true and asked.name == move.name
+  }
 
-  at_new = file_at(top, move.new_path())
-  if store.unconfirmed_step(top, step.generation) is none { return :unchanged }
+  old_file = file_at(top, move.old_path()) else {
+    return if store.is_unconfirmed(top, marker.generation) { :deleted } else { :unchanged }
+  }
 
-  old_file = at_old else return :deleted
-  new_file = at_new else return :unchanged
-  is_rewritten = not old_file.is_same_file(new_file) and old_file.modified > new_file.modified
-  if is_rewritten { :replaced } else { :unchanged }
+  new_file = file_at(top, move.new_path()) else return :unchanged
+  if old_file.is_same_file(new_file) { return :unchanged }
+
+  // Of two different files, the one that the step didn't put there is the user's.
+  is_own_link = marker.has(top, Link { name: move.name, inode: new_file.inode })
+  if is_own_link { :replaced } else { :unchanged }
 }
 
+// What lookups have read about a step that's unconfirmed.
+pub type Unconfirmed { previous: Routing, marker: Marker }
+
 // Returns the old path of a file that was deleted or replaced there, if its step has yet to notice.
-// `previous` keeps the routing before that step, from one call to the next.
+// `known` keeps what it has read from one call to the next.
 pub fn changed_old_path(
   top: io.Folder,
   routing: Routing,
-  edit previous: Routing?,
+  edit known: Unconfirmed?,
   name: [u8],
 ) -> Text? {
-  step = try store.unconfirmed_step(top, routing.generation)
-  if previous?.generation != routing.generation - 1 { previous = store.read_previous(top) }
+  if not store.is_unconfirmed(top, routing.generation) { return none }
+  if known?.marker.generation != routing.generation {
+    known = Unconfirmed {
+      previous: try store.read_previous(top),
+      marker: Marker(routing.generation),
+    }
+  }
 
-  move = Move { name, from: (try previous).home_of(name), to: routing.home_of(name) }
-  if move.from == move.to or change_to(top, step, move) == :unchanged { return none }
+  edit step = known else panic("it has just been read")
+  move = Move { name, from: step.previous.home_of(name), to: routing.home_of(name) }
+  if move.from == move.to or change_to(top, edit step.marker, move) == :unchanged { return none }
 
   move.old_path()
 }
@@ -255,13 +276,15 @@ pub fn confirm(top: io.Folder, generation: Int, moves: [Move]) -> List<Move> {
     every move in moves { was_carried_over(move) }
   }
 
-  step = store.unconfirmed_step(top, generation)
-    else fail store.StoreError.damaged(top.name_of(store.control_folder))
-  var confirmed = List<Move>()
+  if not store.is_unconfirmed(top, generation) {
+    fail store.StoreError.damaged(top.name_of(store.control_folder))
+  }
+
+  var marker = Marker(generation), confirmed = List<Move>()
   for at, move in moves {
     invariant every done in moves[..at] { was_carried_over(done) }
 
-    if carry_over(top, step, move) { confirmed.push(move) }
+    if carry_over(top, edit marker, move) { confirmed.push(move) }
   }
 
   store.mark_confirmed(top, generation)
@@ -269,7 +292,7 @@ pub fn confirm(top: io.Folder, generation: Int, moves: [Move]) -> List<Move> {
 }
 
 // Returns false if the file has been deleted.
-fn carry_over(top: io.Folder, step: Unconfirmed, move: Move) -> Bool {
+fn carry_over(top: io.Folder, edit marker: Marker, move: Move) -> Bool {
   // A new name is set aside just when the old one has been deleted.
   claim before store.set_aside(_, _, _, _) { last change_to(_, _, move) returned :deleted }
   claim if succeeds and result { last change_to(_, _, move) returned :unchanged }
@@ -277,9 +300,12 @@ fn carry_over(top: io.Folder, step: Unconfirmed, move: Move) -> Bool {
     store.set_aside(_, move.to, move.name) returned _ or was_gone(move.new_path())
   }
 
+  // And it gets another file only when the old one has been replaced.
+  claim before store.supersede(_, _, _, _, _) { last change_to(_, _, move) returned :replaced }
+
   // Lookups lead to a replacement's old name until it has the new one, so it may change again.
   loop {
-    match change_to(top, step, move) {
+    match change_to(top, edit marker, move) {
       :unchanged => return true
       :deleted => {
         if file_at(top, move.new_path()) is not none {
@@ -289,7 +315,7 @@ fn carry_over(top: io.Folder, step: Unconfirmed, move: Move) -> Bool {
         return false
       }
       :replaced => {
-        store.supersede(top, move.to, move.name, move.old_path()) catch e {
+        store.supersede(top, edit marker, move.to, move.name, move.old_path()) catch e {
           if e.reason != :missing or top.exists(move.old_path()) { fail e }
         }
       }

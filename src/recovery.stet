@@ -63,7 +63,7 @@ pub fn Tally.summary(self) -> Text {
 // home can be trusted.
 pub fn confirm_interrupted(top: io.Folder, turn: Turn) {
   some(:unlinking(previous)) = turn.unfinished else return
-  if store.unconfirmed_step(top, turn.routing.generation) is none { return }
+  if not store.is_unconfirmed(top, turn.routing.generation) { return }
 
   found = durable_survey(top, turn.routing)
   _ = moves.confirm(

@@ -15,9 +15,8 @@ const queue_path = ".prefold/queue"
 pub const incoming_path = ".prefold/incoming"
 const aside_path = ".prefold/set-aside"
 
-// This file exists from the start of the step that leads to `generation`, until that step has
-// changed the record and then looked at each old name again. Until then, the step has removed none
-// of them.
+// This file exists from just before the record changes to `generation`, until the step has looked
+// at each old name again. Until then, it has removed none of them.
 fn unconfirmed_path(generation: Int) -> Text { "{control_folder}/unconfirmed-{generation}" }
 
 pub type StoreError = not_set_up | damaged(path: Text) | reserved_name(path: Text)
@@ -159,21 +158,62 @@ fn open_lock(top: io.Folder, path: Str) -> io.File {
 // Writes the record that `commit` will put in place. Lookups don't read it yet.
 pub fn draft(top: io.Folder, next: Routing) {
   claim before io.Folder.save(_, path) { path != record_path }
-  claim if succeeds {
-    io.Folder.save(_, unconfirmed_path(next.generation), durable: true) returned _
-  }
 
   top.save(next_path, record.encode(next))
   share_like_top(top, next_path, :file)
-  top.save(unconfirmed_path(next.generation), "")
 }
 
-pub data Unconfirmed { generation: Int, began: system.FileTime }
+// A file that a step has put at a result's new name. Its device isn't kept, since a restart may
+// number that differently.
+pub data Link { name: [u8], inode: Int }
 
-// The step that led to `generation`, or none if it has been confirmed.
-pub fn unconfirmed_step(top: io.Folder, generation: Int) -> Unconfirmed? {
-  marker = try top.stat(unconfirmed_path(generation))
-  Unconfirmed { generation, began: marker.modified }
+fn Link.line(self) -> Text { "{@inode} {prefix.escape(@name)}" }
+
+// The marker lists the step's links. If a result's two names come to have different files, nothing
+// else says which one a user put there: a file can have any date.
+pub fn mark_unconfirmed(top: io.Folder, generation: Int, links: [Link]) {
+  claim if succeeds {
+    io.Folder.save(_, unconfirmed_path(generation), durable: true) returned _
+  }
+
+  var text = ""
+  for link in links { text.add("{link.line()}\n") }
+
+  top.save(unconfirmed_path(generation), text)
+  share_like_top(top, unconfirmed_path(generation), :file)
+}
+
+pub fn is_unconfirmed(top: io.Folder, generation: Int) -> Bool {
+  top.exists(unconfirmed_path(generation))
+}
+
+// The list in a step's marker. It's long and seldom needed, so it's read only when it's asked
+// about, and again only if it has changed.
+pub type Marker { pub readonly generation: Int, seen: io.Stat? = none, lines: Set<Text> = Set() }
+
+pub fn Marker.new(generation: Int) -> Marker { Marker { generation } }
+
+// Whether the step made this link, and is still unconfirmed.
+pub fn Marker.has(edit self, top: io.Folder, link: Link) -> Bool {
+  path = unconfirmed_path(@generation)
+  stat = top.stat(path) else return false
+  if stat != @seen {
+    bytes = top.read(path) catch io.Error { reason: :missing, .. } { return false }
+    @lines = Set.of(bytes.split('\n').map(line => line.utf8_lossy()))
+    @seen = stat
+  }
+
+  @lines.has(link.line())
+}
+
+// Lists one more link. `has` must have read the others, since this doesn't.
+fn Marker.add(edit self, top: io.Folder, link: Link) {
+  require @seen is not none
+
+  path = unconfirmed_path(@generation)
+  top.append_lines(path, "{link.line()}\n")
+  @lines.add(link.line())
+  @seen = top.stat(path)
 }
 
 // This has to be durable. If a power cut brought the marker back, every file whose old name had
@@ -220,7 +260,7 @@ pub fn set_aside(top: io.Folder, folder: Str, name: [u8], reason: LogLine) {
 }
 
 // Like `set_aside`, but gives the name to the file at `successor` in the same moment.
-pub fn supersede(top: io.Folder, folder: Str, name: [u8], successor: Str) {
+pub fn supersede(top: io.Folder, edit marker: Marker, folder: Str, name: [u8], successor: Str) {
   shelf = shelf_for(top, name)
   (from, to) = (path_in(folder, name), path_in(shelf, name))
   file_details.make_hard_link_in(top, from, to)
@@ -229,6 +269,10 @@ pub fn supersede(top: io.Folder, folder: Str, name: [u8], successor: Str) {
 
   top.remove(incoming_path, durable: false)
   file_details.make_hard_link_in(top, successor, incoming_path)
+
+  // The successor can be replaced in turn, so the marker has to list it before it has the name.
+  linked = top.stat(incoming_path) else fail top.error(incoming_path, :missing)
+  marker.add(top, Link { name, inode: linked.inode })
   top.rename(incoming_path, from)
 }
 
