@@ -320,6 +320,15 @@ test "add refuses a name that's taken, and goes on with the rest" with scenarios
   })
 }
 
+test "add refuses the routing record" with scenarios {
+  with_five(() => {
+    _ = succeed("balance d")
+    expect run_command("add d d/.prefold/routes")
+      == trouble("\"d/.prefold/routes\" is one of prefold's own files")
+    expect_found(five)
+  })
+}
+
 test "remove deletes results, and says which weren't there" with scenarios {
   with_five(() => {
     _ = succeed("balance d")
