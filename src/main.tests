@@ -821,6 +821,23 @@ test "a job's file with the name of a result is never lost, at any point of a re
   })
 }
 
+test "add takes none of prefold's own files by any path, but takes what's set aside"
+    with scenarios {
+  with_five(() => {
+    change_a1_and_kill(:delete)
+    main_host().run_function(() => file_details.make_symlink("d/.prefold", "shortcut"))
+    write_file("d/.prefold/incoming", "part of a copy")
+    folder = each("d/.prefold", "shortcut", "d/@a@/../.prefold", "d/.prefold/set-aside/..")
+    for name in main_host().run_function(() => io.list_names("d/.prefold")) {
+      expect run_command("add d {folder}/{name}").exit_code == 2
+    }
+
+    expect_found(without_a1(five))
+    _ = succeed("add d {folder}/set-aside/1/a1")
+    expect_finished_with(five, 4)
+  })
+}
+
 test "a subfolder that takes a result's name at any point of balancing stays put" with scenarios {
   set_time_limit(300s)
   (work, is_deleted) = each((Work.rejoin, false), (Work.rejoin, true), (Work.split, true))
