@@ -126,6 +126,7 @@ fn add(dir: Path, files: [cli.File]) -> u8 {
     (whole, after_slash) = file.text().cut_last('/')
     name = system.raw_name_bytes(after_slash else whole)
     if store.is_reserved(name) { fail store.StoreError.reserved_name(file.text()) }
+    if store.is_own_file(dir, file.path()) { fail store.StoreError.own_file(file.text()) }
     if not results.add(dir, top, turn, file.path(), name) {
       code = io.report(exit_refused, "prefold: {file.text()}: that name is taken")
     }

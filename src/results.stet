@@ -24,7 +24,7 @@ pub fn add(dir: Path, top: io.Folder, turn: Turn, source: Path, name: [u8]) -> B
   if top.stat(path_in("", name)) is some(other) and other.kind != :file { return false }
 
   home = turn.routing.home_of(name)
-  target = dir.inside(path_in(home, name)) else panic("a file's name is a valid path")
+  target = store.path_below(dir, path_in(home, name))
   if top.stat(path_in(home, name)) is some(present) {
     if not present.is_same_file(stat) { return false }
 
@@ -45,7 +45,7 @@ pub fn add(dir: Path, top: io.Folder, turn: Turn, source: Path, name: [u8]) -> B
 // The copy is made among the tool's own files, so a crash can't leave part of one among the
 // results.
 fn copy_in(dir: Path, source: Path, target: Path) {
-  staged = dir.inside(store.incoming_path) else panic("the path is a constant")
+  staged = store.path_below(dir, store.incoming_path)
   io.remove(staged, durable: false)
   file_details.copy_new(source, staged)
   io.rename_new(staged, target)

@@ -19,7 +19,11 @@ const aside_path = ".prefold/set-aside"
 // at each old name again. Until then, it has removed none of them.
 fn unconfirmed_path(generation: Int) -> Text { "{control_folder}/unconfirmed-{generation}" }
 
-pub type StoreError = not_set_up | damaged(path: Text) | reserved_name(path: Text)
+pub type StoreError =
+  | not_set_up
+  | damaged(path: Text)
+  | reserved_name(path: Text)
+  | own_file(path: Text)
 
 pub StoreError is Shown {
   fn text(self) -> LogLine {
@@ -27,12 +31,23 @@ pub StoreError is Shown {
       :not_set_up => "the folder has no routing record. Run `prefold init` first"
       :damaged(path) => "{path} is damaged"
       :reserved_name(path) => "{path} has a name that's reserved for prefold's folders"
+      :own_file(path) => "{path} is one of prefold's own files"
     }
   }
 }
 
 pub fn is_reserved(name: [u8]) -> Bool {
   name == control_folder.bytes or prefix.is_folder_name(name)
+}
+
+// Whether `path` is a record, a lock or the like. What's set aside is the user's.
+pub fn is_own_file(dir: Path, path: Path) -> Bool {
+  io.is_within(path, path_below(dir, control_folder))
+    and not io.is_within(path, path_below(dir, aside_path))
+}
+
+pub fn path_below(dir: Path, path: Str) -> Path {
+  dir.inside(path) else panic("prefold's paths stay inside the top folder")
 }
 
 fn read_record(top: io.Folder, path: Str) -> Routing? {
