@@ -297,6 +297,30 @@ test "add moves a result home, even from another disk" with scenarios {
   })
 }
 
+// A file's mode, owner and group.
+fn access_of(path: Str) -> (Int, Int, Int) {
+  main_host().run_function(() => {
+    found = file_details.metadata(system.any_path(path), false) else panic("{path} is missing")
+    (found.mode, found.user, found.group)
+  })
+}
+
+fn set_access(path: Str, mode: Int, user: Int, group: Int) {
+  main_host().run_function(() => {
+    file_details.chown(system.any_path(path), user, group)
+    file_details.chmod(system.any_path(path), mode)
+  })
+}
+
+test "a colleague can still read a result that was added from another disk" with scenarios {
+  with_five(() => {
+    write_file("/tmp/e", "e")
+    set_access("/tmp/e", 0o640, 12, 13)
+    _ = succeed("add d /tmp/e")
+    expect access_of("d/e") == (0o640, 12, 13)
+  })
+}
+
 test "add accepts a file that's already at home" with scenarios {
   with_five(() => {
     write_file("d/e", "e")
