@@ -321,6 +321,22 @@ test "a colleague can still read a result that was added from another disk" with
   })
 }
 
+test "add gives the same result from any disk" with scenarios {
+  with_five(() => {
+    source = each("new/e", "/tmp/e")
+    (mode, (user, group)) =
+      (each(0o666, 0o660, 0o600, 0o444, 0o775), each((0, 0), (0, 13), (12, 13)))
+    write_file(source, "e")
+    set_access(source, mode, user, group)
+    set_date(source, :long_ago)
+    _ = succeed("add d {source}")
+    power_loss()
+    expect access_of("d/e") == (mode, user, group)
+    expect main_host().run_function(() => io.stat("d/e"))?.modified == time_of(:long_ago)
+    expect_found(["e"])
+  })
+}
+
 test "add accepts a file that's already at home" with scenarios {
   with_five(() => {
     write_file("d/e", "e")
@@ -597,9 +613,8 @@ table time_of(date: Date) -> system.FileTime? {
 }
 
 fn set_date(path: Str, date: Date) {
-  main_host().run_function(() => {
-    file_details.set_metadata(io.Folder.open_to_edit("."), path, modified: time_of(date))
-  })
+  time = time_of(date) else return
+  main_host().run_function(() => file_details.set_times(system.any_path(path), time, time))
 }
 
 // Makes a change at once, and then makes it durable.
