@@ -337,6 +337,21 @@ test "add gives the same result from any disk" with scenarios {
   })
 }
 
+test "a copy that can't keep its group gives the new group only what everyone had" with scenarios {
+  with_five(() => {
+    (mode, narrowed) = each((0o664, 0o644), (0o660, 0o600), (0o444, 0o444), (0o604, 0o600))
+    write_file("/tmp/e", "e")
+    set_access("/tmp/e", mode, 12, 99)
+    main_host().edit_disk(disk => {
+      disk.user = 12
+      disk.group = 13
+    })
+
+    _ = succeed("add d /tmp/e")
+    expect access_of("d/e") == (narrowed, 12, 13)
+  })
+}
+
 test "add accepts a file that's already at home" with scenarios {
   with_five(() => {
     write_file("d/e", "e")

@@ -36,7 +36,7 @@ pub fn add(dir: Path, top: io.Folder, turn: Turn, source: Path, name: [u8]) -> B
 
   store.make_folder(top, home)
   io.rename_new(source, target) catch io.Error { reason: :cross_device, .. } {
-    copy_in(dir, source, target)
+    copy_in(dir, top, source, target)
   }
 
   true
@@ -44,12 +44,28 @@ pub fn add(dir: Path, top: io.Folder, turn: Turn, source: Path, name: [u8]) -> B
 
 // The copy is made among the tool's own files, so a crash can't leave part of one among the
 // results.
-fn copy_in(dir: Path, source: Path, target: Path) {
+fn copy_in(dir: Path, top: io.Folder, source: Path, target: Path) {
   staged = store.path_below(dir, store.incoming_path)
   io.remove(staged, durable: false)
   file_details.copy_new(source, staged)
+  match_permissions(source, top, store.incoming_path)
   io.rename_new(staged, target)
   io.remove(source)
+}
+
+// Lets the same people use a copy as its original, as a rename would. If this user or disk can't do
+// that, the copy keeps the narrower mode that it was made with.
+fn match_permissions(original: Path, top: io.Folder, path: Str) {
+  made = file_details.metadata_in(top, path) else fail top.error(path, :missing)
+
+  // It has to be opened to write, even if the original is read-only.
+  file_details.set_metadata(top, path, mode: 0o600)
+  (from, to) = (io.open(original), top.open_to_write(path, create: false))
+  is_matched = file_details.copy_permissions(from, to) catch e {
+    if e.reason == :unsupported { false } else { fail e }
+  }
+
+  if not is_matched { file_details.set_metadata(to, mode: made.mode) }
 }
 
 // Durably deletes the results with these names, and returns the names that had none.
