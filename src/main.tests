@@ -559,6 +559,18 @@ fn paused_at(n: Int, command: Str, meanwhile: concurrent fn()) -> CommandResult?
 // More than any run of balance in these tests makes.
 const most_operations = 700
 
+test "add doesn't destroy a new version that arrives as it copies the old one" with scenarios {
+  with_five(() => {
+    write_file("/tmp/e", "first")
+    write_file("/tmp/draft", "second")
+    adder = start_command("add d /tmp/e")
+    while not exists_in_top(".prefold/incoming") { sim.sleep(100us) }
+    main_host().run_function(() => io.rename("/tmp/draft", "/tmp/e", durable: false))
+    _ = adder.wait_for_exit(1m)
+    expect read_file("/tmp/e") == "second"
+  })
+}
+
 test "a lookup survives a split, or a split and a rejoin, at any point" with scenarios {
   with_five(() => {
     (operation, rejoins) = (each(1..=60), each(false, true))
