@@ -571,6 +571,36 @@ test "add doesn't destroy a new version that arrives as it copies the old one" w
   })
 }
 
+test "what's written to a file before add has put it in place is never lost" with scenarios {
+  with_five(() => {
+    (source, is_appended, operation) = (each("new/e", "/tmp/e"), each(false, true), each(1..=120))
+    write_file(source, "one")
+    write_file("{source}.draft", "one two")
+    (outcome, some(true)) = sim.pause_at_file_operation(
+      operation,
+      1m,
+      () => run_command("add d {source}"),
+      _ => {
+        if exists_in_top("e") { return false }
+
+        main_host().run_function(() => {
+          path = system.any_path(source)
+          if is_appended {
+            file_details.append(path, " two", 0o644)
+          } else {
+            io.rename("{path}.draft", path)
+          }
+        })
+
+        true
+      },
+    ) else return
+
+    expect operation < 120
+    expect read_file(if outcome.exit_code == 0 { "d/e" } else { source }) == "one two"
+  })
+}
+
 test "a lookup survives a split, or a split and a rejoin, at any point" with scenarios {
   with_five(() => {
     (operation, rejoins) = (each(1..=60), each(false, true))
