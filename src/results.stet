@@ -36,20 +36,28 @@ pub fn add(dir: Path, top: io.Folder, turn: Turn, source: Path, name: [u8]) -> B
 
   store.make_folder(top, home)
   io.rename_new(source, target) catch io.Error { reason: :cross_device, .. } {
-    copy_in(dir, top, source, target)
+    copy_in(dir, top, source, stat, target)
   }
 
   true
 }
 
 // The copy is made among the tool's own files, so a crash can't leave part of one among the
-// results.
-fn copy_in(dir: Path, top: io.Folder, source: Path, target: Path) {
+// results. A copy takes a while, so it fails, and leaves `source`, if that's no longer as in
+// `stat`.
+fn copy_in(dir: Path, top: io.Folder, source: Path, stat: io.Stat, target: Path) {
   staged = store.path_below(dir, store.incoming_path)
   io.remove(staged, durable: false)
   file_details.copy_new(source, staged)
   match_permissions(source, top, store.incoming_path)
+  if io.stat_no_follow(source) != stat {
+    io.remove(staged, durable: false)
+    fail io.error(source, :changed)
+  }
+
   io.rename_new(staged, target)
+  if io.stat_no_follow(source) != stat { fail io.error(source, :changed) }
+
   io.remove(source)
 }
 
