@@ -536,6 +536,36 @@ test "whatever fails, an added file is in its old place or can be found" with sc
   })
 }
 
+const shared_mode = 0o2770
+
+// Runs a scene in which d belongs to a group, and hasn't been set up yet.
+fn with_shared_five(scene: fn()) {
+  with_files(five, () => {
+    set_access("d", shared_mode, 12, 13)
+    scene()
+  })
+}
+
+test "the group can read the record after an init that was killed is run again" with scenarios {
+  with_shared_five(() => {
+    _ = start_command("init d --limit 4")
+    while not exists_in_top(".prefold/routes") { sim.sleep(100us) }
+    kill()
+
+    _ = succeed("init d --limit 4")
+    expect access_of("d/.prefold/routes") == (0o660, 12, 13)
+  })
+}
+
+test "the group can use a lock that init has made again" with scenarios {
+  with_shared_five(() => {
+    _ = succeed("init d --limit 4")
+    delete_by_hand("d/.prefold/lock")
+    _ = succeed("init d --limit 4")
+    expect access_of("d/.prefold/lock") == (0o660, 12, 13)
+  })
+}
+
 test "whatever fails, a removal from an interrupted split is whole or not at all" with scenarios {
   set_time_limit(300s)
   with_work(:split, names => {
