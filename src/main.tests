@@ -566,6 +566,46 @@ test "the group can use a lock that init has made again" with scenarios {
   })
 }
 
+// Checks the access to every folder and record in d, apart from drafts, which nobody else reads.
+fn expect_shared(except_new_folders: Bool = false) {
+  for entry in main_host().run_function(() => io.walk("d", _ => true)) {
+    is_own = entry.name.starts_with(".prefold")
+    if entry.name == ".prefold/incoming" or entry.name.ends_with("~") { continue }
+    if entry.stat.kind == :folder and (is_own or not except_new_folders) {
+      expect access_of("d/{entry.name}") == (shared_mode, 12, 13)
+    } else if is_own and not entry.name.contains("/set-aside/") {
+      expect access_of("d/{entry.name}") == (0o660, 12, 13)
+    }
+  }
+}
+
+test "wherever a command is killed, what it made is the group's once it's run again"
+    with scenarios {
+  set_time_limit(300s)
+  with_shared_five(() => {
+    commands = ["init d --limit 4", "balance d", "add d new/a3", "balance d", "init d --limit 9"]
+    (victim, operation) = (each(0..commands.size), each(1..=400))
+    write_file("new/a3", "a3")
+    for at, command in commands[..victim + 1] {
+      // These leave a home to be made again, a file to be set aside, and no lock.
+      if at == 2 { main_host().run_function(() => io.remove_tree("d/@a@")) }
+      if at == 3 { write_file("d/b1", "rival") }
+      if at == 4 { delete_by_hand("d/.prefold/lock") }
+      if at == victim {
+        _ = paused_at(operation, command, () => kill()) else return
+        expect operation < 400
+
+        // Anyone in the group may be the next to read the records.
+        if not command.starts_with("init") { expect_shared(except_new_folders: true) }
+      }
+
+      _ = run_command(command)
+    }
+
+    expect_shared()
+  })
+}
+
 test "whatever fails, a removal from an interrupted split is whole or not at all" with scenarios {
   set_time_limit(300s)
   with_work(:split, names => {
