@@ -24,6 +24,6 @@
 - `add` takes only regular files, and none from `.prefold` but those that are set aside. It never replaces a result. A file that's already at home is accepted as it is. From another disk, it copies the file and then removes the original. The copy keeps the date and permissions, and the owner and group as far as the user may give them. If the original changes during the copy, `add` fails and leaves it.
 - A file that's written into the top folder under the name of a result in a subfolder is set aside, and the result stays. But if it replaces a link that an unfinished step has there, it may become the result, and the version before it is set aside.
 - If a folder is copied while a step is unconfirmed, so that a file's two names get different inodes, the one at the new name stays and the other is set aside.
-- New folders and records get the top folder's mode, and its owner and group as far as the user may give them.
+- New folders and records get the top folder's mode, and its owner and group as far as the user may give them. `init` gives them to the record and the locks again. A step that's killed as it makes a folder may leave one that only the same user can clear up.
 - If a step was killed before it was confirmed, the next `add` or `remove` confirms it first, which takes a listing of the whole tree.
 - Before each step, balancing holds back for up to 5 s for any `add`, `remove` or `init` that's waiting.

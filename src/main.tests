@@ -566,11 +566,24 @@ test "the group can use a lock that init has made again" with scenarios {
   })
 }
 
+test "a colleague can change the limit and balance" with scenarios {
+  with_shared_five(() => {
+    _ = succeed("init d --limit 9")
+    main_host().edit_disk(disk => {
+      disk.user = 14
+      disk.group = 13
+    })
+
+    for command in ["init d --limit 4", "balance d"] { _ = succeed(command) }
+    expect access_of("d/.prefold/routes") == (0o660, 14, 13)
+  })
+}
+
 // Checks the access to every folder and record in d, apart from drafts, which nobody else reads.
 fn expect_shared(except_new_folders: Bool = false) {
   for entry in main_host().run_function(() => io.walk("d", _ => true)) {
     is_own = entry.name.starts_with(".prefold")
-    if entry.name == ".prefold/incoming" or entry.name.ends_with("~") { continue }
+    if entry.name.starts_with(".prefold/incoming") or entry.name.ends_with("~") { continue }
     if entry.stat.kind == :folder and (is_own or not except_new_folders) {
       expect access_of("d/{entry.name}") == (shared_mode, 12, 13)
     } else if is_own and not entry.name.contains("/set-aside/") {

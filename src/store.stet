@@ -12,8 +12,11 @@ const next_path = ".prefold/routes.next"
 const previous_path = ".prefold/routes.previous"
 const lock_path = ".prefold/lock"
 const queue_path = ".prefold/queue"
-pub const incoming_path = ".prefold/incoming"
 const aside_path = ".prefold/set-aside"
+
+// Where a file or a folder is prepared before it gets its name, by the holder of the lock.
+pub const incoming_path = ".prefold/incoming"
+const incoming_folder = ".prefold/incoming-folder"
 
 // This file exists from just before the record changes to `generation`, until the step has looked
 // at each old name again. Until then, it has removed none of them.
@@ -89,8 +92,15 @@ pub fn set_up(top: io.Folder, limit: Limit) {
   queue.lock(shared: true)
   lock = top.open_to_write(lock_path)
   lock.lock()
+
+  // They may have just been made, or been made by a run that was killed. If they're a colleague's,
+  // only that colleague can change them.
+  for path in [lock_path, queue_path] {
+    share_like_top(top, path, :file) catch io.Error { reason: :denied, .. } {}
+  }
+
   if read_record(top, record_path) is some(current) {
-    return top.save(record_path, record.encode(Routing { ..current, limit }))
+    return save_shared(top, record_path, record.encode(Routing { ..current, limit }))
   }
 
   // Without the record, an unfinished step's links could be mistaken for new results.
@@ -99,10 +109,7 @@ pub fn set_up(top: io.Folder, limit: Limit) {
   }
 
   share_like_top(top, control_folder, :folder)
-  share_like_top(top, lock_path, :file)
-  share_like_top(top, queue_path, :file)
-  top.save(record_path, record.encode(Routing { limit }))
-  share_like_top(top, record_path, :file)
+  save_shared(top, record_path, record.encode(Routing { limit }))
 }
 
 // The right to change the tree, which one process has at a time. The system takes it back from a
@@ -173,9 +180,9 @@ fn open_lock(top: io.Folder, path: Str) -> io.File {
 // Writes the record that `commit` will put in place. Lookups don't read it yet.
 pub fn draft(top: io.Folder, next: Routing) {
   claim before io.Folder.save(_, path) { path != record_path }
+  claim before io.Folder.rename(_, _, path) { path != record_path }
 
-  top.save(next_path, record.encode(next))
-  share_like_top(top, next_path, :file)
+  save_shared(top, next_path, record.encode(next))
 }
 
 // A file that a step has put at a result's new name. Its device isn't kept, since a restart may
@@ -188,14 +195,13 @@ fn Link.line(self) -> Text { "{@inode} {prefix.escape(@name)}" }
 // else says which one a user put there: a file can have any date.
 pub fn mark_unconfirmed(top: io.Folder, generation: Int, links: [Link]) {
   claim if succeeds {
-    io.Folder.save(_, unconfirmed_path(generation), durable: true) returned _
+    io.Folder.rename(_, _, unconfirmed_path(generation), durable: true) returned _
   }
 
   var text = ""
   for link in links { text.add("{link.line()}\n") }
 
-  top.save(unconfirmed_path(generation), text)
-  share_like_top(top, unconfirmed_path(generation), :file)
+  save_shared(top, unconfirmed_path(generation), text)
 }
 
 pub fn is_unconfirmed(top: io.Folder, generation: Int) -> Bool {
@@ -314,8 +320,25 @@ pub fn make_folder(top: io.Folder, path: Str, durable: Bool = true) {
   if path == "" or top.exists(path) { return }
 
   make_folder(top, parent_of(path), durable)
-  top.make_folders(path, durable: durable)
-  share_like_top(top, path, :folder)
+
+  // A step's own new folders can be made in place, since they're removed if it's killed.
+  if not durable {
+    top.make_folders(path, durable: false)
+    return share_like_top(top, path, :folder)
+  }
+
+  _ = top.remove_folder_if_empty(incoming_folder, durable: false)
+  top.make_folders(incoming_folder, durable: false)
+  share_like_top(top, incoming_folder, :folder)
+  top.rename_new(incoming_folder, path)
+}
+
+// Saves a file durably. It gets its name last, so a kill can't leave one that others can't use.
+fn save_shared(top: io.Folder, path: Str, text: Str) {
+  top.remove(incoming_path, durable: false)
+  top.save(incoming_path, text, durable: false)
+  share_like_top(top, incoming_path, :file)
+  top.rename(incoming_path, path)
 }
 
 // Makes the names in these folders and in the top one durable. Parents are listed first and synced
