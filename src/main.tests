@@ -1293,5 +1293,6 @@ test "and so it does after a busy story" with scenarios {
 
 test "a job's file is kept if a power cut brings back a step that seemed to have ended"
     with scenarios {
-  expect_story_ends_well(busy_story(2066))
+  set_time_limit(300s)
+  expect_story_ends_well([:remove(7), :killed_balance(each(1..=300)), :job_writes(7), :power_cut])
 }
