@@ -1017,6 +1017,34 @@ test "add takes none of prefold's own files by any path, but takes what's set as
   })
 }
 
+// Runs balance beside a job that removes a file in the top folder if it's there, and otherwise
+// writes it. The job does that after each of these numbers of the balancer's file operations.
+fn balance_beside_flicker(name: Str, gaps: [Int]) -> Int? {
+  balancer = start_command("balance d")
+  for gap in gaps {
+    due = sim.file_operations() + gap
+    while balancer.exit_code() is none and sim.file_operations() < due { sim.sleep(50us) }
+    main_host().run_function(() => {
+      top = io.Folder.open_to_edit("d")
+      if top.exists(name) {
+        top.remove(name, durable: false)
+      } else {
+        top.save(name, "draft", durable: false)
+      }
+    })
+  }
+
+  balancer.wait_for_exit(1m)
+}
+
+test "a job's scratch file can come and go at any point, and balancing carries on" with scenarios {
+  set_time_limit(300s)
+  with_five(() => {
+    write_file("d/a9", "draft")
+    expect balance_beside_flicker("a9", [each(1..=most_operations_to_step), 1, 1]) == 0
+  })
+}
+
 test "a subfolder that takes a result's name at any point of balancing stays put" with scenarios {
   set_time_limit(300s)
   (work, is_deleted) = each((Work.rejoin, false), (Work.rejoin, true), (Work.split, true))
