@@ -1039,9 +1039,12 @@ fn balance_beside_flicker(name: Str, gaps: [Int]) -> Int? {
 
 test "a job's scratch file can come and go at any point, and balancing carries on" with scenarios {
   set_time_limit(300s)
-  with_five(() => {
-    write_file("d/a9", "draft")
-    expect balance_beside_flicker("a9", [each(1..=most_operations_to_step), 1, 1]) == 0
+  (work, name) = (each(Work.split, Work.rejoin), each("a9", "a1"))
+  with_work(work, names => {
+    if name == "a9" { write_file("d/a9", "draft") }
+    later: List<Int> = each([1], [2], [1, 1], [1, 2], [1, 9], [9, 1])
+    expect balance_beside_flicker(name, [each(1..=most_operations_to_step)] + later) == 0
+    expect_found(names.filter(other => other != name))
   })
 }
 
