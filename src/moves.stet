@@ -167,14 +167,17 @@ fn link(top: io.Folder, move: Move) -> Bool {
   }
 
   file_details.make_hard_link_in(top, move.old_path(), move.new_path()) catch e {
-    if e.reason == :exists and move.to == "" and file_at(top, move.new_path()) is not none {
+    if e.reason == :exists
+        and move.to == ""
+        and top.stat(move.new_path())?.kind is none | some(:file) {
       // A job has written it into the top folder since that was listed.
-      store.set_aside(top, move.to, move.name, "another result has its name")
+      _ = store.set_aside(top, move.to, move.name, "another result has its name")
       return link(top, move)
     }
 
-    if e.reason == :missing and file_at(top, move.old_path()) is none { return false }
-    fail e
+    if not store.lacked_source(top, e, move.to) { fail e }
+
+    return file_at(top, move.old_path()) is not none and link(top, move)
   }
 
   true
@@ -197,7 +200,7 @@ fn link_again(top: io.Folder, move: Move) -> Bool {
     top.remove(move.new_path(), durable: false)
   } else if file_at(top, move.new_path()) is not none {
     // In the top folder, a job may have replaced the step's link with a file of its own.
-    store.set_aside(top, move.to, move.name, "it was deleted or replaced as it moved")
+    _ = store.set_aside(top, move.to, move.name, "it was deleted or replaced as it moved")
   }
 
   file_at(top, move.old_path()) is not none and link(top, move)
@@ -309,14 +312,15 @@ fn carry_over(top: io.Folder, edit marker: Marker, move: Move) -> Bool {
       :unchanged => return true
       :deleted => {
         if file_at(top, move.new_path()) is not none {
-          store.set_aside(top, move.to, move.name, "it was deleted as it moved")
+          _ = store.set_aside(top, move.to, move.name, "it was deleted as it moved")
         }
 
         return false
       }
       :replaced => {
         store.supersede(top, edit marker, move.to, move.name, move.old_path()) catch e {
-          if e.reason != :missing or top.exists(move.old_path()) { fail e }
+          // If either name has gone meanwhile, the next look says what to do.
+          if not store.lacked_source(top, e, store.control_folder) { fail e }
         }
       }
     }
@@ -335,9 +339,9 @@ fn remove_old_names(top: io.Folder, moves: [Move], old_folders: [Text], next: Ro
     if are_twins(top, move.old_path(), move.new_path()) {
       top.remove(move.old_path(), durable: false)
     } else if file_at(top, move.old_path()) is not none {
-      store.set_aside(top, move.from, move.name, "it was deleted or replaced as it moved")
+      _ = store.set_aside(top, move.from, move.name, "it was deleted or replaced as it moved")
     } else if file_at(top, move.new_path()) is not none {
-      store.set_aside(top, move.to, move.name, "it was deleted as it moved")
+      _ = store.set_aside(top, move.to, move.name, "it was deleted as it moved")
     }
   }
 

@@ -88,12 +88,7 @@ pub fn tidy(top: io.Folder, turn: Turn, found: Survey) -> Tally {
   var tally = Tally {}
   for stray in found.strays {
     origin = origin_of(stray, turn, routed_folders)
-    fate = settle(top, turn.routing, stray, origin) catch e {
-      // A job may take back its own temporary file at any time.
-      if e.reason == :missing and not top.exists(path_in(stray.folder, stray.name)) { continue }
-      fail e
-    }
-
+    fate = settle(top, turn.routing, stray, origin) else continue
     match fate {
       :unlink => tally.unlinked += 1
       :move_home => tally.moved_home += 1
@@ -107,7 +102,8 @@ pub fn tidy(top: io.Folder, turn: Turn, found: Survey) -> Tally {
   tally
 }
 
-fn settle(top: io.Folder, routing: Routing, stray: Stray, origin: Origin) -> Fate {
+// Returns none if the file has gone, as when a job takes back its own temporary one.
+fn settle(top: io.Folder, routing: Routing, stray: Stray, origin: Origin) -> Fate? {
   home_folder = routing.home_of(stray.name)
   (path, home_path) = (path_in(stray.folder, stray.name), path_in(home_folder, stray.name))
   home: Home = if moves.are_twins(top, path, home_path) {
@@ -123,18 +119,20 @@ fn settle(top: io.Folder, routing: Routing, stray: Stray, origin: Origin) -> Fat
     :unlink => top.remove(path, durable: false)
     :move_home => {
       store.make_folder(top, home_folder)
-      top.rename_new(path, home_path, durable: false)
+      top.rename_new(path, home_path, durable: false) catch e {
+        if store.lacked_source(top, e, home_folder) { return none }
+        fail e
+      }
     }
-    :set_aside => store.set_aside(
-      top,
-      stray.folder,
-      stray.name,
-      if home == :nothing {
+    :set_aside => {
+      reason: LogLine = if home == :nothing {
         "it was deleted or written during an interrupted step"
       } else {
         "another result has its name"
-      },
-    )
+      }
+
+      if not store.set_aside(top, stray.folder, stray.name, reason) { return none }
+    }
   }
 
   fate

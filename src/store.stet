@@ -273,11 +273,24 @@ pub fn end_step(top: io.Folder, generation: Size) {
   top.remove(next_path)
 }
 
-// Moves a file to where no lookup finds it, for a person to decide about.
-pub fn set_aside(top: io.Folder, folder: Str, name: [u8], reason: LogLine) {
-  (from, to) = (path_in(folder, name), path_in(shelf_for(top, name), name))
-  top.rename_new(from, to)
+// Whether a link or a rename into `folder` failed because its source was gone. A job may remove its
+// file and write it again at any time, so looking at the source afterward wouldn't tell.
+pub fn lacked_source(top: io.Folder, failure: io.Error, folder: Str) -> Bool {
+  failure.reason == :missing and top.exists(folder)
+}
+
+// Moves a file to where no lookup finds it, for a person to decide about. Returns false if it's
+// gone.
+pub fn set_aside(top: io.Folder, folder: Str, name: [u8], reason: LogLine) -> Bool {
+  shelf = shelf_for(top, name)
+  (from, to) = (path_in(folder, name), path_in(shelf, name))
+  top.rename_new(from, to) catch e {
+    if lacked_source(top, e, shelf) { return false }
+    fail e
+  }
+
   report_set_aside(top, from, to, reason)
+  true
 }
 
 // Like `set_aside`, but gives the name to the file at `successor` in the same moment.
