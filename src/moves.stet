@@ -225,7 +225,9 @@ fn change_to(top: io.Folder, edit marker: Marker, move: Move) -> Change {
 
   // What's at the new name gives way only if the marker lists it.
   claim if succeeds and result == :replaced {
-    last Marker.has(_, _, asked) returned true and asked.name == move.name
+    last Marker.has(_, _, asked) returned true and any file_at(_, path) returned some(file) {
+      path == move.new_path() and asked == Link { name: move.name, inode: file.inode }
+    }
   }
 
   old_file = file_at(top, move.old_path()) else {
