@@ -50,7 +50,7 @@ The proofs are about the calls that prefold makes, and their order. What the dis
 Proved:
 - The folder that prefold takes for a name's home is the one that the lookup rule gives: that of the last route that covers it, or else the top. Writing and reading the record's text is only tested.
 - When a step changes the record, each listed file whose home changes has been linked there or seen to be gone, and every new home has been synced since the last link. That the listing has every file is only tested.
-- After that, a step looks again at the old name of each file that it linked, and marks itself confirmed, before it removes any old name. It takes a file for deleted just when its old name is missing and the step is still unconfirmed, and then sets the new name aside. Handling a replaced file is only tested, and so is finding the files to confirm after a kill.
+- After that, a step looks again at the old name of each file that it linked, and marks itself confirmed, before it removes any old name. In that look, it takes a file for deleted just when its old name is missing and the step is still unconfirmed, and then sets the new name aside. It puts another file at a new name only if the marker lists the one that's there. What the marker lists is only tested, and so are the rest of a replacement and finding the files to confirm after a kill.
 - A step removes an old name only just after it has seen the same file under a second one. Something else can still happen between that look and the removal.
 - Recovery's table of decisions never takes in a name that an unfinished step may have left, and never gives a file a name that's taken. It removes a name only if that's a second link, or is in a folder that the step abandoned. Telling which case a name is in is only tested.
 - A lookup's answer comes from a look under its routing, and the record was read after that look and still had that routing's generation. Where it looks, and reading the generation, are only tested.
@@ -61,6 +61,7 @@ Checked on every run:
 
 Only tested:
 - That the planner reaches the limit and then stops, and keeps a result out of the top folder while another entry there has its name. It gets awkward names, and generated ones of any bytes.
-- That files stay findable, are never lost and stay deleted. A simulated disk has kills, power cuts and errors, and other commands run in the middle of a step. A file is deleted or replaced just before the record changes, and the step is killed at each later point. Generated stories mix those with jobs that write into the top folder. A real disk has repeated kills, with deletions and a reader beside them. slow/millions.sh does that with two million files.
+- That files stay findable, are never lost and stay deleted. A simulated disk has kills, power cuts and errors, and other commands run in the middle of a step. A file is deleted or replaced just before the record changes, and the step is killed at each later point. Files have past and future dates, and a job's scratch file comes and goes at each point. Generated stories mix those with jobs that write into the top folder. A real disk has repeated kills, with deletions and a reader beside them. slow/millions.sh does that with two million files.
+- That `add` keeps a file's contents and permissions from any disk, and that a group can still use the folder after a kill.
 
-Not tested: NFS, Lustre and other network file systems. There the lock needs `flock` to work across machines, and a lookup needs a client that doesn't cache a stale record. Linux usually refuses to link a file that you neither own nor may write, so run `balance` as a user who can.
+Not tested: NFS, Lustre and other network file systems. There the lock needs `flock` to work across machines, and a lookup needs a client that doesn't cache a stale record. Delete with `remove` there, since after a kill `rm` may miss a second link (see NOTES.md). Linux usually refuses to link a file that you neither own nor may write, so run `balance` as a user who can.
