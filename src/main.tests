@@ -976,6 +976,91 @@ test "if that step is then killed, the job's file is taken in or set aside" with
   })
 }
 
+// Runs a scene where d has run-10 to run-49, and a limit of 20.
+fn with_runs(scene: fn()) {
+  names = List.filled_by(40, i => "run-{10 + i}")
+  with_files(names.map(name => name[..]), () => {
+    _ = succeed("init d --limit 20")
+    scene()
+  })
+}
+
+test "what jobs write after a split was killed is taken in" with scenarios {
+  with_runs(() => {
+    _ = start_command("balance d")
+    while exists_in_top("run-10") { sim.sleep(100us) }
+    kill()
+
+    names = List.filled_by(10, i => "run-{200 + i}")
+    for name in names { write_file("d/{name}", name) }
+    expect run_command("balance d").stdout.contains("took in 10 files, set 0 aside")
+    expect succeed("cat d {names.join(" ")}") == names.join("")
+  })
+}
+
+// Runs a scene in a copy of a folder whose split was killed after it changed the record, so that no
+// two names have one file. `marker` is what the step's marker holds, if it's still there.
+fn with_copied_split(paths: [Str], marker: Str?, scene: fn()) {
+  with_files(paths + [".prefold/lock", ".prefold/queue"], () => {
+    write_file("d/.prefold/routes", "prefold 1\ngeneration 1\nlimit 4\nroute a a @a@\nend\n")
+    write_file("d/.prefold/routes.previous", flat_record)
+    if marker is some(text) { write_file("d/.prefold/unconfirmed-1", text) }
+    scene()
+  })
+}
+
+const three_links = "900000001 a1\n900000002 a2\n900000003 a3\n"
+
+test "a new name is taken in even if an add has confirmed the step" with scenarios {
+  with_copied_split(["a1", "a2", "a3", "a4", "@a@/a1", "@a@/a2", "@a@/a3"], three_links, () => {
+    write_file("b1", "b1")
+    expect succeed("add d b1") == ""
+    expect run_command("balance d").stdout
+      == "step 1: removed 0 leftover names, took in 1 file, set 3 aside\nbalanced: 5 files, 1 subfolder\n"
+    expect succeed("cat d a1 a4 b1") == "@a@/a1a4b1"
+  })
+}
+
+test "a new name is taken in, and one that the step was moving isn't" with scenarios {
+  with_copied_split(["a1", "a2", "a3", "a4", "@a@/a1", "@a@/a3"], three_links, () => {
+    expect run_command("balance d").stdout
+      == "step 1: removed 0 leftover names, took in 1 file, set 3 aside\nbalanced: 3 files, 1 subfolder\n"
+    expect run_command("cat d a2 a4")
+      == CommandResult { exit_code: 1, stdout: "a4", stderr: "prefold: a2: no such result\n" }
+  })
+}
+
+test "under a step that left no list, any name may be a deleted file's" with scenarios {
+  with_copied_split(["a2", "@a@/a1", "@a@/a3"], none, () => {
+    outcome = run_command("balance d")
+    expect outcome.exit_code == 0 and outcome.stderr.contains("aside")
+    expect outcome.stdout
+      == "step 1: removed 0 leftover names, took in 0 files, set 1 aside\nbalanced: 2 files, 1 subfolder\n"
+    expect run_command("find d a2 a3") == CommandResult {
+      exit_code: 1,
+      stdout: "d/@a@/a3\n",
+      stderr: "prefold: a2: no such result\n",
+    }
+  })
+}
+
+test "a name that the step was moving is deleted if its old name is gone" with scenarios {
+  with_copied_split(["a1", "a3", "@a@/a1", "@a@/a2", "@a@/a3"], three_links, () => {
+    expect run_command("find d a1 a2") == CommandResult {
+      exit_code: 1,
+      stdout: "d/@a@/a1\n",
+      stderr: "prefold: a2: no such result\n",
+    }
+  })
+}
+
+test "an older version's empty marker is no list, so nothing comes back" with scenarios {
+  with_copied_split(["a1", "@a@/a2"], "", () => {
+    expect run_command("cat d a1 a2").stdout == ""
+    expect run_command("balance d").stdout.ends_with("balanced: 0 files, 0 subfolders\n")
+  })
+}
+
 // Every version of a name that has been set aside.
 fn versions_aside(name: Str) -> List<Text> {
   main_host().run_function(() => {
