@@ -4,6 +4,7 @@ import io
 import random
 import sim
 import tasks
+import ./record
 import server/scenarios {
   CommandResult, HostProcess, check_concurrent, kill, main_host, power_loss, read_file, run_command,
   start_command, wait, write_file,
@@ -966,13 +967,91 @@ test "a file that's written into the top folder at any point of balancing is kep
   })
 }
 
-test "if that step is then killed, the job's file is taken in or set aside" with scenarios {
+// Whether a step that's bringing this name to the top folder has yet to change the record.
+fn is_under_pending_rejoin(name: Str) -> Bool {
+  main_host().run_function(() => {
+    top = io.Folder.open_to_read("d")
+    if not top.exists(".prefold/routes.next") { return false }
+
+    next = record.decode(top.read(".prefold/routes.next")) else panic("the draft is damaged")
+    next.home_of(name) == "" and store.read_routing(top).home_of(name) != ""
+  })
+}
+
+test "if that step is then killed, the job's file is taken in, unless its rejoin was pending"
+    with scenarios {
   set_time_limit(300s)
   with_work(each(Work.split, Work.rejoin), names => {
     beside_killed_balance(:at_operation(each(1..=300)), each(1, 40), () => write_file("d/a3", "a3"))
+    is_unclear = is_under_pending_rejoin("a3")
     expect run_command("balance d").exit_code == 0
-    expect versions_aside("a3").join("") + run_command("cat d a3").stdout == "a3"
+    expect versions_aside("a3").join("") == if is_unclear { "a3" } else { "" }
+    expect run_command("cat d a3").stdout == if is_unclear { "" } else { "a3" }
     expect_found(names)
+  })
+}
+
+test "wherever a step is killed, new files are kept and deleted ones aren't, whatever comes next"
+    with scenarios {
+  set_time_limit(300s)
+  work = each(Work.all)
+  with_work(work, names => {
+    _ = paused_at(each(1..=most_operations_to_step), "balance d", () => kill()) else return
+    delete_a1(:by_hand)
+    var kept = without_a1(names)
+    for name in ["a14", "b3", "z"] {
+      write_file("d/{name}", name)
+      if not is_under_pending_rejoin(name) { kept.push(name) }
+    }
+
+    match each("add", "remove", "power cut") {
+      "add" => {
+        write_file("new/y", "y")
+        _ = succeed("add d new/y")
+        kept.push("y")
+      }
+      "remove" => {
+        _ = succeed("remove d c")
+        kept.retain(name => name != "c")
+      }
+      else => power_loss()
+    }
+
+    expect_finished_with(kept, work.limit())
+  })
+}
+
+test "and so they are wherever the next run is killed too" with scenarios {
+  set_time_limit(300s)
+  work = each(Work.split, Work.rejoin)
+  with_work(work, names => {
+    change_a1_and_kill(:delete, each(12, 60))
+    expect has_record("previous") and not has_record("next")
+    delete_by_hand(path_of("b1"))
+    write_file("d/a3", "a3")
+    operation = each(1..=most_operations)
+    _ = paused_at(operation, "balance d", () => kill()) else return
+    expect operation < most_operations
+
+    var kept = without_a1(names).filter(name => name != "b1") + ["a3"]
+    write_file("d/b3", "b3")
+    if not is_under_pending_rejoin("b3") { kept.push("b3") }
+    expect_finished_with(kept, work.limit())
+  })
+}
+
+test "a job's file is taken in even if the killed step had no file to move" with scenarios {
+  with_files(["@a@/@1@/a11", "@a@/@1@/a12", "@a@/@2@/a21", "@a@/@2@/a22"], () => {
+    routes = "plan a a @a@\nroute a1 a1 @a@/@1@\nroute a2 a2 @a@/@2@\n"
+    write_file("d/.prefold/routes", "prefold 1\ngeneration 1\nlimit 3\n{routes}end\n")
+    _ = succeed("init d --limit 3")
+    balancer = balance_up_to_commit()
+    while has_record("next") { sim.sleep(100us) }
+    kill()
+
+    expect balancer.stdout() == "" and has_record("previous")
+    write_file("d/a3", "a3")
+    expect_finished_with(["a11", "a12", "a21", "a22", "a3"], 3)
   })
 }
 
@@ -1221,7 +1300,7 @@ type Event =
 type Story = List<Event> where it.size <= 20
 
 // A file that a job wrote into the top folder, and that no lookup has found yet. It may be set
-// aside only if a step was unfinished when it came, or its name has been taken since.
+// aside only if it was unclear when it came, or its name has been taken since.
 type Arrival { name: Str, version: Text, may_be_set_aside: Bool }
 
 // Runs balance, calls `meanwhile` at that moment or else at the end, and kills it later.
@@ -1278,7 +1357,17 @@ fn exists_in_top(name: Str) -> Bool {
 }
 
 // What the folder should hold.
-type Model { files: Map<Str, Text>, arrivals: List<Arrival> = [], limit: Int = 4 }
+type Model {
+  files: Map<Str, Text>,
+  arrivals: List<Arrival> = [],
+  limit: Int = 4,
+  seen_by_steps: Set<Str> = Set(),  // the names that a killed step may have been moving
+}
+
+// Whether a file in the top folder could be a link that an interrupted step left.
+fn Model.is_unclear(self, name: Str) -> Bool {
+  is_under_pending_rejoin(name) or (is_interrupted() and @seen_by_steps.has(name))
+}
 
 fn Model.note(edit self, name: Str, change: Change, version: Str) {
   from name
@@ -1287,6 +1376,11 @@ fn Model.note(edit self, name: Str, change: Change, version: Str) {
 }
 
 fn Model.play(edit self, event: Event, version: Str, date: Date) {
+  if event is :killed_balance(_) | :change_and_kill(_, _, _, _) {
+    for name, _ in @files { @seen_by_steps.add(name) }
+    for arrival in @arrivals { @seen_by_steps.add(arrival.name) }
+  }
+
   match event {
     :add(pick) => {
       name = pool[pick]
@@ -1312,7 +1406,11 @@ fn Model.play(edit self, event: Event, version: Str, date: Date) {
     }
     :job_writes(pick) => if not exists_in_top(pool[pick]) {
       change_by_hand(:replace, "d/{pool[pick]}", version, date)
-      @arrivals.push(Arrival { name: pool[pick], version, may_be_set_aside: is_interrupted() })
+      @arrivals.push(Arrival {
+        name: pool[pick],
+        version,
+        may_be_set_aside: @is_unclear(pool[pick]),
+      })
     }
     :set_limit(limit) => {
       @limit = limit
@@ -1320,6 +1418,7 @@ fn Model.play(edit self, event: Event, version: Str, date: Date) {
     }
     :one_step => {
       expect run_command("balance d --steps 1 --batch 1").exit_code is 0 | 3
+      @seen_by_steps = Set()
     }
     :killed_balance(operation) => _ = paused_at(operation, "balance d", () => kill())
     :power_cut => {
@@ -1328,7 +1427,9 @@ fn Model.play(edit self, event: Event, version: Str, date: Date) {
 
       // A step that was killed before its end was durable turns out to be unfinished after all.
       if seemed_ended and is_interrupted() {
-        for edit arrival in @arrivals { arrival.may_be_set_aside = true }
+        for at in 0..@arrivals.size {
+          if @is_unclear(@arrivals[at].name) { @arrivals[at].may_be_set_aside = true }
+        }
       }
     }
   }
