@@ -2,12 +2,9 @@
 
 ## Open questions
 - **What is a result?** The spec only says "files". Every regular file in the folder is one, even a hidden one. Symbolic links, pipes and the owner's own subfolders can't be moved safely by hard links, so they stay in the top folder, count against its limit, and aren't looked up.
-- **How do results arrive and leave?** Both through the tool and by hand: a job may keep writing into the top folder, and a user may `rm` the path that a lookup gave. In one case the links can't tell those apart: an interrupted step was moving a name, and only one of its two places has the file. That file is set aside, where no lookup finds it, so that it neither comes back nor is lost. So if a first split is killed while jobs keep writing, all that they write under the names that it was moving is set aside, among the deleted files, however long it is until the next `balance`. Keeping the list of links until the step ends would tell the two apart, but that would be a journal. Is that wanted?
 - **Should an old name still count once the record has changed?** A step sees what was done at a file's old name up to that moment, even if it's killed. But a path that was looked up before then and is used later may be just a leftover link. Removing it then doesn't reliably delete the result, and a file that's renamed over it in the instant before the step unlinks it is lost before it ever counts. Closing that would take a rename for every file, on top of its link and unlink. Is that worth the time?
-- **May a step keep a list of its links?** The spec has an interrupted split inferred from the record and the links. It still is, but those can't tell which of a file's two names a user has put another file at, and a wrong guess brings a deleted file back. So until a step is confirmed, its marker lists the inodes that it linked. It's used for nothing else.
 - **Should the published lookup rule look at the old name too?** If a file is deleted or replaced just before the record changes, a script that follows only README.md's two steps finds the old version until the step is confirmed. After a kill, that lasts until the next `balance`, `add` or `remove`. A version that the script puts there meanwhile may be set aside, or lost if the step is just then replacing it. `find` and `cat` aren't affected. Closing the gap would make the rule about twice as long.
 - **On NFS and the like, which risk is better as a job's file is taken in?** Such a disk can't rename without replacing, so the file is linked and then unlinked. If prefold is killed in between, and that one file is deleted by `rm` before the next `balance`, it comes back, against rule 3. `remove` is safe. A plain rename would close that, but could overwrite a file that's put at its home in the same instant.
-- **Should some files be left alone until a job has finished with them?** A job that writes `x.tmp` in the top folder and then renames it fails if a step has moved it in between. Names of a given pattern could be exempt, but they would have to stay in the top folder.
 - **Should one file that can't be linked stop all balancing?** Today it does, with an error that names it, on every run until it's dealt with. That goes for a colleague's read-only file, and for one that would pass the disk's limit on links (65,000 on ext4), where a smaller `--batch` may help.
 
 ## Rules that must always hold
@@ -17,6 +14,7 @@
 4. Balancing never destroys or overwrites a result.
 5. A result that was accepted stays, even if it arrived in the middle of balancing or the power fails afterward.
 6. Running it again always finishes the job, and then changes nothing more.
+7. If a split is killed, a job's file with a new name is found after the next `balance` that finishes, unless that split left no list.
 
 ## Other rules
 - A folder's entries are its files and its subfolders, and `.prefold` counts in the top one. The limit doesn't apply inside `.prefold`.
@@ -27,6 +25,7 @@
 - Anything but a result or a prefix folder inside a prefix folder stops `measure` and `balance`, until it's moved out.
 - `add` takes only regular files, and none from `.prefold` but those that are set aside. It never replaces a result. A file that's already at home is accepted as it is. From another disk, it copies the file and then removes the original. The copy keeps the date and permissions, and the owner and group as far as the user may give them. If the original changes during the copy, `add` fails and leaves it.
 - A file that's written into the top folder under the name of a result in a subfolder is set aside, and the result stays. But if it replaces a link that an unfinished step has there, it may become the result, and the version before it is set aside.
+- An empty marker counts as no list, since older versions wrote those. A step that links nothing writes `none` in its marker.
 - If a folder is copied while a step is unconfirmed, so that a file's two names get different inodes, the one at the new name stays and the other is set aside.
 - New folders and records get the top folder's mode, and its owner and group as far as the user may give them. `init` gives them to the record and the locks again. A step that's killed as it makes a folder may leave one that only the same user can clear up.
 - If the top folder is sticky and anyone can write it (mode 1777), only the user who ran `init` can be relied on to change the tree.

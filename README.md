@@ -36,9 +36,14 @@ It needs no lock. `lookup` in test/real_disk.py is the rule in a few lines of Py
 `find` and `cat` do one thing more. If a file is deleted or replaced just before the record changes, its new link has the old version until the step is confirmed, as below. They see that from the old name, while the rule alone leads to that link in the meantime.
 
 ## How a step works
-A step lists the tree and writes the next record as `routes.next`. It links the files into their new places, and renames that record over `routes`. It then *confirms* the step: it looks at each old name again, does to the new name what a user has done there, and removes a marker, `unconfirmed-GENERATION`. It removes the old names last. Until they're gone, the old record is kept as `routes.previous`. There's no journal: the next run sees from these files how far the step got, and from the links which names are left over. The marker lists the inode of each link, which is read only if a file's two names have different files, to tell which of them a user put there.
+A step lists the tree and writes the next record as `routes.next`. It links the files into their new places, and renames that record over `routes`. It then *confirms* the step: it looks at each old name again, does to the new name what a user has done there, and renames its marker from `unconfirmed-GENERATION` to `confirmed-GENERATION`. It removes the old names last. Until they're gone, the old record is kept as `routes.previous`. There's no journal: the next run sees from these files how far the step got, and from the links which names are left over. The marker lists the inode and the name of each link until the step ends, only to tell those links from files that a user or a job has put there.
 
-A file counts, so that every lookup finds it, if it was there at the first `init`, once `add` has accepted it, or once a step has taken it in from the top folder and ended. Jobs can keep writing into the top folder, and the next step that begins takes their files in. Until then a lookup may miss them, and a file may be moved while it's being written. One is set aside if its name is taken, or may be if it came during a step that was interrupted. So `add` is safer.
+A file counts, so that every lookup finds it, if it was there at the first `init`, once `add` has accepted it, or once a step has taken it in from the top folder and ended. Jobs can keep writing into the top folder, and the next step that begins takes their files in. Until then a lookup may miss them. No name is exempt, and a file may be moved while it's being written, so **jobs should write scratch files elsewhere**, such as an `x.tmp` that they'll rename.
+
+A job's file is taken in after a kill too. It's set aside if its name is taken, or if a kill has left it unclear whether it's a deleted file. That's so of:
+- one with a name that the interrupted step was moving
+- one under a rejoin that was killed before its record changed
+- one under a step that left no list, as older versions of prefold did
 
 You can also `rm` the path that a lookup gives, or rename a new version over it, even while a step is running or interrupted. But that path is only the file's own until the record changes. To rule out a change between the lookup and the `rm`, use `remove`, or do both under `flock results/.prefold/lock`. NOTES.md has the fine points.
 
@@ -50,7 +55,7 @@ The proofs are about the calls that prefold makes, and their order. What the dis
 Proved:
 - The folder that prefold takes for a name's home is the one that the lookup rule gives: that of the last route that covers it, or else the top. Writing and reading the record's text is only tested.
 - When a step changes the record, each listed file whose home changes has been linked there or seen to be gone, and every new home has been synced since the last link. That the listing has every file is only tested.
-- After that, a step looks again at the old name of each file that it linked, and marks itself confirmed, before it removes any old name. In that look, it takes a file for deleted just when its old name is missing and the step is still unconfirmed, and then sets the new name aside. It puts another file at a new name only if the marker lists the one that's there. What the marker lists is only tested, and so are the rest of a replacement and finding the files to confirm after a kill.
+- After that, a step looks again at the old name of each file that it linked, and marks itself confirmed, before it removes any old name. In that look, it takes a file for deleted just when its old name is missing, the step is still unconfirmed and its list doesn't rule the name out, and then sets the new name aside. It puts another file at a new name only if the marker lists the one that's there. What the marker lists is only tested, and so are the rest of a replacement and finding the files to confirm after a kill.
 - A step removes an old name only just after it has seen the same file under a second one. Something else can still happen between that look and the removal.
 - Recovery's table of decisions never takes in a name that an unfinished step may have left, and never gives a file a name that's taken. It removes a name only if that's a second link, or is in a folder that the step abandoned. Telling which case a name is in is only tested.
 - A lookup's answer comes from a look under its routing, and the record was read after that look and still had that routing's generation. Where it looks, and reading the generation, are only tested.

@@ -999,10 +999,8 @@ test "wherever a step is killed, new files are kept and deleted ones aren't, wha
     _ = paused_at(each(1..=most_operations_to_step), "balance d", () => kill()) else return
     delete_a1(:by_hand)
     var kept = without_a1(names)
-    for name in ["a14", "b3", "z"] {
-      write_file("d/{name}", name)
-      if not is_under_pending_rejoin(name) { kept.push(name) }
-    }
+    written: List<Str> = ["a14", "b3", "z"]
+    for name in written { write_file("d/{name}", name) }
 
     match each("add", "remove", "power cut") {
       "add" => {
@@ -1017,6 +1015,7 @@ test "wherever a step is killed, new files are kept and deleted ones aren't, wha
       else => power_loss()
     }
 
+    kept.append(written.filter(name => not is_under_pending_rejoin(name)))
     expect_finished_with(kept, work.limit())
   })
 }
@@ -1041,7 +1040,9 @@ test "and so they are wherever the next run is killed too" with scenarios {
 }
 
 test "a job's file is taken in even if the killed step had no file to move" with scenarios {
-  with_files(["@a@/@1@/a11", "@a@/@1@/a12", "@a@/@2@/a21", "@a@/@2@/a22"], () => {
+  with_files([], () => {
+    names: List<Str> = ["a11", "a12", "a21", "a22"]
+    for name in names { write_file("d/@a@/@{name[1..2]}@/{name}", name) }
     routes = "plan a a @a@\nroute a1 a1 @a@/@1@\nroute a2 a2 @a@/@2@\n"
     write_file("d/.prefold/routes", "prefold 1\ngeneration 1\nlimit 3\n{routes}end\n")
     _ = succeed("init d --limit 3")
@@ -1051,7 +1052,7 @@ test "a job's file is taken in even if the killed step had no file to move" with
 
     expect balancer.stdout() == "" and has_record("previous")
     write_file("d/a3", "a3")
-    expect_finished_with(["a11", "a12", "a21", "a22", "a3"], 3)
+    expect_finished_with(names + ["a3"], 3)
   })
 }
 

@@ -218,10 +218,14 @@ fn change_to(top: io.Folder, edit marker: Marker, move: Move) -> Change {
     }
   }
 
-  // And then it always does.
+  // And then it always does, unless the step wasn't moving that name.
   claim if succeeds and result != :deleted and move.old_path() != move.new_path() {
-    not was_gone(move.old_path()) or store.is_unconfirmed(_, old marker.generation) returned false
+    not was_gone(move.old_path())
+      or store.is_unconfirmed(_, old marker.generation) returned false
+      or Marker.rules_out(_, _, move.name) returned true
   }
+
+  claim if succeeds and result == :deleted { Marker.rules_out(_, _, move.name) returned false }
 
   // What's at the new name gives way only if the marker lists it.
   claim if succeeds and result == :replaced {
@@ -231,6 +235,9 @@ fn change_to(top: io.Folder, edit marker: Marker, move: Move) -> Change {
   }
 
   old_file = file_at(top, move.old_path()) else {
+    // A job's new file has no old name either, if a rejoin has made the top folder its home.
+    if marker.rules_out(top, move.name) { return :unchanged }
+
     return if store.is_unconfirmed(top, marker.generation) { :deleted } else { :unchanged }
   }
 

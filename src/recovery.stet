@@ -1,9 +1,9 @@
 // Deals with names that aren't at home: those that an interrupted step left, and files that a job
-// wrote straight into the top folder. The records and the links tell them apart, with no journal.
+// wrote straight into the top folder. The records, the links and the step's list tell them apart.
 import io
 import ./moves
 import ./routing { Routing, path_in }
-import ./store { Turn }
+import ./store { LinkList, Turn }
 import ./survey { Stray, Survey, survey }
 
 // How a name may have come to be where it is.
@@ -42,13 +42,20 @@ claim every origin: Origin, home: Home {
 // A new file with a free name is always taken in.
 claim fate_of(:arrival, :nothing) == :move_home
 
-fn origin_of(stray: Stray, turn: Turn, routed_folders: Set<Text>) -> Origin {
-  claim (result == :arrival) == (turn.spare_folder_of(stray.name) != stray.folder)
+fn origin_of(stray: Stray, turn: Turn, list: LinkList, routed_folders: Set<Text>) -> Origin {
+  claim (result == :arrival)
+    == (turn.spare_folder_of(stray.name) != stray.folder
+      or (stray.folder == ""
+        and turn.unfinished is some(:unlinking(_))
+        and list.rules_out(stray.name)))
 
   if turn.spare_folder_of(stray.name) != stray.folder { return :arrival }
 
+  has_record_changed = turn.unfinished is some(:unlinking(_))
+  if stray.folder == "" and has_record_changed and list.rules_out(stray.name) { return :arrival }
+
   is_new_folder = stray.folder != "" and not routed_folders.has(stray.folder)
-  if turn.unfinished is some(:linking(_)) and is_new_folder { :abandoned } else { :unclear }
+  if not has_record_changed and is_new_folder { :abandoned } else { :unclear }
 }
 
 // How many names met each fate.
@@ -85,9 +92,10 @@ pub fn durable_survey(top: io.Folder, routing: Routing) -> Survey {
 // removing the names that the record doesn't lead to. What `found` lists has to be durable.
 pub fn tidy(top: io.Folder, turn: Turn, found: Survey) -> Tally {
   routed_folders = Set.of(turn.routing.folders())
+  list = store.read_confirmed_list(top, turn.routing.generation)
   var tally = Tally {}
   for stray in found.strays {
-    origin = origin_of(stray, turn, routed_folders)
+    origin = origin_of(stray, turn, list, routed_folders)
     fate = settle(top, turn.routing, stray, origin) else continue
     match fate {
       :unlink => tally.unlinked += 1

@@ -22,6 +22,9 @@ const incoming_folder = ".prefold/incoming-folder"
 // at each old name again. Until then, it has removed none of them.
 fn unconfirmed_path(generation: Int) -> Text { "{control_folder}/unconfirmed-{generation}" }
 
+// The marker's name from then until the step ends, since its list is still needed.
+fn confirmed_path(generation: Int) -> Text { "{control_folder}/confirmed-{generation}" }
+
 pub type StoreError =
   | not_set_up
   | damaged(path: Text)
@@ -138,7 +141,14 @@ const longest_pause = 5s
 // them.
 pub fn take_turn_for_step(top: io.Folder) -> Turn {
   open_lock(top, queue_path).lock(wait: longest_pause) catch io.Error { reason: :busy, .. } {}
-  take_turn(top)
+  turn = take_turn(top)
+
+  // A step that's killed just as it ends leaves its list.
+  if turn.unfinished is none {
+    top.remove(confirmed_path(turn.routing.generation), durable: false)
+  }
+
+  turn
 }
 
 pub fn take_turn_between_steps(top: io.Folder) -> Turn {
@@ -191,14 +201,41 @@ pub data Link { name: [u8], inode: Int }
 
 fn Link.line(self) -> Text { "{@inode} {prefix.escape(@name)}" }
 
-// The marker lists the step's links. If a result's two names come to have different files, nothing
-// else says which one a user put there: a file can have any date.
+// A step's list of its links. It has no lines if the step left no list.
+pub type LinkList { lines: Set<Text> = Set(), names: Set<Text> = Set() }
+
+// Whether the step is known not to have been moving this name, so that none of its links has it.
+pub fn LinkList.rules_out(self, name: [u8]) -> Bool {
+  not @lines.is_empty() and not @names.has(prefix.escape(name))
+}
+
+fn read_list(top: io.Folder, path: Str) -> LinkList {
+  var list = LinkList {}
+  bytes = top.read(path) catch io.Error { reason: :missing, .. } { return list }
+  for line in bytes.split('\n') {
+    if line.is_empty() { continue }
+
+    list.lines.add(line.utf8_lossy())
+    if line.cut(' ') is (_, some(name)) { list.names.add(name.utf8_lossy()) }
+  }
+
+  list
+}
+
+// The list of the step that led to `generation`, from when it's confirmed until it ends.
+pub fn read_confirmed_list(top: io.Folder, generation: Int) -> LinkList {
+  read_list(top, confirmed_path(generation))
+}
+
+// The marker lists the step's links. Nothing else tells them from files that a user or a job has
+// put there: a file can have any date.
 pub fn mark_unconfirmed(top: io.Folder, generation: Int, links: [Link]) {
   claim if succeeds {
     io.Folder.rename(_, _, unconfirmed_path(generation), durable: true) returned _
   }
 
-  var text = ""
+  // An empty marker is one from before there were lists.
+  var text: Text = if links.is_empty() { "none\n" } else { "" }
   for link in links { text.add("{link.line()}\n") }
 
   save_shared(top, unconfirmed_path(generation), text)
@@ -210,21 +247,34 @@ pub fn is_unconfirmed(top: io.Folder, generation: Int) -> Bool {
 
 // The list in a step's marker. It's long and seldom needed, so it's read only when it's asked
 // about, and again only if it has changed.
-pub type Marker { pub readonly generation: Int, seen: io.Stat? = none, lines: Set<Text> = Set() }
+pub type Marker {
+  pub readonly generation: Int,
+  seen: io.Stat? = none,
+  list: LinkList = LinkList {},
+}
 
 pub fn Marker.new(generation: Int) -> Marker { Marker { generation } }
 
-// Whether the step made this link, and is still unconfirmed.
-pub fn Marker.has(edit self, top: io.Folder, link: Link) -> Bool {
+// Returns false if the marker is gone.
+fn Marker.refresh(edit self, top: io.Folder) -> Bool {
   path = unconfirmed_path(@generation)
   stat = top.stat(path) else return false
   if stat != @seen {
-    bytes = top.read(path) catch io.Error { reason: :missing, .. } { return false }
-    @lines = Set.of(bytes.split('\n').map(line => line.utf8_lossy()))
+    @list = read_list(top, path)
     @seen = stat
   }
 
-  @lines.has(link.line())
+  true
+}
+
+// Whether the step made this link, and is still unconfirmed.
+pub fn Marker.has(edit self, top: io.Folder, link: Link) -> Bool {
+  @refresh(top) and @list.lines.has(link.line())
+}
+
+// Whether the step wasn't moving this name, and is still unconfirmed.
+pub fn Marker.rules_out(edit self, top: io.Folder, name: [u8]) -> Bool {
+  @refresh(top) and @list.rules_out(name)
 }
 
 // Lists one more link. `has` must have read the others, since this doesn't.
@@ -233,7 +283,7 @@ fn Marker.add(edit self, top: io.Folder, link: Link) {
 
   path = unconfirmed_path(@generation)
   top.append_lines(path, "{link.line()}\n")
-  @lines.add(link.line())
+  @list.lines.add(link.line())
   @seen = top.stat(path)
 }
 
@@ -241,10 +291,15 @@ fn Marker.add(edit self, top: io.Folder, link: Link) {
 // been removed would count as deleted.
 pub fn mark_confirmed(top: io.Folder, generation: Int) {
   claim if succeeds {
-    io.Folder.remove(_, unconfirmed_path(generation), durable: true) returned _
+    io.Folder.rename(
+      _,
+      unconfirmed_path(generation),
+      confirmed_path(generation),
+      durable: true,
+    ) returned _
   }
 
-  top.remove(unconfirmed_path(generation))
+  top.rename(unconfirmed_path(generation), confirmed_path(generation))
 }
 
 // Replaces the record with the draft, in one rename. The old one keeps a name until `end_step`.
@@ -266,11 +321,13 @@ pub fn commit(top: io.Folder) {
 }
 
 // Says that no name is left over from the step, so call it only once their removal is durable.
-// The draft goes last, since without it `routes.previous` would mean that the record had changed.
+// `routes.previous` goes before the draft, since by itself it would mean that the record had
+// changed, and before the list, since by itself it would hide jobs' new files.
 pub fn end_step(top: io.Folder, generation: Size) {
   top.remove(unconfirmed_path(generation + 1))
   top.remove(previous_path)
   top.remove(next_path)
+  top.remove(confirmed_path(generation), durable: false)
 }
 
 // Whether a link or a rename into `folder` failed because its source was gone. A job may remove its
