@@ -2,6 +2,7 @@
 # Runs the built program, $PROGRAM, on a real disk: with awkward names, and on a large folder while
 # it's killed over and over. An argument sets the size of that folder.
 import contextlib
+import ctypes
 import os
 import random
 import signal
@@ -94,6 +95,71 @@ def lookups_after_a_kill():
     assert after_kill < 10 * usual + 3, (usual, after_kill)
 
 
+PTRACE_TRACEME, PTRACE_SYSCALL = 0, 24
+ptrace = ctypes.CDLL(None).ptrace
+ptrace.argtypes = [ctypes.c_long] * 4
+
+
+def entries(top):
+    return {
+        (folder, name, os.lstat(folder + b"/" + name).st_ino)
+        for folder, subfolders, files in os.walk(top)
+        for name in subfolders + files
+    }
+
+
+# Starts balancing, and gives an iterator that runs it until the next call that changes a name in
+# the tree, and holds it there. It's killed at the end of the block.
+@contextlib.contextmanager
+def held_balance(top):
+    pid = os.fork()
+    if pid == 0:
+        try:
+            os.dup2(os.open(os.devnull, os.O_WRONLY), 1)
+            os.dup2(1, 2)
+            if ptrace(PTRACE_TRACEME, 0, 0, 0) == 0:
+                os.execv(PROGRAM, [PROGRAM, "balance", top])
+        finally:
+            os._exit(127)
+
+    status = os.waitpid(pid, 0)[1]
+
+    def points():
+        nonlocal status
+        before = entries(top)
+        while os.WIFSTOPPED(status):
+            if entries(top) != before:
+                yield
+                before = entries(top)
+            assert ptrace(PTRACE_SYSCALL, pid, 0, 0) == 0
+            status = os.waitpid(pid, 0)[1]
+        assert status == 0, status
+
+    try:
+        yield points()
+    finally:
+        if os.WIFSTOPPED(status):
+            os.kill(pid, signal.SIGKILL)
+            os.waitpid(pid, 0)
+
+
+def is_about_to_commit(top):
+    return all(os.path.exists(top + b"/.prefold/routes." + end) for end in (b"next", b"previous"))
+
+
+def deleted_as_the_record_changes():
+    top = b"runs"
+    make_folder(top, [b"run-%d" % number for number in range(10, 50)], 20)
+    with held_balance(top) as points:
+        while not is_about_to_commit(top):
+            next(points)
+        os.remove(lookup(top, b"run-49"))
+        next(points)
+
+    assert subprocess.run([PROGRAM, "find", top, "run-49"], capture_output=True).returncode == 1
+    assert lookup(top, b"run-49") is None
+
+
 # Holds a process still, so that a path that's looked up stays the file's own.
 @contextlib.contextmanager
 def stopped(process):
@@ -167,6 +233,7 @@ with tempfile.TemporaryDirectory(dir=".") as scratch:
         for limit in (3, 100):
             awkward_names(limit)
         lookups_after_a_kill()
+        deleted_as_the_record_changes()
         killed_repeatedly(int(sys.argv[1]) if sys.argv[1:] else 60_000)
     finally:
         os.chdir(start)
