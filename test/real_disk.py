@@ -3,8 +3,10 @@
 # it's killed over and over. An argument sets the size of that folder.
 import contextlib
 import ctypes
+import itertools
 import os
 import random
+import shutil
 import signal
 import subprocess
 import sys
@@ -160,6 +162,100 @@ def deleted_as_the_record_changes():
     assert lookup(top, b"run-49") is None
 
 
+# A folder that's about to be split or rejoined, and what each name should hold.
+class Scene:
+    top, victim, newcomer = b"scene", b"a \xff~", b"a3"
+
+    def __init__(self, work):
+        self.files = {name: b"first" for name in (self.victim, b"a2", b"b1", b"b2", b"c")}
+        shutil.rmtree(self.top, ignore_errors=True)
+        os.mkdir(self.top)
+        for name, contents in self.files.items():
+            self.save(self.top + b"/" + name, contents)
+        run("init", self.top, "--limit", "4")
+        if work == "rejoin":
+            run("balance", self.top)
+            run("init", self.top, "--limit", "20")
+
+    def save(self, path, contents):
+        Path("draft").write_bytes(contents)
+        os.rename("draft", path)
+
+    # Deletes the victim, if `contents` is None, or else replaces it.
+    def change(self, contents):
+        path = lookup(self.top, self.victim)
+        os.remove(path) if contents is None else self.save(path, contents)
+        self.files[self.victim] = contents
+
+    def check(self):
+        names = [*self.files, self.newcomer]
+        paths = {name: lookup(self.top, name) for name in names}
+        found = subprocess.run([PROGRAM, "find", self.top, *names], capture_output=True).stdout
+        assert found.splitlines() == [path for path in paths.values() if path], (found, paths)
+        for name, contents in self.files.items():
+            assert (paths[name] and Path(os.fsdecode(paths[name])).read_bytes()) == contents, name
+
+    # Changes the victim just before the record changes, and kills the step `later` points on.
+    # Returns False if it has no such point.
+    def change_and_kill(self, contents, later):
+        with held_balance(self.top) as points:
+            while not is_about_to_commit(self.top):
+                next(points)
+            self.change(contents)
+            return len(list(itertools.islice(points, later))) == later
+
+
+# A lookup takes no lock, so to it a step that's held is as good as killed.
+def rule_after_a_change_at_each_point(work, contents):
+    for moment in itertools.count():
+        scene, is_changed = Scene(work), False
+        with held_balance(scene.top) as points:
+            for at, _ in enumerate(points):
+                if at == moment:
+                    scene.change(contents)
+                    is_changed = True
+                if is_changed:
+                    scene.check()
+        if not is_changed:
+            assert moment > 15
+            return
+
+
+def rule_after_a_kill_at_each_point(work, contents):
+    for later in itertools.count():
+        scene = Scene(work)
+        if not scene.change_and_kill(contents, later):
+            assert later > 8
+            return
+
+        scene.save(scene.top + b"/" + scene.newcomer, b"new")
+        scene.check()
+        with held_balance(scene.top) as points:
+            for _ in points:
+                scene.check()
+
+
+# The step is resumed, and ends, before each line of the script in turn.
+def rule_beside_recovery(work, contents):
+    for moment in itertools.count():
+        scene, lines = Scene(work), itertools.count()
+        scene.change_and_kill(contents, 1)
+
+        def trace(frame, event, _):
+            if frame.f_code is not lookup.__code__:
+                return None
+            if event == "line" and next(lines) == moment:
+                subprocess.run([PROGRAM, "balance", scene.top], check=True, capture_output=True)
+            return trace
+
+        sys.settrace(trace)
+        path = lookup(scene.top, scene.victim)
+        sys.settrace(None)
+        assert (path is None) == (contents is None), moment
+        if next(lines) <= moment:
+            return
+
+
 # Holds a process still, so that a path that's looked up stays the file's own.
 @contextlib.contextmanager
 def stopped(process):
@@ -234,6 +330,10 @@ with tempfile.TemporaryDirectory(dir=".") as scratch:
             awkward_names(limit)
         lookups_after_a_kill()
         deleted_as_the_record_changes()
+        for work, contents in itertools.product(("split", "rejoin"), (None, b"second")):
+            rule_after_a_change_at_each_point(work, contents)
+            rule_after_a_kill_at_each_point(work, contents)
+            rule_beside_recovery(work, contents)
         killed_repeatedly(int(sys.argv[1]) if sys.argv[1:] else 60_000)
     finally:
         os.chdir(start)
