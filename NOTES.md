@@ -3,14 +3,13 @@
 ## Open questions
 - **What is a result?** The spec only says "files". Every regular file in the folder is one, even a hidden one. Symbolic links, pipes and the owner's own subfolders can't be moved safely by hard links, so they stay in the top folder, count against its limit, and aren't looked up.
 - **Should an old name still count once the record has changed?** A step sees what was done at a file's old name up to that moment, even if it's killed. But a path that was looked up before then and is used later may be just a leftover link. Removing it then doesn't reliably delete the result, and a file that's renamed over it in the instant before the step unlinks it is lost before it ever counts. Closing that would take a rename for every file, on top of its link and unlink. Is that worth the time?
-- **Should the published lookup rule look at the old name too?** If a file is deleted or replaced just before the record changes, a script that follows only README.md's two steps finds the old version until the step is confirmed. After a kill, that lasts until the next `balance`, `add` or `remove`. A version that the script puts there meanwhile may be set aside, or lost if the step is just then replacing it. `find` and `cat` aren't affected. Closing the gap would make the rule about twice as long.
 - **On NFS and the like, which risk is better as a job's file is taken in?** Such a disk can't rename without replacing, so the file is linked and then unlinked. If prefold is killed in between, and that one file is deleted by `rm` before the next `balance`, it comes back, against rule 3. `remove` is safe. A plain rename would close that, but could overwrite a file that's put at its home in the same instant.
 - **Should one file that can't be linked stop all balancing?** Today it does, with an error that names it, on every run until it's dealt with. That goes for a colleague's read-only file, and for one that would pass the disk's limit on links (65,000 on ext4), where a smaller `--batch` may help.
 
 ## Rules that must always hold
 1. If my file exists, the lookup finds it: before, during and after a split or a rejoin, and after a crash at any point. A file counts if it was there at the first `init`, once `add` has accepted it, or once a step has taken it in from the top folder and ended.
 2. When balancing says that it has finished, no folder has more entries than the limit, however alike the names are.
-3. A file that I deleted never comes back, even if a split was running or interrupted at the time, or is killed afterward. I delete a file with `remove`, or at the path that a lookup leads to at that moment.
+3. A file that I deleted never comes back, by `find` or by the published rule, even if a split was running or interrupted at the time, or is killed afterward. I delete a file with `remove`, or at the path that a lookup leads to at that moment.
 4. Balancing never destroys or overwrites a result.
 5. A result that was accepted stays, even if it arrived in the middle of balancing or the power fails afterward.
 6. Running it again always finishes the job, and then changes nothing more.

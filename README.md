@@ -28,12 +28,14 @@ The routing record is `.prefold/routes`, in the top folder. Among its lines are 
 
 Each is `route FIRST LAST FOLDER`. FIRST and LAST are percent-encoded, and differ only if the limit is too low for a subfolder per byte. A line covers a name whose first bytes, as many as FIRST has, are from FIRST to LAST.
 
-1. Read the record. The file is in the FOLDER of the last `route` line that covers its name, or in the top folder if none does.
-2. Look there, and read the record again. If it has changed, start over.
+1. Read the record, whose second line is `generation G`. The file's *path* is in the FOLDER of the last `route` line that covers its name, or in the top folder if none does.
+2. If `.prefold/routes.previous` exists, a step is unfinished. Sync the folder `.prefold`, so that a power cut can't bring that older record back. Work out the file's *old path* from it, in the same way.
+3. If the two paths differ, see which regular file each has, if any, following no symbolic link. After that, read the step's marker, `.prefold/unconfirmed-G`, whose lines are `INODE NAME`, with NAME percent-encoded. If there's a marker, use the old path in place of the path in two cases:
+   - The file was deleted: the old path has no file, and the marker has a line with the name, or is empty.
+   - The file was replaced: the two paths have different files, and the marker has a line with the name and the inode of the one at the path.
+4. Look there. Only a regular file counts. Then read the record again. Start over if it has changed, or if you used the old path and the marker has gone.
 
-It needs no lock. `lookup` in test/real_disk.py is the rule in a few lines of Python. A later step can move the file, so use `cat`, or open it as you look, and don't keep the path.
-
-`find` and `cat` do one thing more. If a file is deleted or replaced just before the record changes, its new link has the old version until the step is confirmed, as below. They see that from the old name, while the rule alone leads to that link in the meantime.
+`find` and `cat` follow this rule, and it needs no lock. `lookup` in test/real_disk.py is the rule in Python. A later step can move the file, so use `cat`, or open it as you look, and don't keep the path.
 
 ## How a step works
 A step lists the tree and writes the next record as `routes.next`. It links the files into their new places, and renames that record over `routes`. It then *confirms* the step: it looks at each old name again, does to the new name what a user has done there, and renames its marker from `unconfirmed-GENERATION` to `confirmed-GENERATION`. It removes the old names last. Until they're gone, the old record is kept as `routes.previous`. There's no journal: the next run sees from these files how far the step got, and from the links which names are left over. The marker lists the inode and the name of each link until the step ends, only to tell those links from files that a user or a job has put there.
@@ -53,7 +55,7 @@ A file that prefold can neither keep nor safely delete goes to `.prefold/set-asi
 The proofs are about the calls that prefold makes, and their order. What the disk then holds is only tested, and so is joining a folder and a name into a path.
 
 Proved:
-- The folder that prefold takes for a name's home is the one that the lookup rule gives: that of the last route that covers it, or else the top. Writing and reading the record's text is only tested.
+- The folder that prefold takes for a name's home is the one that the lookup rule's first step gives: that of the last route that covers it, or else the top. Writing and reading the record's text is only tested.
 - When a step changes the record, each listed file whose home changes has been linked there or seen to be gone, and every new home has been synced since the last link. That the listing has every file is only tested.
 - After that, a step looks again at the old name of each file that it linked, and marks itself confirmed, before it removes any old name. In that look, it takes a file for deleted just when its old name is missing, the step is still unconfirmed and its list doesn't rule the name out, and then sets the new name aside. It puts another file at a new name only if the marker lists the one that's there. What the marker lists is only tested, and so are the rest of a replacement and finding the files to confirm after a kill.
 - A step removes an old name only just after it has seen the same file under a second one. Something else can still happen between that look and the removal.
@@ -67,6 +69,7 @@ Checked on every run:
 Only tested:
 - That the planner reaches the limit and then stops, and keeps a result out of the top folder while another entry there has its name. It gets awkward names, and generated ones of any bytes.
 - That files stay findable, are never lost and stay deleted. A simulated disk has kills, power cuts and errors, and other commands run in the middle of a step. A file is deleted or replaced just before the record changes, and the step is killed at each later point. Files have past and future dates, and a job's scratch file comes and goes at each point. Generated stories mix those with jobs that write into the top folder. A real disk has repeated kills, with deletions and a reader beside them. slow/millions.sh does that with two million files.
+- That a script that follows the lookup rule gives what `find` gives. They're compared on a real disk at each point of a split, a rejoin and their recovery, with a file deleted or replaced at each point, and after a kill at each point once the record is about to change.
 - That `add` keeps a file's contents and permissions from any disk, and that a group can still use the folder after a kill.
 
 Not tested: NFS, Lustre and other network file systems. There the lock needs `flock` to work across machines, and a lookup needs a client that doesn't cache a stale record. Delete with `remove` there, since after a kill `rm` may miss a second link (see NOTES.md). Linux usually refuses to link a file that you neither own nor may write, so run `balance` as a user who can.

@@ -1,4 +1,4 @@
-// The routing record's text. It has a format of its own, which README.md gives, so that a few lines
+// The routing record's text. It has a format of its own, which README.md gives, so that a script
 // in any language can follow the lookup rule.
 import ./prefix { Prefix, escape }
 import ./routing { Limit, Route, Routes, Routing }

@@ -54,7 +54,8 @@ pub fn Route.new(prefix: Prefix, parent: Str, inherited: Size) -> Route {
   Route { prefix, folder: join(parent, prefix.folder_name(inherited)), is_live: false }
 }
 
-// The lookup rule: a name's home is the deepest live route that covers it, or else the top.
+// The lookup rule's first step: a name's home is the deepest live route that covers it, or else the
+// top.
 pub fn Routing.home_of(self, name: [u8]) -> Str {
   // README.md's rule: the folder of the last `route` line that covers the name, or else the top.
   claim result == (last_cover(lines_of(@routes), name) else "")

@@ -1,6 +1,6 @@
 #!/usr/bin/env python3
-# Runs the built program, $PROGRAM, on a real disk: with awkward names, and on a large folder while
-# it's killed over and over. An argument sets the size of that folder.
+# Runs the built program, $PROGRAM, on a real disk: with awkward names, beside README.md's lookup
+# rule, and on a large folder while it's killed over and over. An argument sets that folder's size.
 import contextlib
 import ctypes
 import itertools
@@ -8,6 +8,7 @@ import os
 import random
 import shutil
 import signal
+import stat
 import subprocess
 import sys
 import tempfile
@@ -23,22 +24,56 @@ def run(*arguments):
     return subprocess.run([PROGRAM, *arguments], check=True, stdout=subprocess.PIPE).stdout
 
 
+def contents_of(path):
+    with contextlib.suppress(FileNotFoundError), open(path, "rb") as file:
+        return file.read()
+
+
+# None unless there's a regular file.
+def inode_at(path):
+    with contextlib.suppress(FileNotFoundError, NotADirectoryError):
+        found = os.lstat(path)
+        return found.st_ino if stat.S_ISREG(found.st_mode) else None
+
+
+def path_by(record, top, name):
+    folder = top
+    for word, *fields in map(bytes.split, record.splitlines()):
+        if word == b"route":
+            first, last = map(unquote_to_bytes, fields[:2])
+            if first <= name[: len(first)] <= last:
+                folder = top + b"/" + fields[2]
+    return folder + b"/" + name
+
+
+def is_changed_at_old_path(name, old_path, new_path, marker):
+    old, new = inode_at(old_path), inode_at(new_path)
+    if old == new or (links := contents_of(marker)) is None:
+        return False
+    lines = (line.partition(b" ") for line in links.splitlines())
+    listed = [int(inode) for inode, _, escaped in lines if unquote_to_bytes(escaped) == name]
+    return (listed or not links) if old is None else new in listed
+
+
 # The lookup rule, as README.md gives it.
 def lookup(top, name):
-    def record():
-        with open(top + b"/.prefold/routes", "rb") as file:
-            return file.read()
-
+    own = top + b"/.prefold/"
     while True:
-        before, folder = record(), top
-        for word, *fields in map(bytes.split, before.splitlines()):
-            if word == b"route":
-                first, last = map(unquote_to_bytes, fields[:2])
-                if first <= name[: len(first)] <= last:
-                    folder = top + b"/" + fields[2]
-        path = folder + b"/" + name
-        found = os.path.isfile(path)
-        if record() == before:
+        record = contents_of(own + b"routes")
+        path, uses_old_path = path_by(record, top, name), False
+
+        if previous := contents_of(own + b"routes.previous"):
+            folder = os.open(own, os.O_RDONLY)
+            os.fsync(folder)
+            os.close(folder)
+
+            marker = own + b"unconfirmed-" + record.splitlines()[1].split()[1]
+            old_path = path_by(previous, top, name)
+            if old_path != path and is_changed_at_old_path(name, old_path, path, marker):
+                path, uses_old_path = old_path, True
+
+        found = inode_at(path) is not None
+        if contents_of(own + b"routes") == record and (not uses_old_path or os.path.exists(marker)):
             return path if found else None
 
 
@@ -193,7 +228,7 @@ class Scene:
         found = subprocess.run([PROGRAM, "find", self.top, *names], capture_output=True).stdout
         assert found.splitlines() == [path for path in paths.values() if path], (found, paths)
         for name, contents in self.files.items():
-            assert (paths[name] and Path(os.fsdecode(paths[name])).read_bytes()) == contents, name
+            assert (paths[name] and contents_of(paths[name])) == contents, name
 
     # Changes the victim just before the record changes, and kills the step `later` points on.
     # Returns False if it has no such point.
