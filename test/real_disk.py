@@ -145,17 +145,17 @@ def entries(top):
     }
 
 
-# Starts balancing, and gives an iterator that runs it until the next call that changes a name in
+# Starts a command, and gives an iterator that runs it until the next call that changes a name in
 # the tree, and holds it there. It's killed at the end of the block.
 @contextlib.contextmanager
-def held_balance(top):
+def held(command, top, *arguments, exit_codes=(0,)):
     pid = os.fork()
     if pid == 0:
         try:
             os.dup2(os.open(os.devnull, os.O_WRONLY), 1)
             os.dup2(1, 2)
             if ptrace(PTRACE_TRACEME, 0, 0, 0) == 0:
-                os.execv(PROGRAM, [PROGRAM, "balance", top])
+                os.execv(PROGRAM, [PROGRAM, command, top, *arguments])
         finally:
             os._exit(127)
 
@@ -170,7 +170,7 @@ def held_balance(top):
                 before = entries(top)
             assert ptrace(PTRACE_SYSCALL, pid, 0, 0) == 0
             status = os.waitpid(pid, 0)[1]
-        assert status == 0, status
+        assert os.WIFEXITED(status) and os.WEXITSTATUS(status) in exit_codes, status
 
     try:
         yield points()
@@ -187,7 +187,7 @@ def is_about_to_commit(top):
 def deleted_as_the_record_changes():
     top = b"runs"
     make_folder(top, [b"run-%d" % number for number in range(10, 50)], 20)
-    with held_balance(top) as points:
+    with held("balance", top) as points:
         while not is_about_to_commit(top):
             next(points)
         os.remove(lookup(top, b"run-49"))
@@ -233,7 +233,7 @@ class Scene:
     # Changes the victim just before the record changes, and kills the step `later` points on.
     # Returns False if it has no such point.
     def change_and_kill(self, contents, later):
-        with held_balance(self.top) as points:
+        with held("balance", self.top) as points:
             while not is_about_to_commit(self.top):
                 next(points)
             self.change(contents)
@@ -244,7 +244,7 @@ class Scene:
 def rule_after_a_change_at_each_point(work, contents):
     for moment in itertools.count():
         scene, is_changed = Scene(work), False
-        with held_balance(scene.top) as points:
+        with held("balance", scene.top) as points:
             for at, _ in enumerate(points):
                 if at == moment:
                     scene.change(contents)
@@ -265,7 +265,7 @@ def rule_after_a_kill_at_each_point(work, contents):
 
         scene.save(scene.top + b"/" + scene.newcomer, b"new")
         scene.check()
-        with held_balance(scene.top) as points:
+        with held("balance", scene.top) as points:
             for _ in points:
                 scene.check()
 
@@ -357,18 +357,19 @@ def killed_repeatedly(size):
     assert len(os.listdir(top)) == len(kept + doomed + added) + 1
 
 
-with tempfile.TemporaryDirectory(dir=".") as scratch:
-    start = os.getcwd()
-    os.chdir(scratch)
-    try:
-        for limit in (3, 100):
-            awkward_names(limit)
-        lookups_after_a_kill()
-        deleted_as_the_record_changes()
-        for work, contents in itertools.product(("split", "rejoin"), (None, b"second")):
-            rule_after_a_change_at_each_point(work, contents)
-            rule_after_a_kill_at_each_point(work, contents)
-            rule_beside_recovery(work, contents)
-        killed_repeatedly(int(sys.argv[1]) if sys.argv[1:] else 60_000)
-    finally:
-        os.chdir(start)
+if __name__ == "__main__":
+    with tempfile.TemporaryDirectory(dir=".") as scratch:
+        start = os.getcwd()
+        os.chdir(scratch)
+        try:
+            for limit in (3, 100):
+                awkward_names(limit)
+            lookups_after_a_kill()
+            deleted_as_the_record_changes()
+            for work, contents in itertools.product(("split", "rejoin"), (None, b"second")):
+                rule_after_a_change_at_each_point(work, contents)
+                rule_after_a_kill_at_each_point(work, contents)
+                rule_beside_recovery(work, contents)
+            killed_repeatedly(int(sys.argv[1]) if sys.argv[1:] else 60_000)
+        finally:
+            os.chdir(start)
