@@ -1165,6 +1165,51 @@ test "a job's file with the name of a result is never lost, at any point of a re
   })
 }
 
+// From now on the disk is like NFS: a rename can't refuse to replace, or swap two names.
+fn use_plain_renames() {
+  main_host().edit_disk(disk => {
+    disk.supports_new_renames = false
+    disk.supports_swaps = false
+  })
+}
+
+test "whatever fails on a disk like NFS, a job's file isn't lost, and stays deleted"
+    with scenarios {
+  set_time_limit(300s)
+  (command, is_deleted) = (each("balance d", "add d d/a3"), each(false, true))
+  with_five(() => {
+    use_plain_renames()
+    _ = succeed("balance d")
+    write_file("d/a3", "a3")
+    outcome = simulate(() => run_command(command))
+    power_loss()
+    is_found = run_command("find d a3").exit_code == 0
+    expect is_found or outcome.exit_code != 0
+    if is_found and is_deleted {
+      delete_by_hand(path_of("a3"))
+      expect_finished_with(five, 4)
+    } else if is_found {
+      expect_finished_with(five + ["a3"], 4)
+    } else {
+      expect run_command("balance d").exit_code == 0
+      expect run_command("cat d a3").stdout == "a3" or versions_aside("a3") == ["a3"]
+    }
+  })
+}
+
+test "on any disk, a job's file that's refused its home stays where it was" with scenarios {
+  with_five(() => {
+    if each(false, true) { use_plain_renames() }
+    _ = succeed("balance d")
+    write_file("d/a3", "a3")
+    set_access("d/@a@", 0o555, 0, 0)
+    expect run_command(each("balance d", "add d d/a3")).exit_code == 2
+    expect read_file("d/a3") == "a3"
+    set_access("d/@a@", 0o755, 0, 0)
+    expect_finished_with(five + ["a3"], 4)
+  })
+}
+
 test "add takes none of prefold's own files by any path, but takes what's set aside"
     with scenarios {
   with_five(() => {

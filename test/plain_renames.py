@@ -3,15 +3,17 @@
 # library then links and unlinks in one call, which a simulated kill can't come in the middle of.
 import ctypes
 import errno
+import itertools
 import os
 import platform
+import shutil
 import struct
 import subprocess
 import sys
 from pathlib import Path
 
 sys.dont_write_bytecode = True
-from real_disk import PROGRAM, held, lookup, make_folder, run
+from real_disk import PROGRAM, contents_of, held, lookup, make_folder, run
 
 RENAME_NOREPLACE, RENAME_EXCHANGE = 1, 2
 
@@ -52,5 +54,108 @@ def deleted_after_a_kill_as_it_was_taken_in():
     assert subprocess.run([PROGRAM, "cat", top, "run-200"], capture_output=True).stdout == b""
 
 
-refuse_renames(RENAME_NOREPLACE | RENAME_EXCHANGE)
+def save(path, contents):
+    Path("draft").write_bytes(contents)
+    os.rename("draft", path)
+
+
+def versions_aside(name):
+    return list(Path("d/.prefold/set-aside").glob("*/" + name))
+
+
+def result(name):
+    return subprocess.run([PROGRAM, "cat", "d", name], capture_output=True).stdout
+
+
+def finish():
+    return subprocess.run([PROGRAM, "balance", "d"], check=True, capture_output=True).stderr
+
+
+def versions(name):
+    return {path.read_bytes() for path in versions_aside(name)} | ({result(name)} - {b""})
+
+
+# For each point of a command in turn, writes `source` in a balanced folder, and kills the command
+# there. Or it calls `meanwhile` there, and lets the command end. Yields what that call returned.
+def at_each_point(command, source, meanwhile=None):
+    for moment in itertools.count():
+        shutil.rmtree("d", ignore_errors=True)
+        make_folder(b"d", [b"a1", b"a2", b"b1", b"b2", b"c"], 5)
+        run("balance", "d")
+        save(source, b"first")
+        arguments, answer = [source] if command == "add" else [], None
+
+        # A command may refuse a name that has been taken meanwhile.
+        with held(command, b"d", *arguments, exit_codes=(0, 1, 2) if meanwhile else (0,)) as points:
+            if len(list(itertools.islice(points, moment))) < moment:
+                assert moment > 1
+                return
+            if meanwhile:
+                answer = meanwhile()
+                list(points)
+        yield answer
+
+
+def kept_after_a_kill(command, source, may_be_unclear):
+    for _ in at_each_point(command, source):
+        message = finish()
+        if result("a3") != b"first":
+            assert may_be_unclear and b"deleted or written during an interrupted step" in message
+            assert [path.read_bytes() for path in versions_aside("a3")] == [b"first"]
+
+
+def deleted_after_a_kill(command, source):
+    for _ in at_each_point(command, source):
+        if path := lookup(b"d", b"a3"):
+            os.remove(path)
+            finish()
+            assert result("a3") == b"" and lookup(b"d", b"a3") is None
+
+
+# The name's next file mustn't replace one that the kill left on its way.
+def written_again_after_a_kill(command, source, next_command):
+    for _ in at_each_point(command, source):
+        if not os.path.exists(source):
+            save(source, b"second")
+            arguments = [source] if next_command == "add" else []
+            subprocess.run([PROGRAM, next_command, "d", *arguments], capture_output=True)
+            finish()
+            assert versions("a3") == {b"first", b"second"}
+
+
+# Another file is put at the one name or the other, and the command goes on.
+def beside_a_rival(command, source, rival):
+    def replace():
+        replaced = contents_of(rival)
+        save(rival, b"second")
+        return replaced
+
+    for replaced in at_each_point(command, source, replace):
+        finish()
+        assert versions(os.path.basename(source)) >= {b"first", b"second"} - {replaced}
+
+
+# A file that has a result's name is set aside, and is deleted there.
+def deleted_from_where_it_was_set_aside():
+    for _ in at_each_point("balance", "d/a1"):
+        if paths := versions_aside("a1"):
+            os.remove(*paths)
+            run("remove", "d", "a1")
+            finish()
+            assert lookup(b"d", b"a1") is None
+
+
+# A refusal lasts, so the disk refuses nothing, then the one kind, and then both.
+for refused in (0, RENAME_NOREPLACE, RENAME_EXCHANGE):
+    refuse_renames(refused)
+    for command, source in itertools.product(("balance", "add"), ("d/a3", "d/@b@/a3")):
+        kept_after_a_kill(command, source, may_be_unclear=refused != 0)
+        deleted_after_a_kill(command, source)
+        for next_command in ("balance", "add"):
+            written_again_after_a_kill(command, source, next_command)
+        for rival in (source, "d/@a@/a3"):
+            beside_a_rival(command, source, rival)
+    beside_a_rival("balance", "d/a1", "d/a1")
+    deleted_from_where_it_was_set_aside()
+
 deleted_after_a_kill_as_it_was_taken_in()
