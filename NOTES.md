@@ -3,17 +3,16 @@
 ## Open questions
 - **What is a result?** The spec only says "files". Every regular file in the folder is one, even a hidden one. Symbolic links, pipes and the owner's own subfolders can't be moved safely by hard links, so they stay in the top folder, count against its limit, and aren't looked up.
 - **Should an old name still count once the record has changed?** A step sees what was done at a file's old name up to that moment, even if it's killed. But a path that was looked up before then and is used later may be just a leftover link. Removing it then doesn't reliably delete the result, and a file that's renamed over it in the instant before the step unlinks it is lost before it ever counts. Closing that would take a rename for every file, on top of its link and unlink. Is that worth the time?
-- **On NFS and the like, which risk is better as a job's file is taken in?** Such a disk can't rename without replacing, so the file is linked and then unlinked. If prefold is killed in between, and that one file is deleted by `rm` before the next `balance`, it comes back, against rule 3. `remove` is safe. A plain rename would close that, but could overwrite a file that's put at its home in the same instant.
 - **Should one file that can't be linked stop all balancing?** Today it does, with an error that names it, on every run until it's dealt with. That goes for a colleague's read-only file, and for one that would pass the disk's limit on links (65,000 on ext4), where a smaller `--batch` may help.
 
 ## Rules that must always hold
 1. If my file exists, the lookup finds it: before, during and after a split or a rejoin, and after a crash at any point. A file counts if it was there at the first `init`, once `add` has accepted it, or once a step has taken it in from the top folder and ended.
 2. When balancing says that it has finished, no folder has more entries than the limit, however alike the names are.
-3. A file that I deleted never comes back, by `find` or by the published rule, even if a split was running or interrupted at the time, or is killed afterward. I delete a file with `remove`, or at the path that a lookup leads to at that moment.
+3. A file that I deleted never comes back, by `find` or by the published rule, whatever kind of rename the disk has, even if a split was running or interrupted at the time, or is killed afterward. I delete a file with `remove`, or at the path that a lookup leads to at that moment.
 4. Balancing never destroys or overwrites a result.
 5. A result that was accepted stays, even if it arrived in the middle of balancing or the power fails afterward.
 6. Running it again always finishes the job, and then changes nothing more.
-7. If a split is killed, a job's file with a new name is found after the next `balance` that finishes, unless that split left no list.
+7. If a split is killed, a job's file with a new name is found after the next `balance` that finishes, unless that split left no list. Rule 3 comes first: on a disk like NFS, a second kill just as the file is taken in can leave it unclear, and it's then set aside.
 
 ## Other rules
 - A folder's entries are its files and its subfolders, and `.prefold` counts in the top one. The limit doesn't apply inside `.prefold`.
@@ -25,6 +24,7 @@
 - `add` takes only regular files, and none from `.prefold` but those that are set aside. It never replaces a result. A file that's already at home is accepted as it is. From another disk, it copies the file and then removes the original. The copy keeps the date and permissions, and the owner and group as far as the user may give them. If the original changes during the copy, `add` fails and leaves it.
 - A file that's written into the top folder under the name of a result in a subfolder is set aside, and the result stays. But if it replaces a link that an unfinished step has there, it may become the result, and the version before it is set aside.
 - An empty marker counts as no list, since older versions wrote those. A step that links nothing writes `none` in its marker.
+- A disk is treated like NFS if it has no exclusive rename, or can't swap two names. A run finds that out with two empty files in `.prefold`, before it first takes a file in. What a kill leaves in `.prefold/moving/` is dealt with by the next `balance`, `add` or `remove`. A file there that can't be linked is renamed to its home after a look, so it could replace one that's put there by hand in that instant.
 - If a folder is copied while a step is unconfirmed, so that a file's two names get different inodes, the one at the new name stays and the other is set aside.
 - New folders and records get the top folder's mode, and its owner and group as far as the user may give them. `init` gives them to the record and the locks again. A step that's killed as it makes a folder may leave one that only the same user can clear up.
 - If the top folder is sticky and anyone can write it (mode 1777), only the user who ran `init` can be relied on to change the tree.

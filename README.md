@@ -46,6 +46,9 @@ A job's file is taken in after a kill too. It's set aside if its name is taken, 
 - one with a name that the interrupted step was moving
 - one under a rejoin that was killed before its record changed
 - one under a step that left no list, as older versions of prefold did
+- on a disk like NFS, the one file that `balance` or `add` was just moving to its home, unless it's found there
+
+Such a disk refuses a rename that mustn't replace. So there a job's file is first renamed into `.prefold/moving/`, and is linked to its home from there.
 
 You can also `rm` the path that a lookup gives, or rename a new version over it, even while a step is running or interrupted. But that path is only the file's own until the record changes. To rule out a change between the lookup and the `rm`, use `remove`, or do both under `flock results/.prefold/lock`. NOTES.md has the fine points.
 
@@ -60,6 +63,7 @@ Proved:
 - After that, a step looks again at the old name of each file that it linked, and marks itself confirmed, before it removes any old name. In that look, it takes a file for deleted just when its old name is missing, the step is still unconfirmed and its list doesn't rule the name out, and then sets the new name aside. It puts another file at a new name only if the marker lists the one that's there. What the marker lists is only tested, and so are the rest of a replacement and finding the files to confirm after a kill.
 - A step removes an old name only just after it has seen the same file under a second one. Something else can still happen between that look and the removal.
 - Recovery's table of decisions never takes in a name that an unfinished step may have left, and never gives a file a name that's taken. It removes a name only if that's a second link, or is in a folder that the step abandoned. Telling which case a name is in is only tested.
+- A file that goes by `.prefold/moving/` gets its home only after it has left its old folder, and that has been synced. Telling which disks need that is only tested.
 - A lookup's answer comes from a look under its routing, and the record was read after that look and still had that routing's generation. Where it looks, and reading the generation, are only tested.
 
 Checked on every run:
@@ -70,6 +74,7 @@ Only tested:
 - That the planner reaches the limit and then stops, and keeps a result out of the top folder while another entry there has its name. It gets awkward names, and generated ones of any bytes.
 - That files stay findable, are never lost and stay deleted. A simulated disk has kills, power cuts and errors, and other commands run in the middle of a step. A file is deleted or replaced just before the record changes, and the step is killed at each later point. Files have past and future dates, and a job's scratch file comes and goes at each point. Generated stories mix those with jobs that write into the top folder. A real disk has repeated kills, with deletions and a reader beside them. slow/millions.sh does that with two million files.
 - That a script that follows the lookup rule gives what `find` gives. They're compared on a real disk at each point of a split, a rejoin and their recovery, with a file deleted or replaced at each point, and after a kill at each point once the record is about to change.
+- That a job's file is taken in or set aside, stays deleted and overwrites nothing, whatever kind of rename the disk has. A real disk is made to refuse each kind, and `balance` and `add` are killed at each point.
 - That `add` keeps a file's contents and permissions from any disk, and that a group can still use the folder after a kill.
 
-Not tested: NFS, Lustre and other network file systems. There the lock needs `flock` to work across machines, and a lookup needs a client that doesn't cache a stale record. Delete with `remove` there, since after a kill `rm` may miss a second link (see NOTES.md). Linux usually refuses to link a file that you neither own nor may write, so run `balance` as a user who can.
+Not tested: NFS, Lustre and other network file systems. There the lock needs `flock` to work across machines, and a lookup needs a client that doesn't cache a stale record. Linux usually refuses to link a file that you neither own nor may write, so run `balance` as a user who can.

@@ -15,14 +15,15 @@ fn default_batch(files: Size) -> Batch { max(files.ceil_div(10), 10_000) }
 
 pub fn step(top: io.Folder, batch: Batch?) -> Outcome {
   // Recovery removes old names too, so an interrupted step is confirmed first.
-  claim before recovery.tidy(_, _, _) { recovery.confirm_interrupted returned _ }
+  claim before recovery.tidy(_, _, _, _) { recovery.confirm_interrupted returned _ }
 
   turn = store.take_turn_for_step(top)
   recovery.confirm_interrupted(top, turn)
+  held = recovery.clear_held(top, turn)
 
   var found = recovery.durable_survey(top, turn.routing), tidied: Tally? = none
-  if turn.unfinished is not none or found.has_clutter(turn.routing) {
-    tidied = recovery.tidy(top, turn, found)
+  if turn.unfinished is not none or found.has_clutter(turn.routing) or held != (Tally {}) {
+    tidied = recovery.tidy(top, turn, found, held)
     found = survey(top, turn.routing)
   }
 

@@ -1,6 +1,8 @@
 // Deals with names that aren't at home: those that an interrupted step left, and files that a job
 // wrote straight into the top folder. The records, the links and the step's list tell them apart.
 import io
+import system
+import ./intake { Renames }
 import ./moves
 import ./routing { Routing, path_in }
 import ./store { LinkList, Turn }
@@ -10,7 +12,7 @@ import ./survey { Stray, Survey, survey }
 type Origin =
   | arrival    // no unfinished step would have left it here, so somebody put it here
   | abandoned  // it's in a folder that a step made, and that no lookup has ever led to
-  | unclear    // an unfinished step could have left it here, but so could a job
+  | unclear    // it may be a deleted file's last name, or a job's new file
 
 // What's at the name's home.
 type Home = same_file | other_file | nothing
@@ -61,6 +63,15 @@ fn origin_of(stray: Stray, turn: Turn, list: LinkList, routed_folders: Set<Text>
 // How many names met each fate.
 pub data Tally { unlinked: Size = 0, moved_home: Size = 0, set_aside: Size = 0 }
 
+fn Tally.count(edit self, fate: Fate?) {
+  match fate {
+    some(:unlink) => @unlinked += 1
+    some(:move_home) => @moved_home += 1
+    some(:set_aside) => @set_aside += 1
+    none => {}
+  }
+}
+
 pub fn Tally.summary(self) -> Text {
   removed = @unlinked.with_noun("leftover name", "leftover names")
   "removed {removed}, took in {@moved_home.with_noun("file", "files")}, set {@set_aside} aside"
@@ -88,20 +99,28 @@ pub fn durable_survey(top: io.Folder, routing: Routing) -> Survey {
   found
 }
 
+// Deals with a file that a killed run was taking in. If it isn't at home, nothing says whether it
+// never got there or has been deleted since.
+pub fn clear_held(top: io.Folder, turn: Turn) -> Tally {
+  var tally = Tally {}, renames = Renames()
+  for name in intake.held_names(top) {
+    stray = Stray { folder: intake.holding_folder, name: system.raw_name_bytes(name) }
+    top.sync_all([turn.routing.home_of(stray.name)])
+    tally.count(settle(top, turn.routing, edit renames, stray, :unclear))
+  }
+
+  tally
+}
+
 // Undoes a step that hadn't changed the record, or finishes one that had. Either way that means
 // removing the names that the record doesn't lead to. What `found` lists has to be durable.
-pub fn tidy(top: io.Folder, turn: Turn, found: Survey) -> Tally {
+pub fn tidy(top: io.Folder, turn: Turn, found: Survey, so_far: Tally) -> Tally {
   routed_folders = Set.of(turn.routing.folders())
   list = store.read_confirmed_list(top, turn.routing.generation)
-  var tally = Tally {}
+  var tally = so_far, renames = Renames()
   for stray in found.strays {
     origin = origin_of(stray, turn, list, routed_folders)
-    fate = settle(top, turn.routing, stray, origin) else continue
-    match fate {
-      :unlink => tally.unlinked += 1
-      :move_home => tally.moved_home += 1
-      :set_aside => tally.set_aside += 1
-    }
+    tally.count(settle(top, turn.routing, edit renames, stray, origin))
   }
 
   moves.remove_unused_folders(top, found.subfolders(), turn.routing)
@@ -111,7 +130,13 @@ pub fn tidy(top: io.Folder, turn: Turn, found: Survey) -> Tally {
 }
 
 // Returns none if the file has gone, as when a job takes back its own temporary one.
-fn settle(top: io.Folder, routing: Routing, stray: Stray, origin: Origin) -> Fate? {
+fn settle(
+  top: io.Folder,
+  routing: Routing,
+  edit renames: Renames,
+  stray: Stray,
+  origin: Origin,
+) -> Fate? {
   home_folder = routing.home_of(stray.name)
   (path, home_path) = (path_in(stray.folder, stray.name), path_in(home_folder, stray.name))
   home: Home = if moves.are_twins(top, path, home_path) {
@@ -127,7 +152,14 @@ fn settle(top: io.Folder, routing: Routing, stray: Stray, origin: Origin) -> Fat
     :unlink => top.remove(path, durable: false)
     :move_home => {
       store.make_folder(top, home_folder)
-      top.rename_new(path, home_path, durable: false) catch e {
+      is_direct = renames.are_exclusive(top)
+      {
+        if is_direct {
+          top.rename_new(path, home_path, durable: false)
+        } else {
+          intake.move_by_holding(top, stray.name, stray.folder, home_folder, durable: false)
+        }
+      } catch e {
         if store.lacked_source(top, e, home_folder) { return none }
         fail e
       }

@@ -2,21 +2,30 @@
 // be resumed.
 import file_details
 import io
+import ./intake { Renames }
 import ./moves
 import ./prefix { Name }
 import ./recovery
-import ./routing { path_in }
+import ./routing { parent_of, path_in }
 import ./store { Turn }
 
 pub fn take_turn(top: io.Folder) -> Turn {
   turn = store.take_turn_between_steps(top)
   recovery.confirm_interrupted(top, turn)
+  _ = recovery.clear_held(top, turn)
   turn
 }
 
 // Moves `source` to the home of `name`, durably. Returns false, and leaves it, if another file
 // has the name.
-pub fn add(dir: Path, top: io.Folder, turn: Turn, source: Path, name: [u8]) -> Bool {
+pub fn add(
+  dir: Path,
+  top: io.Folder,
+  turn: Turn,
+  edit renames: Renames,
+  source: Path,
+  name: [u8],
+) -> Bool {
   stat = io.stat_no_follow(source) else fail io.error(source, :missing)
   if stat.kind != :file { fail io.error(source, :not_file) }
 
@@ -35,11 +44,27 @@ pub fn add(dir: Path, top: io.Folder, turn: Turn, source: Path, name: [u8]) -> B
   }
 
   store.make_folder(top, home)
+  if folder_in_tree(dir, source) is some(folder) and not renames.are_exclusive(top) {
+    intake.move_by_holding(top, name, folder, home, durable: true)
+    return true
+  }
+
   io.rename_new(source, target) catch io.Error { reason: :cross_device, .. } {
     copy_in(dir, top, source, stat, target)
   }
 
   true
+}
+
+// The folder that a file is in, if it's one that balancing takes files in from.
+fn folder_in_tree(dir: Path, file: Path) -> Text? {
+  (top_path, path) = (io.real_path(dir), io.real_path(file))
+  folder = parent_of(try path.strip_prefix("{top_path.trim_suffix("/")}/"))
+  if folder == "" or folder.split('/').all(part => prefix.is_folder_name(part)) {
+    folder
+  } else {
+    none
+  }
 }
 
 // The copy is made among the tool's own files, so a crash can't leave part of one among the

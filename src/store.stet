@@ -341,7 +341,10 @@ pub fn lacked_source(top: io.Folder, failure: io.Error, folder: Str) -> Bool {
 pub fn set_aside(top: io.Folder, folder: Str, name: [u8], reason: LogLine) -> Bool {
   shelf = shelf_for(top, name)
   (from, to) = (path_in(folder, name), path_in(shelf, name))
-  top.rename_new(from, to) catch e {
+
+  // Only the lock's holder fills a shelf, so the name is still free. And this is one call on any
+  // disk, where `rename_new` may be two.
+  top.rename(from, to) catch e {
     if lacked_source(top, e, shelf) { return false }
     fail e
   }
