@@ -1165,6 +1165,20 @@ test "a job's file with the name of a result is never lost, at any point of a re
   })
 }
 
+// Linux gives the same error for this as for a colleague's read-only file.
+fn refuse_links() {
+  main_host().edit_disk(disk => { disk.supports_links = false })
+}
+
+const link_refusal = " couldn't be linked: it isn't permitted. Either this user neither owns the file nor may write it, or the disk has no hard links"
+
+test "a file that can't be linked is named by the path that it has" with scenarios {
+  with_runs(() => {
+    refuse_links()
+    expect run_command("balance d") == trouble("\"d/run-10\"{link_refusal}")
+  })
+}
+
 // From now on the disk is like NFS: a rename can't refuse to replace, or swap two names.
 fn use_plain_renames() {
   main_host().edit_disk(disk => {
