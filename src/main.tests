@@ -1179,6 +1179,30 @@ test "a file that can't be linked is named by the path that it has" with scenari
   })
 }
 
+test "whichever link is refused, the error names the file, and the next run finishes"
+    with scenarios {
+  set_time_limit(300s)
+  (work, is_resumed) = (each(Work.split, Work.rejoin), each(false, true))
+  with_work(work, names => {
+    if is_resumed { change_a1_and_kill(:replace) }
+    outcome =
+      paused_at(each(1..=most_operations_to_step), "balance d", () => refuse_links()) else return
+    if outcome.exit_code == 0 { return }
+
+    message = outcome.stderr.lines().last() else panic("it said nothing")
+    expect outcome.exit_code == 2 and message.ends_with(link_refusal)
+    path = message.trim_prefix("prefold: \"d/").trim_suffix("\"{link_refusal}")
+    expect exists_in_top(path)
+
+    main_host().edit_disk(disk => { disk.supports_links = true })
+    if is_resumed {
+      expect_finished_after(:replace, names, work.limit())
+    } else {
+      expect_finished_with(names, work.limit())
+    }
+  })
+}
+
 // From now on the disk is like NFS: a rename can't refuse to replace, or swap two names.
 fn use_plain_renames() {
   main_host().edit_disk(disk => {
