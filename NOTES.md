@@ -1,10 +1,5 @@
 # Notes
 
-## Open questions
-- **What is a result?** The spec only says "files". Every regular file in the folder is one, even a hidden one. Symbolic links, pipes and the owner's own subfolders can't be moved safely by hard links, so they stay in the top folder, count against its limit, and aren't looked up.
-- **Should an old name still count once the record has changed?** A step sees what was done at a file's old name up to that moment, even if it's killed. But a path that was looked up before then and is used later may be just a leftover link. Removing it then doesn't reliably delete the result, and a file that's renamed over it in the instant before the step unlinks it is lost before it ever counts. Closing that would take a rename for every file, on top of its link and unlink. Is that worth the time?
-- **Should one file that can't be linked stop all balancing?** Today it does, with an error that names it, on every run until it's dealt with. That goes for a colleague's read-only file, and for one that would pass the disk's limit on links (65,000 on ext4), where a smaller `--batch` may help.
-
 ## Rules that must always hold
 1. If my file exists, the lookup finds it: before, during and after a split or a rejoin, and after a crash at any point. A file counts if it was there at the first `init`, once `add` has accepted it, or once a step has taken it in from the top folder and ended.
 2. When balancing says that it has finished, no folder has more entries than the limit, however alike the names are.
@@ -15,6 +10,9 @@
 7. If a split is killed, a job's file with a new name is found after the next `balance` that finishes, unless that split left no list. Rule 3 comes first: on a disk like NFS, a second kill just as the file is taken in can leave it unclear, and it's then set aside.
 
 ## Other rules
+- Only regular files are results, even hidden ones. Symbolic links, pipes and the owner's own subfolders stay in the top folder, count against its limit, and aren't looked up.
+- An old name doesn't count once the record has changed. Removing a path that was looked up before then doesn't reliably delete the result, and a file that's renamed over it just before the step unlinks it is lost.
+- One file that can't be linked stops all balancing, on every run until it's dealt with. The error names it and says why, and the exit code is 2. That goes for a colleague's read-only file, and for one that would pass the disk's limit on links (65,000 on ext4), where a smaller `--batch` may help.
 - A folder's entries are its files and its subfolders, and `.prefold` counts in the top one. The limit doesn't apply inside `.prefold`.
 - The limit is at least 3. Balancing fails if the top folder is crowded, and what can't be moved leaves no room there for two subfolders.
 - A folder is split once it's over the limit, largest prefixes first, until it's half full or nothing more can be grouped.

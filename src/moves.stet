@@ -166,7 +166,7 @@ fn link(top: io.Folder, move: Move) -> Bool {
     after store.set_aside(_, _, _, _) returned _ { is_linked_or_gone(move) }
   }
 
-  file_details.make_hard_link_in(top, move.old_path(), move.new_path()) catch e {
+  store.make_link(top, move.old_path(), move.new_path()) catch io.Error(e) {
     if e.reason == :exists
         and move.to == ""
         and top.stat(move.new_path())?.kind is none | some(:file) {
@@ -327,7 +327,7 @@ fn carry_over(top: io.Folder, edit marker: Marker, move: Move) -> Bool {
         return false
       }
       :replaced => {
-        store.supersede(top, edit marker, move.to, move.name, move.old_path()) catch e {
+        store.supersede(top, edit marker, move.to, move.name, move.old_path()) catch io.Error(e) {
           // If either name has gone meanwhile, the next look says what to do.
           if not store.lacked_source(top, e, store.control_folder) { fail e }
         }

@@ -42,6 +42,28 @@ pub StoreError is Shown {
   }
 }
 
+// The system's own error names the path that the file was to get, where there's nothing to see.
+pub data NotLinked { path: Text, into: Text, reason: system.FsError }
+
+pub NotLinked is Shown {
+  fn text(self) -> LogLine {
+    match @reason {
+      :unsupported => "{@path} couldn't be linked: it isn't permitted. Either this user neither owns the file nor may write it, or the disk has no hard links"
+      :invalid => "{@path} couldn't be linked: it has as many links as the disk allows, or its new path is too long"
+      else => "{@path} couldn't be linked into {io.Error { path: @into, reason: @reason }}"
+    }
+  }
+}
+
+// Gives the file at `from` a second name. A name that's missing or taken is the caller's to handle.
+pub fn make_link(top: io.Folder, from: Str, to: Str) {
+  file_details.make_hard_link_in(top, from, to) catch e {
+    if e.reason is :missing | :exists { fail e }
+
+    fail NotLinked { path: top.name_of(from), into: top.name_of(parent_of(to)), reason: e.reason }
+  }
+}
+
 pub fn is_reserved(name: [u8]) -> Bool {
   name == control_folder.bytes or prefix.is_folder_name(name)
 }
@@ -315,7 +337,7 @@ pub fn commit(top: io.Folder) {
     io.Folder.rename(_, next_path, record_path, durable: true) returned _
   }
 
-  file_details.make_hard_link_in(top, record_path, previous_path)
+  make_link(top, record_path, previous_path)
   top.sync(control_folder)
   top.rename(next_path, record_path)
 }
@@ -357,12 +379,12 @@ pub fn set_aside(top: io.Folder, folder: Str, name: [u8], reason: LogLine) -> Bo
 pub fn supersede(top: io.Folder, edit marker: Marker, folder: Str, name: [u8], successor: Str) {
   shelf = shelf_for(top, name)
   (from, to) = (path_in(folder, name), path_in(shelf, name))
-  file_details.make_hard_link_in(top, from, to)
+  make_link(top, from, to)
   top.sync(shelf)
   report_set_aside(top, from, to, "it was replaced as it moved")
 
   top.remove(incoming_path, durable: false)
-  file_details.make_hard_link_in(top, successor, incoming_path)
+  make_link(top, successor, incoming_path)
 
   // The successor can be replaced in turn, so the marker has to list it before it has the name.
   linked = top.stat(incoming_path) else fail top.error(incoming_path, :missing)
