@@ -73,8 +73,9 @@ Checked on every run:
 Only tested:
 - That the planner reaches the limit and then stops, and keeps a result out of the top folder while another entry there has its name. It gets awkward names, and generated ones of any bytes.
 - That files stay findable, are never lost and stay deleted. A simulated disk has kills, power cuts and errors, and other commands run in the middle of a step. A file is deleted or replaced just before the record changes, and the step is killed at each later point. Files have past and future dates, and a job's scratch file comes and goes at each point. Generated stories mix those with jobs that write into the top folder. A real disk has repeated kills, with deletions and a reader beside them. slow/millions.sh does that with two million files.
+- That a job's file with a new name is taken in after a kill. Each kind of step is killed at each point, and is followed by an `add`, a `remove` or a power cut. The run that resumes a split or a rejoin is killed at each point too.
 - That a script that follows the lookup rule gives what `find` gives. They're compared on a real disk at each point of a split, a rejoin and their recovery, with a file deleted or replaced at each point, and after a kill at each point once the record is about to change.
 - That a job's file is taken in or set aside, stays deleted and overwrites nothing, whatever kind of rename the disk has. A real disk is made to refuse each kind, and `balance` and `add` are killed at each point.
 - That `add` keeps a file's contents and permissions from any disk, and that a group can still use the folder after a kill.
 
-Not tested: NFS, Lustre and other network file systems. There the lock needs `flock` to work across machines, and a lookup needs a client that doesn't cache a stale record. Linux usually refuses to link a file that you neither own nor may write, so run `balance` as a user who can.
+Not tested: real NFS, Lustre and other network file systems. There the lock needs `flock` to work across machines, and a lookup needs a client that doesn't cache a stale record. Linux usually refuses to link a file that you neither own nor may write, so run `balance` as a user who can. Otherwise it stops, and names the file.

@@ -996,7 +996,10 @@ test "wherever a step is killed, new files are kept and deleted ones aren't, wha
   set_time_limit(300s)
   work = each(Work.all)
   with_work(work, names => {
-    _ = paused_at(each(1..=most_operations_to_step), "balance d", () => kill()) else return
+    operation = each(1..=most_operations)
+    _ = paused_at(operation, "balance d", () => kill()) else return
+    expect operation < most_operations
+
     delete_a1(:by_hand)
     var kept = without_a1(names)
     written: List<Str> = ["a14", "b3", "z"]

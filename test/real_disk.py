@@ -168,8 +168,10 @@ def held(command, top, *arguments, exit_codes=(0,)):
             if entries(top) != before:
                 yield
                 before = entries(top)
-            assert ptrace(PTRACE_SYSCALL, pid, 0, 0) == 0
-            status = os.waitpid(pid, 0)[1]
+            for _ in ("enter a call", "leave it"):
+                if os.WIFSTOPPED(status):
+                    assert ptrace(PTRACE_SYSCALL, pid, 0, 0) == 0
+                    status = os.waitpid(pid, 0)[1]
         assert os.WIFEXITED(status) and os.WEXITSTATUS(status) in exit_codes, status
 
     try:
