@@ -8,6 +8,8 @@
 5. A result that was accepted stays, even if it arrived in the middle of balancing or the power fails afterward.
 6. Running it again always finishes the job, and then changes nothing more.
 7. If a split is killed, a job's file with a new name is found after the next `balance` that finishes, unless that split left no list. Rule 3 comes first: on a disk like NFS, a second kill just as the file is taken in can leave it unclear, and it's then set aside.
+8. `list` gives each matching result that exists throughout its run exactly once, however balancing moves it meanwhile, and never one that was deleted before it began.
+9. Piping `list` into `remove --stdin`, with `--null` on both or neither, never deletes a result that the patterns don't match, even if `list` is killed.
 
 ## Other rules
 - Only regular files are results, even hidden ones. Symbolic links, pipes and the owner's own subfolders stay in the top folder, count against its limit, and aren't looked up.
@@ -28,3 +30,9 @@
 - If the top folder is sticky and anyone can write it (mode 1777), only the user who ran `init` can be relied on to change the tree.
 - If a step was killed before it was confirmed, the next `add` or `remove` confirms it first, which takes a listing of the whole tree.
 - Before each step, balancing holds back for up to 5 s for any `add`, `remove` or `init` that's waiting.
+- A result that's added or deleted while `list` runs may be listed or not.
+- `list` needs the folders whose prefix could begin a name that a pattern matches, and the top one. A prefix folder that's missing has no results, as for `find`.
+- In a pattern, the first `]` that has no backslash ends a bracket, so `[]a]` is bad. A plain `-` can be either end of a range, and one just after a range is plain. There are no classes like `[:digit:]`. A slash is bad even in brackets or after a backslash.
+- A pattern that matches only names that are left out for their line breaks isn't named as matching nothing.
+- `--stdin` takes every other byte as part of the name, even a carriage return. Its error is about the first bad name, and counts from 1. With empty input, the folder isn't even opened.
+- Without `--stdin`, `--null` changes nothing for `cat` and `remove`.
