@@ -6,7 +6,9 @@ import ./balance
 import ./intake
 import ./lookup
 import ./measure
+import ./name_stream
 import ./plan { Batch }
+import ./prefix { Name }
 import ./recovery
 import ./results
 import ./routing { Limit, Routing }
@@ -15,13 +17,13 @@ import ./survey { survey }
 
 // Spreads a crowded folder into prefix subfolders, and keeps every file findable.
 type Command =
-  | init(dir: cli.File, Init)            // give a folder a routing record, or change its limit
-  | measure(dir: cli.File, Measure)      // show how the names are distributed
-  | balance(dir: cli.File, Balance)      // split crowded folders and rejoin thin ones
-  | find(dir: cli.File, names: Names)    // print where files are
-  | cat(dir: cli.File, names: Names)     // print what files hold
-  | add(dir: cli.File, files: Files)     // move new results to where they belong
-  | remove(dir: cli.File, names: Names)  // delete results
+  | init(dir: cli.File, Init)         // give a folder a routing record, or change its limit
+  | measure(dir: cli.File, Measure)   // show how the names are distributed
+  | balance(dir: cli.File, Balance)   // split crowded folders and rejoin thin ones
+  | find(dir: cli.File, Names)        // print where files are
+  | cat(dir: cli.File, Names)         // print what files hold
+  | add(dir: cli.File, files: Files)  // move new results to where they belong
+  | remove(dir: cli.File, Names)      // delete results
 
 data Init {
   limit: Limit,  // the most entries that a folder may have
@@ -36,6 +38,14 @@ data Balance {
   batch: Batch?,  // about how many files a step moves (default: a tenth, or at least 10000)
 }
 
+data Names {
+  names: List<FileName>,
+  stdin: Bool,  // read the names from standard input, one on each line
+  null: Bool,   // end each name or path with a zero byte, in place of a line break
+}
+  where stdin or names.size > 0, "too few arguments: give NAMES, or --stdin",
+    not stdin or names.size == 0, "with --stdin, no names can be given as arguments"
+
 type Steps = Int where it >= 1, "has to be at least 1"
 
 type FileName = Text
@@ -43,18 +53,36 @@ type FileName = Text
     "has to be a file's name, without a folder"
 
 type Files = List<cli.File> where it.size > 0
-type Names = List<FileName> where it.size > 0
 
 Command is cli.Cli
 Init is cli.Cli
 Measure is cli.Cli
 Balance is cli.Cli
+Names is cli.Cli { names as "NAMES" }
 
 const exit_refused: u8 = 1
 const exit_trouble: u8 = 2
 const exit_unfinished: u8 = 3
 
-fn report_missing(name: Str) -> u8 { io.report(exit_refused, "prefold: {name}: no such result") }
+fn ending_for(null: Bool) -> u8 {
+  if null { 0 } else { '\n' }
+}
+
+// Runs a command once all its names have been read and checked, so that it holds no lock while it
+// waits for them. With no names, it does nothing.
+fn with_names<E>(given: Names, command: fn([Name]) -> u8 fails E) -> u8 {
+  names = if given.stdin {
+    name_stream.decode(io.read_stdin(), ending_for(given.null))
+  } else {
+    given.names.map(name => system.raw_name_bytes(name))
+  }
+
+  if names.is_empty() { 0 } else { command(names) }
+}
+
+fn report_missing(name: [u8]) -> u8 {
+  io.report(exit_refused, "prefold: {system.decode_file_name(name)}: no such result")
+}
 
 fn print_measures(dir: Path, limit: Limit?) {
   top = io.Folder.open_to_read(dir)
@@ -93,12 +121,12 @@ fn run_steps(dir: Path, options: Balance) -> u8 {
   exit_unfinished
 }
 
-fn find(dir: Path, names: [FileName]) -> u8 {
+fn find(dir: Path, names: [Name], ending: u8) -> u8 {
   top = io.Folder.open_to_read(dir)
   var view = lookup.View(top), code: u8 = 0
   for name in names {
-    match lookup.find(top, edit view, system.raw_name_bytes(name)) {
-      some(path) => io.write_stdout(system.raw_name_bytes("{top.name_of(path)}\n"))
+    match lookup.find(top, edit view, name) {
+      some(path) => io.write_stdout(system.raw_name_bytes(top.name_of(path)) + [ending])
       none => code = report_missing(name)
     }
   }
@@ -106,11 +134,11 @@ fn find(dir: Path, names: [FileName]) -> u8 {
   code
 }
 
-fn cat(dir: Path, names: [FileName]) -> u8 {
+fn cat(dir: Path, names: [Name]) -> u8 {
   top = io.Folder.open_to_read(dir)
   var view = lookup.View(top), code: u8 = 0
   for name in names {
-    match lookup.open(top, edit view, system.raw_name_bytes(name)) {
+    match lookup.open(top, edit view, name) {
       some(file) => file.read_with(chunk => io.write_stdout(chunk))
       none => code = report_missing(name)
     }
@@ -136,13 +164,11 @@ fn add(dir: Path, files: [cli.File]) -> u8 {
   code
 }
 
-fn remove(dir: Path, names: [FileName]) -> u8 {
+fn remove(dir: Path, names: [Name]) -> u8 {
   top = io.Folder.open_to_edit(dir)
   turn = results.take_turn(top)
   var code: u8 = 0
-  for name in results.remove(top, turn, names.map(name => system.raw_name_bytes(name))) {
-    code = report_missing(system.decode_file_name(name))
-  }
+  for name in results.remove(top, turn, names) { code = report_missing(name) }
 
   code
 }
@@ -162,10 +188,10 @@ fn run(command: Command) -> u8 {
       0
     }
     :balance(dir, options) => run_steps(dir.path(), options)
-    :find(dir, names) => find(dir.path(), names)
-    :cat(dir, names) => cat(dir.path(), names)
+    :find(dir, given) => with_names(given, names => find(dir.path(), names, ending_for(given.null)))
+    :cat(dir, given) => with_names(given, names => cat(dir.path(), names))
     :add(dir, files) => add(dir.path(), files)
-    :remove(dir, names) => remove(dir.path(), names)
+    :remove(dir, given) => with_names(given, names => remove(dir.path(), names))
   }
 }
 
