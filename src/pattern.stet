@@ -1,0 +1,144 @@
+// Patterns for names. lib's glob won't do, since it goes by characters and accepts bad brackets.
+import system
+import ./prefix { Prefix }
+
+data Range { low: u8, high: u8 }
+
+// A plain byte is a set of one, and `?` is the set that leaves none out.
+data ByteSet { ranges: List<Range>, is_negated: Bool = false }
+
+fn ByteSet.has(self, byte: u8) -> Bool {
+  @ranges.any(range => range.low <= byte <= range.high) != @is_negated
+}
+
+fn ByteSet.has_any(self, low: u8, high: u8) -> Bool {
+  for byte in low..=high {
+    if @has(byte) { return true }
+  }
+
+  false
+}
+
+type Token = any_run | one_of(ByteSet)
+
+pub type Pattern { text: List<u8>, tokens: List<Token> }
+
+// As it was typed, where quoting would escape its backslashes.
+fn spelling(text: [u8]) -> LogLine { "'{system.unquoted_line(system.decode_file_name(text))}'" }
+
+pub Pattern is Shown {
+  fn text(self) -> LogLine { spelling(@text) }
+}
+
+pub table Fault    | message: LogLine {
+  empty            | "is empty"
+  slash            | "has a slash"
+  empty_bracket    | "has an empty bracket"
+  unclosed_bracket | "has an unclosed bracket"
+  backward_range   | "has a backward range"
+  lone_backslash   | "ends in a lone backslash"
+}
+
+pub data BadPattern { text: List<u8>, fault: Fault }
+
+pub BadPattern is Shown {
+  fn text(self) -> LogLine { "the pattern {spelling(@text)} {@fault.message}" }
+}
+
+pub fn Pattern.parse(text: [u8]) -> Pattern {
+  tokens = read_tokens(text) catch fault { fail BadPattern { text, fault } }
+  Pattern { text, tokens }
+}
+
+fn read_tokens(text: [u8]) -> List<Token> {
+  if text.is_empty() { fail Fault.empty }
+  if text.has('/') { fail Fault.slash }
+
+  var tokens = List<Token>(), at: Size = 0
+  while at < text.size {
+    if skip(text, edit at, '*') {
+      tokens.push(:any_run)
+    } else if skip(text, edit at, '?') {
+      tokens.push(:one_of(ByteSet { ranges: [], is_negated: true }))
+    } else if skip(text, edit at, '[') {
+      tokens.push(:one_of(read_bracket(text, edit at)))
+    } else {
+      byte = read_plain(text, edit at)
+      tokens.push(:one_of(ByteSet { ranges: [Range { low: byte, high: byte }] }))
+    }
+  }
+
+  tokens
+}
+
+// Reads what follows a `[`.
+fn read_bracket(text: [u8], edit at: Size) -> ByteSet {
+  is_negated = skip(text, edit at, '!') or skip(text, edit at, '^')
+  var ranges = List<Range>()
+  while not skip(text, edit at, ']') {
+    if at == text.size { fail Fault.unclosed_bracket }
+
+    low = read_plain(text, edit at)
+    is_range = text.get(at + 1) is some(next) and next != ']' and skip(text, edit at, '-')
+    high = if is_range { read_plain(text, edit at) } else { low }
+    if high < low { fail Fault.backward_range }
+
+    ranges.push(Range { low, high })
+  }
+
+  if ranges.is_empty() { fail Fault.empty_bracket }
+
+  ByteSet { ranges, is_negated }
+}
+
+fn read_plain(text: [u8], edit at: Size) -> u8 {
+  require at < text.size
+
+  _ = skip(text, edit at, '\\')
+  byte = text.get(at) else fail Fault.lone_backslash
+  at += 1
+  byte
+}
+
+// Moves past the next byte, if it's this one.
+fn skip(text: [u8], edit at: Size, byte: u8) -> Bool {
+  if text.get(at) != byte { return false }
+
+  at += 1
+  true
+}
+
+// Only the latest `*` is ever given more bytes, so many of them can't make this slow.
+pub fn Pattern.matches(self, name: [u8]) -> Bool {
+  var token: Size = 0, at: Size = 0
+
+  // The token after the latest `*`, or 0 if there's been none, and where that star's run ends.
+  var after_star: Size = 0, run_end: Size = 0
+  while at < name.size {
+    if @tokens.get(token) is some(:any_run) {
+      token += 1
+      (after_star, run_end) = (token, at)
+    } else if @tokens.get(token) is some(:one_of(set)) and set.has(name[at]) {
+      token += 1
+      at += 1
+    } else if after_star > 0 {
+      run_end += 1
+      (token, at) = (after_star, run_end)
+    } else {
+      return false
+    }
+  }
+
+  @tokens[token..].all(left => left is :any_run)
+}
+
+// Whether a name that the prefix covers could match.
+pub fn Pattern.may_match_under(self, prefix: Prefix) -> Bool {
+  for at, token in @tokens {
+    :one_of(set) = token else return true
+    byte = prefix.stem.get(at) else return set.has_any(prefix.low, prefix.high)
+    if not set.has(byte) { return false }
+  }
+
+  false
+}
