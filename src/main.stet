@@ -4,9 +4,11 @@ import io
 import system
 import ./balance
 import ./intake
+import ./listing
 import ./lookup
 import ./measure
 import ./name_stream
+import ./pattern { Pattern }
 import ./plan { Batch }
 import ./prefix { Name }
 import ./recovery
@@ -20,6 +22,7 @@ type Command =
   | init(dir: cli.File, Init)         // give a folder a routing record, or change its limit
   | measure(dir: cli.File, Measure)   // show how the names are distributed
   | balance(dir: cli.File, Balance)   // split crowded folders and rejoin thin ones
+  | list(dir: cli.File, Listing)      // print the names that match any pattern, or all of them
   | find(dir: cli.File, Names)        // print where files are
   | cat(dir: cli.File, Names)         // print what files hold
   | add(dir: cli.File, files: Files)  // move new results to where they belong
@@ -36,6 +39,11 @@ data Measure {
 data Balance {
   steps: Steps?,  // stop after this many steps
   batch: Batch?,  // about how many files a step moves (default: a tenth, or at least 10000)
+}
+
+data Listing {
+  patterns: List<Text>,
+  null: Bool,  // end each name with a zero byte, in place of a line break
 }
 
 data Names {
@@ -58,6 +66,7 @@ Command is cli.Cli
 Init is cli.Cli
 Measure is cli.Cli
 Balance is cli.Cli
+Listing is cli.Cli { patterns as "PATTERN" }
 Names is cli.Cli { names as "NAMES" }
 
 const exit_refused: u8 = 1
@@ -119,6 +128,30 @@ fn run_steps(dir: Path, options: Balance) -> u8 {
 
   io.write_stdout("stopped: run balance again to go on\n")
   exit_unfinished
+}
+
+fn list(dir: Path, options: Listing) -> u8 {
+  patterns = options.patterns.map(text => Pattern.parse(system.raw_name_bytes(text)))
+  wanted = if patterns.is_empty() { [Pattern.parse("*")] } else { patterns }
+  names = listing.list(io.Folder.open_to_read(dir), wanted)
+  ending = ending_for(options.null)
+  io.write_stdout(name_stream.encode(names, ending))
+
+  var code: u8 = 0
+  for pattern in patterns {
+    if not names.any(name => pattern.matches(name)) {
+      code = io.report(exit_refused, "prefold: no result matches {pattern}")
+    }
+  }
+
+  for name in names {
+    if name.has(ending) {
+      shown = system.decode_file_name(name)
+      code = io.report(exit_trouble, "prefold: {shown} has a line break. Use --null to list it")
+    }
+  }
+
+  code
 }
 
 fn find(dir: Path, names: [Name], ending: u8) -> u8 {
@@ -188,6 +221,7 @@ fn run(command: Command) -> u8 {
       0
     }
     :balance(dir, options) => run_steps(dir.path(), options)
+    :list(dir, options) => list(dir.path(), options)
     :find(dir, given) => with_names(given, names => find(dir.path(), names, ending_for(given.null)))
     :cat(dir, given) => with_names(given, names => cat(dir.path(), names))
     :add(dir, files) => add(dir.path(), files)

@@ -1540,6 +1540,7 @@ fn Model.expect_match(edit self, was_killed: Bool = false) {
   @arrivals.retain(arrival => @files.get(arrival.name) != arrival.version)
   expect run_command("cat d {pool.join(" ")}").stdout
     == pool.filter_map(name => @files.get(name)).join("")
+  expect succeed("list d") == lines(@files.keys().sorted())
 }
 
 fn expect_story_ends_well(story: [Event]) {
@@ -1671,5 +1672,120 @@ test "a remove that's waiting for its input holds up no other command" with scen
     remover.close_input()
     expect remover.wait_for_exit(1m) == 0
     expect_tree_has(["a2", "b1", "b2"], 4)
+  })
+}
+
+fn lines(names: [Str]) -> Text { names.map(name => "{name}\n").join("") }
+
+// Runs a scene in the ticket's folder, which has a job's file, one that's set aside, and a plot.
+fn with_run_tree(scene: fn()) {
+  loose: List<Str> = [".notes", "Zed", "run-2", "run-3", "run-15", "plots/run-4"]
+  own: List<Str> = [".prefold/lock", ".prefold/queue", ".prefold/set-aside/1/run-11"]
+  with_files(loose + own, () => {
+    for name in ["run-1", "run-10", "run-19.err"] { write_file("d/@run-1@/{name}", name) }
+    for name in ["run-12", "run-12*", "run-123"] { write_file("d/@run-1@/@2@/{name}", name) }
+    routes = "route run-1 run-1 @run-1@\nroute run-12 run-12 @run-1@/@2@\n"
+    write_file("d/.prefold/routes", "prefold 1\ngeneration 2\nlimit 8\n{routes}end\n")
+    scene()
+  })
+}
+
+test "list gives the names that find would find, in byte order" with scenarios {
+  with_run_tree(() => {
+    main_host().run_function(() => file_details.make_symlink("Zed", "d/latest"))
+    expect succeed("list d")
+      == ".notes\nZed\nrun-1\nrun-10\nrun-12\nrun-12*\nrun-123\nrun-19.err\nrun-2\nrun-3\n"
+  })
+}
+
+test "list gives each match once, and names each pattern that has none" with scenarios {
+  with_run_tree(() => {
+    expect run_command(`list d 'run-[!2]' 'run-1?' 'run-9*' 'run-1[0-2]' 'run-12\*' '*es'`)
+      == CommandResult {
+        exit_code: 1,
+        stdout: ".notes\nrun-1\nrun-10\nrun-12\nrun-12*\nrun-3\n",
+        stderr: "prefold: no result matches 'run-9*'\n",
+      }
+
+    pattern = each("run-15", "run-11", "plots", `run-1\*`)
+    expect run_command("list d '{pattern}'")
+      == CommandResult { exit_code: 1, stderr: "prefold: no result matches '{pattern}'\n" }
+  })
+}
+
+test "piped names are exact, and one that may be cut short removes nothing" with scenarios {
+  with_run_tree(() => {
+    expect run_command("remove d --stdin", input: "run-2\nrun-12")
+      == trouble("name 2 of the input has no ending, so it may have been cut short")
+    expect run_command("remove d --stdin --null", input: "run-12*\0run-10\0") == CommandResult {}
+    expect run_command("cat d --stdin", input: "run-2\nrun-10\nrun-123\nrun-12\n")
+      == CommandResult {
+        exit_code: 1,
+        stdout: "run-2run-123run-12",
+        stderr: "prefold: run-10: no such result\n",
+      }
+  })
+}
+
+test "an empty folder lists nothing, which is a miss only for a pattern" with scenarios {
+  with_files(["mine/a"], () => {
+    expect run_command("list d")
+      == trouble("the folder has no routing record. Run `prefold init` first")
+    _ = succeed("init d --limit 4")
+    expect succeed("list d") == ""
+    expect run_command("list d '*'").exit_code == 1
+  })
+}
+
+test "a bad pattern lists nothing" with scenarios {
+  with_five(() => {
+    (pattern, fault) = each(("", "is empty"), ("[b-a]", "has a backward range"))
+    expect run_command("list d c '{pattern}'") == trouble("the pattern '{pattern}' {fault}")
+  })
+}
+
+test "a name with a line break is listed only with --null" with scenarios {
+  with_files(["a", "a\nb", "ab", "b"], () => {
+    _ = succeed("init d --limit 8")
+    advice = `prefold: "a\x0ab" has a line break. Use --null to list it` + "\n"
+    expect run_command("list d 'a*'")
+      == CommandResult { exit_code: 2, stdout: "a\nab\n", stderr: advice }
+    expect run_command("list d 'a?b' z")
+      == CommandResult { exit_code: 2, stderr: "prefold: no result matches 'z'\n{advice}" }
+    expect succeed("list d --null 'a*'") == "a\0a\nb\0ab\0"
+    expect succeed("list d b") == "b\n"
+  })
+}
+
+test "list leaves out what was deleted at either name during a killed split" with scenarios {
+  paths: List<Str> = ["a1", "a3", "a4", "b1", "@a@/a1", "@a@/a2", "@a@/a4"]
+  with_copied_split(paths, three_links + "900000004 a4\n", () => {
+    before = (tree(), main_host().edit_disk(disk => disk.files))
+    expect succeed("list d 'a*'") == "a1\na4\n"
+    expect (tree(), main_host().edit_disk(disk => disk.files)) == before
+  })
+}
+
+test "list needs only the folders that could hold a match, and names one that it can't read"
+    with scenarios {
+  with_run_tree(() => {
+    for folder in ["plots", "@run-1@/@2@"] { set_access("d/{folder}", 0, 0, 0) }
+    expect succeed("list d 'run-1[!2]*' 'run-[23]*' run-1")
+      == "run-1\nrun-10\nrun-19.err\nrun-2\nrun-3\n"
+    needy = "list d {each("", "'*3'", "Zed 'run-1?'")}"
+    expect run_command(needy) == trouble("\"d/@run-1@/@2@\": access is denied")
+
+    set_access("d/@run-1@", each(0, 0o444), 0, 0)
+    expect succeed("list d 'Z*'") == "Zed\n"
+    expect run_command(needy) == trouble("\"d/@run-1@\": access is denied")
+  })
+}
+
+test "a home that's gone has no results" with scenarios {
+  with_five(() => {
+    _ = succeed("balance d")
+    main_host().run_function(() => io.remove_tree("d/@a@"))
+    if each(false, true) { write_file("d/@a@", "") }
+    expect succeed("list d '[a-c]*'") == "b1\nb2\nc\n"
   })
 }

@@ -45,3 +45,16 @@ pub fn decode(input: [u8], ending: u8) -> List<Name> {
 
   names
 }
+
+// Leaves out each name that has the ending in it, since its parts would pass for other names.
+pub fn encode(names: [Name], ending: u8) -> List<u8> {
+  var output = List<u8>()
+  for name in names {
+    if name.has(ending) { continue }
+
+    output.extend(name)
+    output.push(ending)
+  }
+
+  output
+}
