@@ -4,31 +4,70 @@ import io
 import ./lookup
 import ./pattern { Pattern }
 import ./prefix { Name }
-import ./routing { Route, Routing }
+import ./routing { Route, Routing, parent_of }
 import ./store
 
 // Returns the names that a lookup would find and that match any pattern, each once and in order.
+// Starting over whenever the record changed could take until balancing had finished. So what has
+// been read is kept, and only the names that haven't been are followed to their new homes.
 pub fn list(top: io.Folder, patterns: [Pattern]) -> List<Name> {
-  var routing = store.read_routing(top)
-  (sure, unsure) = lookup.with_stable_routing(top, edit routing, current => {
-    previous = before_unconfirmed_step(top, current)
-    var seen = List<Name>(), doubtful = List<Name>()
-    for folder in homes_for(current, patterns) {
-      for name in matching_files(top, folder, patterns) {
-        if current.home_of(name) != folder { continue }
+  var routing = store.read_routing(top), previous = before_unconfirmed_step(top, routing)
+  var unread = homes_for(routing, patterns), seen = Seen {}
 
-        is_doubtful = previous is some(older) and older.home_of(name) != folder
-        if is_doubtful { doubtful.push(name) } else { seen.push(name) }
-      }
+  // A parent comes after its subfolders, or each rejoin would mean reading it again.
+  while unread.pop() is some(folder) {
+    files = files_at_home(top, routing, folder, patterns)
+    if files is some(names) and is_current(top, routing) {
+      for name in names { seen.add(name, folder, previous) }
+      continue
     }
 
-    (seen, doubtful)
-  })
+    // One step doesn't touch the names that stay. But two can take one away and bring it back.
+    newer = store.read_routing(top)
+    is_read = files is not none and newer.generation == routing.generation + 1
+    for name in files else [] {
+      if is_read and newer.home_of(name) == folder { seen.add(name, folder, previous) }
+    }
 
-  var names = sure + still_found(top, unsure)
+    homes = unread_homes(routing, newer, Set.of(unread), folder, is_read)
+    unread = homes_for(newer, patterns).filter(home => homes.has(home))
+    routing = newer
+    previous = before_unconfirmed_step(top, routing)
+  }
+
+  var names = seen.sure + still_found(top, seen.doubtful)
   names.sort()
   names.dedup()
   names
+}
+
+// The files that were seen at home. One that an unconfirmed step has moved takes a lookup too.
+type Seen { sure: List<Name> = [], doubtful: List<Name> = [] }
+
+fn Seen.add(edit self, name: Name, home: Str, previous: Routing?) {
+  has_just_moved = previous is some(older) and older.home_of(name) != home
+  if has_just_moved { @doubtful.push(name) } else { @sure.push(name) }
+}
+
+fn is_current(top: io.Folder, routing: Routing) -> Bool {
+  store.read_generation(top) == routing.generation
+}
+
+// Where the names that haven't been read now are, if the record changed as `folder` was being read.
+fn unread_homes(
+  older: Routing,
+  newer: Routing,
+  unread: Set<Text>,
+  folder: Str,
+  is_read: Bool,
+) -> Set<Text> {
+  var homes = Set<Text>()
+  for name in older.edges() + newer.edges() {
+    (from, to) = (older.home_of(name), newer.home_of(name))
+    if unread.has(from) or (from == folder and (to != folder or not is_read)) { homes.add(to) }
+  }
+
+  homes
 }
 
 // Until a step is confirmed, a file that was deleted as it moved is still at its new home. This has
@@ -62,12 +101,36 @@ fn homes_among(routes: [Route], patterns: [Pattern]) -> List<Text> {
   homes
 }
 
+// Returns none if the folder couldn't be read, and a step may have removed it. On NFS, the error
+// for that isn't :missing.
+fn files_at_home(
+  top: io.Folder,
+  routing: Routing,
+  folder: Str,
+  patterns: [Pattern],
+) -> List<Name>? {
+  var files = matching_files(top, folder, patterns) catch e {
+    if is_current(top, routing) { fail e }
+    return none
+  }
+
+  files.retain(name => routing.home_of(name) == folder)
+  files
+}
+
 // The regular files that match, whether or not this folder is their home.
 fn matching_files(top: io.Folder, folder: Str, patterns: [Pattern]) -> List<Name> {
   if folder == "" { return matching_files_in(top, patterns) }
 
-  // A lookup finds nothing in a home that's gone.
-  opened = top.subfolder(folder) catch io.Error { reason: :missing | :not_folder, .. } { return [] }
+  opened = top.subfolder(folder) catch e {
+    // A lookup finds nothing in a home that's gone.
+    if e.reason is :missing | :not_folder { return [] }
+
+    // If it's a folder above that can't be read, the error should name that one.
+    if e.reason == :denied { _ = matching_files(top, parent_of(folder), []) }
+    fail e
+  }
+
   matching_files_in(opened, patterns)
 }
 

@@ -1789,3 +1789,75 @@ test "a home that's gone has no results" with scenarios {
     expect succeed("list d '[a-c]*'") == "b1\nb2\nc\n"
   })
 }
+
+// Balances, and changes the limit and balances again, for so many rounds.
+fn rebalance(rounds: Int, limit: Int) {
+  for round in 0..rounds {
+    if round > 0 {
+      _ = succeed("init d --limit {if round % 2 == 0 { limit } else { 24 - limit }}")
+    }
+
+    expect run_command("balance d").exit_code == 0
+  }
+}
+
+// More than any run of list in these tests makes.
+const most_operations_to_list = 200
+
+test "list gives every result once, whatever balancing does at any point of it" with scenarios {
+  set_time_limit(300s)
+  (work, rounds, operation) = (each(Work.all), each(1..=3), each(1..=most_operations_to_list))
+  with_work(work, names => {
+    outcome = paused_at(operation, "list d", () => rebalance(rounds, work.limit())) else return
+    expect operation < most_operations_to_list
+    expect outcome == CommandResult { stdout: lines(names.sorted()) }
+  })
+}
+
+test "list gives every result once at every point of balancing, and waits for no lock"
+    with scenarios {
+  set_time_limit(300s)
+  with_work(each(Work.all), names => {
+    _ = paused_at(each(1..=most_operations), "balance d", () => {
+      lister = start_command("list d")
+      expect lister.wait_for_exit(1s) == 0 and lister.stdout() == lines(names.sorted())
+    })
+  })
+}
+
+test "list sees a change just before the record's, wherever the step is killed" with scenarios {
+  set_time_limit(300s)
+  (work, change) = (each(Work.all), each(:delete, Change.replace))
+  with_work(work, names => {
+    change_a1_and_kill(change, each(1..=most_operations_to_end))
+    expect succeed("list d")
+      == lines((if change == :delete { without_a1(names) } else { names }).sorted())
+  })
+}
+
+test "list leaves out a deleted file if its step begins or is resumed at any point" with scenarios {
+  set_time_limit(300s)
+  (work, is_resumed) = (each(Work.all), each(false, true))
+  operation = each(1..=most_operations_to_list)
+  with_work(work, names => {
+    var outcome: CommandResult? = none
+    if is_resumed {
+      change_a1_and_kill(:delete, 12)
+      expect has_record("previous") and not has_record("next")
+      outcome = paused_at(operation, "list d", () => rebalance(1, work.limit()))
+    } else {
+      // The step has linked a1, and only its change of the record is left to do.
+      path = path_of("a1")
+      _ = balance_up_to_commit()
+      kill()
+      delete_by_hand(path)
+      outcome = paused_at(operation, "list d", () => main_host()
+        .run_function(() => { io.rename("d/.prefold/routes.next", "d/.prefold/routes") }))
+    }
+
+    if outcome is some(seen) {
+      expect operation < most_operations_to_list
+      expect seen == CommandResult { stdout: lines(without_a1(names).sorted()) }
+    }
+  })
+}

@@ -27,6 +27,13 @@ pub fn Prefix.shared(self) -> List<u8> {
   if @low == @high { @first() } else { @stem }
 }
 
+// The first name that sorts after all those that this prefix covers, if there is one.
+pub fn Prefix.beyond(self) -> Name? {
+  last = @last()
+  at = try last.find_last_where(byte => byte < 0xff)
+  last[..at] + [last[at] + 1]
+}
+
 pub type Position = below | inside | above
 
 pub spec fn beginning_of(name: [u8], size: Int) -> [u8] { name[..min(name.size, max(size, 0))] }

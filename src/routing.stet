@@ -2,7 +2,7 @@
 part proofs/routing
 
 import system
-import ./prefix { Prefix }
+import ./prefix { Name, Prefix }
 
 // The most entries that a folder may have. With fewer than 3, a folder couldn't hold a file that's
 // named like its prefix and still divide the rest in two.
@@ -109,4 +109,19 @@ fn folders_of(routes: [Route]) -> List<Text> {
   }
 
   folders
+}
+
+// The names at which a route begins or has ended, and the empty one. Any other name has the same
+// home as the last of these before it.
+pub fn Routing.edges(self) -> List<Name> { [Name()] + edges_of(@routes) }
+
+fn edges_of(routes: [Route]) -> List<Name> {
+  var edges = List<Name>()
+  for route in routes {
+    edges.push(route.prefix.first())
+    if route.prefix.beyond() is some(name) { edges.push(name) }
+    edges.append(edges_of(route.children))
+  }
+
+  edges
 }
