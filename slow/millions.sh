@@ -1,5 +1,6 @@
 #!/bin/sh
-# The test of a real disk with two million files, in the current folder. It takes a few minutes.
+# The tests of a real disk with two million files, in the current folder. They take a few minutes.
 # Set PROGRAM to the built program.
 set -e
-exec "$(dirname "$0")/../test/real_disk.py" 2000000
+"$(dirname "$0")/../test/real_disk.py" 2000000
+"$(dirname "$0")/../test/lists.py" 2000000

@@ -1861,3 +1861,21 @@ test "list leaves out a deleted file if its step begins or is resumed at any poi
     }
   })
 }
+
+test "list can run beside two balancers, an add and a piped remove" with scenarios {
+  set_time_limit(300s)
+  work = each(Work.split, Work.rejoin)
+  with_work(work, names => {
+    write_file("new/b3", "b3")
+    commands = ["balance d --batch 1", "balance d", "add d new/b3", "remove d --stdin"]
+    _ = simulate(only: [], () => tasks.map_index(5, i => {
+      if commands.get(i) is some(command) {
+        expect run_command(command, input: "a1\n").exit_code == 0
+      } else {
+        for _ in 0..10 { expect succeed("list d '?2' b1 c") == "a2\nb1\nb2\nc\n" }
+      }
+    }))
+
+    expect succeed("list d") == lines((without_a1(names) + ["b3"]).sorted())
+  })
+}
