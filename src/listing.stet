@@ -3,7 +3,7 @@ import file_trees
 import io
 import ./lookup
 import ./pattern { Pattern }
-import ./prefix { Name }
+import ./prefix { Name, Prefix }
 import ./routing { Route, Routing, parent_of }
 import ./store
 
@@ -15,8 +15,8 @@ pub fn list(top: io.Folder, patterns: [Pattern]) -> List<Name> {
   var unread = homes_for(routing, patterns), seen = Seen {}
 
   // A parent comes after its subfolders, or each rejoin would mean reading it again.
-  while unread.pop() is some(folder) {
-    files = files_at_home(top, routing, folder, patterns)
+  while unread.pop() is some(Home { folder, prefix }) {
+    files = files_at_home(top, routing, folder, patterns_under(prefix, patterns))
     if files is some(names) and is_current(top, routing) {
       for name in names { seen.add(name, folder, previous) }
       continue
@@ -29,8 +29,9 @@ pub fn list(top: io.Folder, patterns: [Pattern]) -> List<Name> {
       if is_read and newer.home_of(name) == folder { seen.add(name, folder, previous) }
     }
 
-    homes = unread_homes(routing, newer, Set.of(unread), folder, is_read)
-    unread = homes_for(newer, patterns).filter(home => homes.has(home))
+    others = Set.of(unread.map(home => home.folder))
+    homes = unread_homes(routing, newer, others, folder, is_read)
+    unread = homes_for(newer, patterns).filter(home => homes.has(home.folder))
     routing = newer
     previous = before_unconfirmed_step(top, routing)
   }
@@ -83,22 +84,33 @@ fn still_found(top: io.Folder, names: [Name]) -> List<Name> {
   names.filter(name => lookup.find(top, edit view, name) is not none)
 }
 
+// The top folder has no prefix.
+data Home { folder: Text, prefix: Prefix? }
+
 // The folders that could hold a match and the homes above them, each before those inside it.
-fn homes_for(routing: Routing, patterns: [Pattern]) -> List<Text> {
-  [""] + homes_among(routing.routes, patterns)
+fn homes_for(routing: Routing, patterns: [Pattern]) -> List<Home> {
+  [Home { folder: "", prefix: none }] + homes_among(routing.routes, patterns)
 }
 
-fn homes_among(routes: [Route], patterns: [Pattern]) -> List<Text> {
-  var homes = List<Text>()
+fn homes_among(routes: [Route], patterns: [Pattern]) -> List<Home> {
+  var homes = List<Home>()
   for route in routes {
-    if route.is_live and patterns.any(pattern => pattern.may_match_under(route.prefix)) {
-      homes.push(route.folder)
+    wanted = patterns_under(route.prefix, patterns)
+    if wanted.is_empty() { continue }
+
+    if route.is_live {
+      homes.push(Home { folder: route.folder, prefix: route.prefix })
     }
 
-    homes.append(homes_among(route.children, patterns))
+    homes.append(homes_among(route.children, wanted))
   }
 
   homes
+}
+
+fn patterns_under(prefix: Prefix?, patterns: [Pattern]) -> List<Pattern> {
+  some(covering) = prefix else return patterns
+  patterns.filter(pattern => pattern.may_match_under(covering))
 }
 
 // Returns none if the folder couldn't be read, and a step may have removed it. On NFS, the error
