@@ -20,7 +20,17 @@ pub BadName is Shown {
   fn text(self) -> LogLine { "name {@position} of the input {@fault.message}" }
 }
 
+spec fn is_legal(name: [u8]) -> Bool {
+  1 <= name.size <= 255
+    and (every byte in name { byte != '/' and byte != 0 })
+    and (name.size > 2 or any byte in name { byte != '.' })
+}
+
+pub spec fn ended(names: [Name], ending: u8) -> [u8] { names.flat_map(name => name + [ending]) }
+
 fn fault_in(name: [u8]) -> Fault? {
+  claim (result is none) == is_legal(name)
+
   if name.is_empty() { return :empty }
   if name == ".".bytes or name == "..".bytes { return :dots }
   if name.size > max_name_size { return :too_long }
@@ -33,8 +43,15 @@ fn fault_in(name: [u8]) -> Fault? {
 // Returns all the names, or fails at the first that's bad. This doesn't read lines as text, since a
 // carriage return or a byte-order mark is part of a name, and another result may lack it.
 pub fn decode(input: [u8], ending: u8) -> List<Name> {
+  claim if succeeds { input == ended(result, ending) }
+  claim if succeeds {
+    every name in result { is_legal(name) and not name.has(ending) }
+  }
+
   var names = List<Name>(), rest = input
   while not rest.is_empty() {
+    invariant input == ended(names, ending) + rest
+
     position = names.size + 1
     size = rest.find(ending) else fail BadName { position, fault: :no_ending }
     if fault_in(rest[..size]) is some(fault) { fail BadName { position, fault } }
@@ -48,6 +65,8 @@ pub fn decode(input: [u8], ending: u8) -> List<Name> {
 
 // Leaves out each name that has the ending in it, since its parts would pass for other names.
 pub fn encode(names: [Name], ending: u8) -> List<u8> {
+  claim result == ended(names.filter(name => not name.has(ending)), ending)
+
   var output = List<u8>()
   for name in names {
     if name.has(ending) { continue }
@@ -57,4 +76,36 @@ pub fn encode(names: [Name], ending: u8) -> List<u8> {
   }
 
   output
+}
+
+// Wherever a writer is killed, the names that are accepted are among those that it was given.
+pub proof fn cut_short_gives_no_other_name(names: [Name], ending: u8, size: Int) {
+  require 0 <= size <= encode(names, ending).size
+  claim every name in (decode(encode(names, ending)[..size], ending) catch _ { [] }) {
+    names.has(name)
+  }
+
+  whole_names_come_first(
+    decode(encode(names, ending)[..size], ending) catch _ { [] },
+    names.filter(name => not name.has(ending)),
+    ending,
+  )
+}
+
+proof fn whole_names_come_first(accepted: [Name], sent: [Name], ending: u8) {
+  require every name in accepted { not name.has(ending) }
+  require every name in sent { not name.has(ending) }
+  require ended(sent, ending).starts_with(ended(accepted, ending))
+  claim every name in accepted { sent.has(name) }
+
+  if accepted.size > 0 {
+    prove ended(accepted, ending) == accepted[0] + [ending] + ended(accepted[1..], ending)
+    prove sent.size > 0
+    prove ended(sent, ending) == sent[0] + [ending] + ended(sent[1..], ending)
+    size = min(accepted[0].size, sent[0].size)
+    prove ended(sent, ending)[size] == ended(accepted, ending)[size]
+    prove accepted[0].size == sent[0].size
+    prove accepted[0] == sent[0]
+    whole_names_come_first(accepted[1..], sent[1..], ending)
+  }
 }

@@ -1,4 +1,6 @@
 // Patterns for names. lib's glob won't do, since it goes by characters and accepts bad brackets.
+part proofs/pattern
+
 import system
 import ./prefix { Prefix }
 
@@ -7,11 +9,20 @@ data Range { low: u8, high: u8 }
 // A plain byte is a set of one, and `?` is the set that leaves none out.
 data ByteSet { ranges: List<Range>, is_negated: Bool = false }
 
+spec fn ByteSet.holds(self, byte: u8) -> Bool {
+  is_listed = any range in @ranges { range.low <= byte and byte <= range.high }
+  if @is_negated { not is_listed } else { is_listed }
+}
+
 fn ByteSet.has(self, byte: u8) -> Bool {
+  claim result == @holds(byte)
+
   @ranges.any(range => range.low <= byte <= range.high) != @is_negated
 }
 
 fn ByteSet.has_any(self, low: u8, high: u8) -> Bool {
+  claim result or every byte: u8 { byte < low or high < byte or not @holds(byte) }
+
   for byte in low..=high {
     if @has(byte) { return true }
   }
@@ -108,14 +119,42 @@ fn skip(text: [u8], edit at: Size, byte: u8) -> Bool {
   true
 }
 
+// README.md's rule: the pattern matches the whole name, and a `*` takes any run of bytes.
+pub spec fn Pattern.fits(self, name: [u8]) -> Bool { fits_from(@tokens, 0, name, 0) }
+
+spec fn fits_from(tokens: [Token], token: Int, name: [u8], at: Int) -> Bool {
+  decreases max(tokens.size - token, 0) + max(name.size - at, 0)
+
+  if not (0 <= token < tokens.size and 0 <= at <= name.size) {
+    return token == tokens.size and at == name.size
+  }
+
+  match tokens[token] {
+    :any_run => fits_from(tokens, token + 1, name, at)
+      or (at < name.size and fits_from(tokens, token, name, at + 1))
+    :one_of(set) =>
+      at < name.size and set.holds(name[at]) and fits_from(tokens, token + 1, name, at + 1)
+  }
+}
+
 // Only the latest `*` is ever given more bytes, so many of them can't make this slow.
 pub fn Pattern.matches(self, name: [u8]) -> Bool {
+  claim result == @fits(name)
+
   var token: Size = 0, at: Size = 0
 
   // The token after the latest `*`, or 0 if there's been none, and where that star's run ends.
   var after_star: Size = 0, run_end: Size = 0
   while at < name.size {
+    invariant after_star <= token <= @tokens.size and run_end <= at <= name.size
+    invariant after_star == 0 or is_after_star(@tokens, after_star, token)
+    invariant after_star == 0 or at - run_end == token - after_star
+    invariant @fits(name)
+      == (fits_from(@tokens, token, name, at)
+        or (after_star > 0 and fits_from(@tokens, after_star - 1, name, run_end + 1)))
+
     if @tokens.get(token) is some(:any_run) {
+      proof earlier_star_adds_nothing(@tokens, after_star, token, name, run_end, at)
       token += 1
       (after_star, run_end) = (token, at)
     } else if @tokens.get(token) is some(:one_of(set)) and set.has(name[at]) {
@@ -129,12 +168,26 @@ pub fn Pattern.matches(self, name: [u8]) -> Bool {
     }
   }
 
+  proof earlier_star_adds_nothing(@tokens, after_star, token, name, run_end, at)
+  proof only_stars_fit_nothing(@tokens, token, name)
   @tokens[token..].all(left => left is :any_run)
+}
+
+pub spec fn is_under(prefix: Prefix, name: [u8]) -> Bool {
+  size = prefix.stem.size
+  name.size > size and name[..size] == prefix.stem and prefix.low <= name[size] <= prefix.high
 }
 
 // Whether a name that the prefix covers could match.
 pub fn Pattern.may_match_under(self, prefix: Prefix) -> Bool {
+  claim result or every name: [u8] { not (is_under(prefix, name) and @fits(name)) }
+
   for at, token in @tokens {
+    invariant at <= prefix.stem.size
+    invariant every name: [u8] {
+      if @fits(name) { fits_from(@tokens, at, name, at) }
+    }
+
     :one_of(set) = token else return true
     byte = prefix.stem.get(at) else return set.has_any(prefix.low, prefix.high)
     if not set.has(byte) { return false }
