@@ -11,11 +11,22 @@ import ./store
 // Starting over whenever the record changed could take until balancing had finished. So what has
 // been read is kept, and only the names that haven't been are followed to their new homes.
 pub fn list(top: io.Folder, patterns: [Pattern]) -> List<Name> {
+  claim if succeeds { all_match(result, patterns) }
+  claim if succeeds {
+    every at in 1..result.size { result[at - 1] < result[at] }
+  }
+
+  // Reading the record may sync its folder, as it does for a lookup.
+  claim never uses files except [files.read, io.Folder.sync]
+  claim io.File.lock never called
+
   var routing = store.read_routing(top), previous = before_unconfirmed_step(top, routing)
   var unread = homes_for(routing, patterns), seen = Seen {}
 
   // A parent comes after its subfolders, or each rejoin would mean reading it again.
   while unread.pop() is some(Home { folder, prefix }) {
+    invariant all_match(seen.sure, patterns) and all_match(seen.doubtful, patterns)
+
     files = files_at_home(top, routing, folder, patterns_under(prefix, patterns))
     if files is some(names) and is_current(top, routing) {
       for name in names { seen.add(name, folder, previous) }
@@ -36,10 +47,24 @@ pub fn list(top: io.Folder, patterns: [Pattern]) -> List<Name> {
     previous = before_unconfirmed_step(top, routing)
   }
 
-  var names = seen.sure + still_found(top, seen.doubtful)
+  in_order(seen.sure + still_found(top, seen.doubtful))
+}
+
+// A file that moved may have been seen at both its homes.
+fn in_order(take names: List<Name>) -> List<Name> {
+  claim every name in result { (old names).has(name) }
+  claim every name in old names { result.has(name) }
+  claim every at in 1..result.size { result[at - 1] < result[at] }
+
   names.sort()
   names.dedup()
   names
+}
+
+spec fn all_match(names: [Name], patterns: [Pattern]) -> Bool {
+  every name in names {
+    any pattern in patterns { pattern.fits(name) }
+  }
 }
 
 // The files that were seen at home. One that an unconfirmed step has moved takes a lookup too.
@@ -78,6 +103,10 @@ fn before_unconfirmed_step(top: io.Folder, routing: Routing) -> Routing? {
 }
 
 fn still_found(top: io.Folder, names: [Name]) -> List<Name> {
+  claim if succeeds {
+    every name in result { names.has(name) }
+  }
+
   if names.is_empty() { return [] }
 
   var view = lookup.View(top)
@@ -132,6 +161,8 @@ fn files_at_home(
 
 // The regular files that match, whether or not this folder is their home.
 fn matching_files(top: io.Folder, folder: Str, patterns: [Pattern]) -> List<Name> {
+  claim if succeeds { all_match(result, patterns) }
+
   if folder == "" { return matching_files_in(top, patterns) }
 
   opened = top.subfolder(folder) catch e {
@@ -147,8 +178,12 @@ fn matching_files(top: io.Folder, folder: Str, patterns: [Pattern]) -> List<Name
 }
 
 fn matching_files_in(folder: io.Folder, patterns: [Pattern]) -> List<Name> {
+  claim if succeeds { all_match(result, patterns) }
+
   var names = List<Name>()
   file_trees.walk_in(folder, entry => {
+    invariant all_match(names, patterns)
+
     if entry.event is :failed(reason) and reason != :missing {
       fail file_trees.error_at(entry, reason)
     }

@@ -211,6 +211,9 @@ fn run(command: Command) -> u8 {
   claim before results.add(_, _, _, _, _, _) { recovery.confirm_interrupted returned _ }
   claim before results.remove(_, _, _) { recovery.confirm_interrupted returned _ }
 
+  // A command that has taken its turn never waits for input.
+  claim before io.read_stdin(_) { results.take_turn never called }
+
   match command {
     :init(dir, options) => {
       store.set_up(io.Folder.open_to_edit(dir.path()), options.limit)
