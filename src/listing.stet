@@ -4,7 +4,7 @@ import io
 import ./lookup
 import ./pattern { Pattern }
 import ./prefix { Name, Prefix }
-import ./routing { Route, Routing, parent_of }
+import ./routing { Route, Routing, are_nested, last_cover, lines_of, parent_of }
 import ./store
 
 // Returns the names that a lookup would find and that match any pattern, each once and in order.
@@ -62,9 +62,11 @@ fn in_order(take names: List<Name>) -> List<Name> {
 }
 
 spec fn all_match(names: [Name], patterns: [Pattern]) -> Bool {
-  every name in names {
-    any pattern in patterns { pattern.fits(name) }
-  }
+  every name in names { is_wanted(name, patterns) }
+}
+
+spec fn is_wanted(name: [u8], patterns: [Pattern]) -> Bool {
+  any pattern in patterns { pattern.fits(name) }
 }
 
 // The files that were seen at home. One that an unconfirmed step has moved takes a lookup too.
@@ -88,8 +90,7 @@ fn unread_homes(
   is_read: Bool,
 ) -> Set<Text> {
   var homes = Set<Text>()
-  for name in older.edges() + newer.edges() {
-    (from, to) = (older.home_of(name), newer.home_of(name))
+  for (from, to) in routing.home_pairs(older, newer) {
     if unread.has(from) or (from == folder and (to != folder or not is_read)) { homes.add(to) }
   }
 
@@ -118,12 +119,33 @@ data Home { folder: Text, prefix: Prefix? }
 
 // The folders that could hold a match and the homes above them, each before those inside it.
 fn homes_for(routing: Routing, patterns: [Pattern]) -> List<Home> {
+  // The home of every name that matches is among them.
+  claim every name: [u8] {
+    if is_wanted(name, patterns) {
+      any home in result { home.folder == routing.home_by_rule(name) }
+    }
+  }
+
   [Home { folder: "", prefix: none }] + homes_among(routing.routes, patterns)
 }
 
 fn homes_among(routes: [Route], patterns: [Pattern]) -> List<Home> {
+  proved require are_nested(routes)
+  claim every name: [u8] {
+    if is_wanted(name, patterns) and last_cover(lines_of(routes), name) is some(folder) {
+      any home in result { home.folder == folder }
+    }
+  }
+
   var homes = List<Home>()
-  for route in routes {
+  for at, route in routes {
+    invariant every name: [u8] {
+      if is_wanted(name, patterns) and last_cover(lines_of(routes[..at]), name) is some(folder) {
+        any home in homes { home.folder == folder }
+      }
+    }
+
+    proof routing.one_more_route(routes, at)
     wanted = patterns_under(route.prefix, patterns)
     if wanted.is_empty() { continue }
 
@@ -138,6 +160,13 @@ fn homes_among(routes: [Route], patterns: [Pattern]) -> List<Home> {
 }
 
 fn patterns_under(prefix: Prefix?, patterns: [Pattern]) -> List<Pattern> {
+  claim every name: [u8] {
+    if is_wanted(name, patterns)
+        and (prefix is none or (prefix is some(covering) and covering.place_of(name) == :inside)) {
+      is_wanted(name, result)
+    }
+  }
+
   some(covering) = prefix else return patterns
   patterns.filter(pattern => pattern.may_match_under(covering))
 }

@@ -173,15 +173,11 @@ pub fn Pattern.matches(self, name: [u8]) -> Bool {
   @tokens[token..].all(left => left is :any_run)
 }
 
-pub spec fn is_under(prefix: Prefix, name: [u8]) -> Bool {
-  size = prefix.stem.size
-  name.size > size and name[..size] == prefix.stem and prefix.low <= name[size] <= prefix.high
-}
-
 // Whether a name that the prefix covers could match.
 pub fn Pattern.may_match_under(self, prefix: Prefix) -> Bool {
-  claim result or every name: [u8] { not (is_under(prefix, name) and @fits(name)) }
+  claim result or every name: [u8] { not (prefix.place_of(name) == :inside and @fits(name)) }
 
+  proof prefix.covered_names_begin_with_it()
   for at, token in @tokens {
     invariant at <= prefix.stem.size
     invariant every name: [u8] {

@@ -29,9 +29,17 @@ pub fn Prefix.shared(self) -> List<u8> {
 
 // The first name that sorts after all those that this prefix covers, if there is one.
 pub fn Prefix.beyond(self) -> Name? {
-  last = @last()
-  at = try last.find_last_where(byte => byte < 0xff)
-  last[..at] + [last[at] + 1]
+  claim result == next_beginning(@stem + [@high])
+
+  first_after(@last())
+}
+
+fn first_after(beginning: [u8]) -> Name? {
+  claim result == next_beginning(beginning)
+
+  last = try beginning.last()
+  rest = beginning[..beginning.size - 1]
+  if last < 0xff { rest + [last + 1] } else { first_after(rest) }
 }
 
 pub type Position = below | inside | above

@@ -27,7 +27,7 @@ pub fn are_well_formed(routes: [Route]) -> Bool {
   true
 }
 
-spec fn are_nested(routes: [Route]) -> Bool {
+pub spec fn are_nested(routes: [Route]) -> Bool {
   (every at in 1..routes.size { prefix.precedes(routes[at - 1].prefix, routes[at].prefix) })
     and every route in routes {
       are_nested(route.children)
@@ -111,11 +111,30 @@ fn folders_of(routes: [Route]) -> List<Text> {
   folders
 }
 
-// The names at which a route begins or has ended, and the empty one. Any other name has the same
-// home as the last of these before it.
-pub fn Routing.edges(self) -> List<Name> { [Name()] + edges_of(@routes) }
+// The old and new homes that any name could have. A name has the same homes as the last edge of a
+// route before it, so only the edges have to be tried.
+pub fn home_pairs(older: Routing, newer: Routing) -> List<(Text, Text)> {
+  claim every name: [u8] {
+    result.has((older.home_by_rule(name), newer.home_by_rule(name)))
+  }
 
+  edges = [Name()] + edges_of(older.routes) + edges_of(newer.routes)
+  pairs = edges.map(edge => (Text(older.home_of(edge)), Text(newer.home_of(edge))))
+  prove every name: [u8] {
+    pairs.has((older.home_by_rule(name), newer.home_by_rule(name)))
+  } by {
+    same_cover_as_edge(lines_of(older.routes), edges, name)
+    same_cover_as_edge(lines_of(newer.routes), edges, name)
+    prove edges.has(edge_before(edges, name))
+  }
+
+  pairs
+}
+
+// The names at which a route begins, or has just ended.
 fn edges_of(routes: [Route]) -> List<Name> {
+  claim has_edges(result, lines_of(routes))
+
   var edges = List<Name>()
   for route in routes {
     edges.push(route.prefix.first())

@@ -54,3 +54,57 @@ pub proof fn above_earlier(earlier: Prefix, later: Prefix, name: [u8]) {
   compare_at(name, beginning, beginning.size)
   beginnings_keep_order(later.stem + [later.low], name, earlier.stem.size + 1)
 }
+
+// The first name that sorts after all those that begin with these bytes.
+pub spec fn next_beginning(bytes: [u8]) -> [u8]? {
+  last = try bytes.last()
+  rest = bytes[..bytes.size - 1]
+  if last < 0xff { rest + [last + 1] } else { next_beginning(rest) }
+}
+
+proof fn above_from_next_beginning(bytes: [u8], name: [u8]) {
+  claim (bytes < beginning_of(name, bytes.size))
+    == (next_beginning(bytes) is some(next) and next <= name)
+
+  if bytes.last() is some(last) {
+    rest = bytes[..bytes.size - 1]
+    prove bytes == rest + [last]
+    compare_beginning(name, rest, last)
+    if last < 0xff {
+      compare_beginning(name, rest, last + 1)
+      below_by_beginning(rest + [last + 1], name)
+    } else {
+      above_from_next_beginning(rest, name)
+      compare_at(rest, name, min(rest.size, name.size))
+      compare_at(rest, beginning_of(name, rest.size), min(rest.size, name.size))
+    }
+  }
+}
+
+proof fn below_by_beginning(bytes: [u8], name: [u8]) {
+  claim (beginning_of(name, bytes.size) < bytes) == (name < bytes)
+
+  compare_at(name, bytes, min(name.size, bytes.size))
+  compare_at(beginning_of(name, bytes.size), bytes, min(name.size, bytes.size))
+}
+
+// A prefix covers the names from its first one up to the one beyond it.
+pub proof fn inside_between_edges(prefix: Prefix, name: [u8]) {
+  claim (prefix.place_of(name) == :inside)
+    == (prefix.stem + [prefix.low] <= name
+      and not (next_beginning(prefix.stem + [prefix.high]) is some(next) and next <= name))
+
+  below_by_beginning(prefix.stem + [prefix.low], name)
+  above_from_next_beginning(prefix.stem + [prefix.high], name)
+}
+
+pub proof fn Prefix.covered_names_begin_with_it(self) {
+  claim every name: [u8] {
+    if @place_of(name) == :inside {
+      name.size > @stem.size and name[..@stem.size] == @stem and @low <= name[@stem.size] <= @high
+    }
+  } by {
+    compare_beginning(name, @stem, @low)
+    compare_beginning(name, @stem, @high)
+  }
+}

@@ -85,3 +85,58 @@ proof fn only_candidate(routes: [Route], at: Int, name: [u8]) {
 
   cover_from_one(routes, at, name)
 }
+
+pub spec fn Routing.home_by_rule(self, name: [u8]) -> Text {
+  last_cover(lines_of(@routes), name) else ""
+}
+
+spec fn has_edges(edges: [Name], lines: [Route]) -> Bool {
+  every line in lines {
+    edges.has(line.prefix.stem + [line.prefix.low])
+      and (prefix.next_beginning(line.prefix.stem + [line.prefix.high]) is none
+        or any edge in edges {
+          prefix.next_beginning(line.prefix.stem + [line.prefix.high]) == edge
+        })
+  }
+}
+
+// The greatest edge that isn't after the name.
+spec fn edge_before(edges: [Name], name: [u8]) -> [u8] {
+  claim result <= name and (result.size == 0 or edges.has(result))
+  claim every edge in edges { edge <= result or name < edge }
+
+  last = edges.last() else return []
+  so_far = edge_before(edges[..edges.size - 1], name)
+  if so_far < last and last <= name { last } else { so_far }
+}
+
+proof fn same_cover_as_edge(lines: [Route], edges: [Name], name: [u8]) {
+  require has_edges(edges, lines)
+  claim last_cover(lines, name) == last_cover(lines, edge_before(edges, name))
+
+  if lines.last() is some(line) {
+    prefix.inside_between_edges(line.prefix, name)
+    prefix.inside_between_edges(line.prefix, edge_before(edges, name))
+    same_cover_as_edge(lines[..lines.size - 1], edges, name)
+  }
+}
+
+// A route changes the last cover only of the names that it covers itself.
+pub proof fn one_more_route(routes: [Route], at: Int) {
+  require are_nested(routes), 0 <= at < routes.size
+
+  spec route = routes[at]
+  claim every name: [u8] {
+    earlier = last_cover(lines_of(routes[..at]), name)
+    own = if route.is_live { some(route.folder) } else { none }
+    last_cover(lines_of(routes[..at + 1]), name)
+      == if route.prefix.place_of(name) == :inside {
+        last_cover(lines_of(route.children), name) else own else earlier
+      } else {
+        earlier
+      }
+  } by {
+    split_off_last(routes[..at + 1], name)
+    if route.prefix.place_of(name) != :inside { no_cover_outside(route, name) }
+  }
+}
