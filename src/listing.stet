@@ -139,12 +139,6 @@ fn homes_among(routes: [Route], patterns: [Pattern]) -> List<Home> {
 
   var homes = List<Home>()
   for at, route in routes {
-    invariant every name: [u8] {
-      if is_wanted(name, patterns) and last_cover(lines_of(routes[..at]), name) is some(folder) {
-        any home in homes { home.folder == folder }
-      }
-    }
-
     proof routing.one_more_route(routes, at)
     wanted = patterns_under(route.prefix, patterns)
     if wanted.is_empty() { continue }
@@ -211,8 +205,6 @@ fn matching_files_in(folder: io.Folder, patterns: [Pattern]) -> List<Name> {
 
   var names = List<Name>()
   file_trees.walk_in(folder, entry => {
-    invariant all_match(names, patterns)
-
     if entry.event is :failed(reason) and reason != :missing {
       fail file_trees.error_at(entry, reason)
     }

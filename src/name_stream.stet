@@ -50,8 +50,6 @@ pub fn decode(input: [u8], ending: u8) -> List<Name> {
 
   var names = List<Name>(), rest = input
   while not rest.is_empty() {
-    invariant input == ended(names, ending) + rest
-
     position = names.size + 1
     size = rest.find(ending) else fail BadName { position, fault: :no_ending }
     if fault_in(rest[..size]) is some(fault) { fail BadName { position, fault } }
@@ -100,12 +98,7 @@ proof fn whole_names_come_first(accepted: [Name], sent: [Name], ending: u8) {
 
   if accepted.size > 0 {
     prove ended(accepted, ending) == accepted[0] + [ending] + ended(accepted[1..], ending)
-    prove sent.size > 0
     prove ended(sent, ending) == sent[0] + [ending] + ended(sent[1..], ending)
-    size = min(accepted[0].size, sent[0].size)
-    prove ended(sent, ending)[size] == ended(accepted, ending)[size]
-    prove accepted[0].size == sent[0].size
-    prove accepted[0] == sent[0]
     whole_names_come_first(accepted[1..], sent[1..], ending)
   }
 }

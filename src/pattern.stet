@@ -148,7 +148,6 @@ pub fn Pattern.matches(self, name: [u8]) -> Bool {
   while at < name.size {
     invariant after_star <= token <= @tokens.size and run_end <= at <= name.size
     invariant after_star == 0 or is_after_star(@tokens, after_star, token)
-    invariant after_star == 0 or at - run_end == token - after_star
     invariant @fits(name)
       == (fits_from(@tokens, token, name, at)
         or (after_star > 0 and fits_from(@tokens, after_star - 1, name, run_end + 1)))

@@ -123,6 +123,7 @@ pub fn home_pairs(older: Routing, newer: Routing) -> List<(Text, Text)> {
   prove every name: [u8] {
     pairs.has((older.home_by_rule(name), newer.home_by_rule(name)))
   } by {
+    // One edge stands for the name under both routings.
     same_cover_as_edge(lines_of(older.routes), edges, name)
     same_cover_as_edge(lines_of(newer.routes), edges, name)
     prove edges.has(edge_before(edges, name))

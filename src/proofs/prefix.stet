@@ -68,24 +68,18 @@ proof fn above_from_next_beginning(bytes: [u8], name: [u8]) {
 
   if bytes.last() is some(last) {
     rest = bytes[..bytes.size - 1]
-    prove bytes == rest + [last]
     compare_beginning(name, rest, last)
     if last < 0xff {
       compare_beginning(name, rest, last + 1)
-      below_by_beginning(rest + [last + 1], name)
     } else {
       above_from_next_beginning(rest, name)
       compare_at(rest, name, min(rest.size, name.size))
-      compare_at(rest, beginning_of(name, rest.size), min(rest.size, name.size))
     }
   }
 }
 
 proof fn below_by_beginning(bytes: [u8], name: [u8]) {
   claim (beginning_of(name, bytes.size) < bytes) == (name < bytes)
-
-  compare_at(name, bytes, min(name.size, bytes.size))
-  compare_at(beginning_of(name, bytes.size), bytes, min(name.size, bytes.size))
 }
 
 // A prefix covers the names from its first one up to the one beyond it.

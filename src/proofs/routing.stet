@@ -115,6 +115,7 @@ proof fn same_cover_as_edge(lines: [Route], edges: [Name], name: [u8]) {
   claim last_cover(lines, name) == last_cover(lines, edge_before(edges, name))
 
   if lines.last() is some(line) {
+    // Neither of the line's own edges can come between the two.
     prefix.inside_between_edges(line.prefix, name)
     prefix.inside_between_edges(line.prefix, edge_before(edges, name))
     same_cover_as_edge(lines[..lines.size - 1], edges, name)
