@@ -1879,3 +1879,31 @@ test "list can run beside two balancers, an add and a piped remove" with scenari
     expect succeed("list d") == lines((without_a1(names) + ["b3"]).sorted())
   })
 }
+
+test "whatever fails, a list that ends well is whole, and any other has only its start"
+    with scenarios {
+  set_time_limit(300s)
+  with_work(each(Work.split, Work.deepen), names => {
+    change_a1_and_kill(:delete, 12)
+    outcome = simulate(() => run_command("list d"))
+    whole = lines(without_a1(names).sorted())
+    expect if outcome.exit_code == 0 {
+      outcome.stdout == whole
+    } else {
+      whole.starts_with(outcome.stdout)
+    }
+  })
+}
+
+test "list carries on if a folder that it can't read has just been rejoined" with scenarios {
+  with_work(:rejoin, names => {
+    outcome = paused_at(each(1..=most_operations_to_list), "list d", () => {
+      _ = succeed("balance d")
+
+      // Opening this gives another error than :missing, as a removed folder does on NFS.
+      main_host().run_function(() => file_details.make_symlink("nowhere", "d/@a@"))
+    }) else return
+
+    expect outcome == CommandResult { stdout: lines(names) }
+  })
+}
