@@ -16,9 +16,39 @@ prefold cat results run-3000.csv     # 42
 prefold remove results run-3000.csv
 ```
 
-`balance --steps N` stops after N steps, and `--batch N` sets about how many files a step moves. Run `balance` now and then, since new results can crowd a folder again. The exit code is 0 for success, 1 if a name is missing or taken, 2 for an error, and 3 if `--steps` ran out.
+`balance --steps N` stops after N steps, and `--batch N` sets about how many files a step moves. Run `balance` now and then, since new results can crowd a folder again. The exit code is 0 for success, 1 if a name is missing or taken or a pattern matches nothing, 2 for an error, and 3 if `--steps` ran out.
 
 On a local ext4 disk, two million files took 48 s and 250 MB of memory, and a lookup then took 2 ms.
+
+## Listing by pattern
+Once a folder is balanced, the shell's patterns no longer reach its files, and a search of the tree can show a file twice, or one that was deleted. Use `list`, and quote the patterns:
+
+```sh
+prefold list results 'run-12*' '*.err'                                       # list
+prefold list results 'run-12*' | wc -l                                       # count
+prefold list results 'run-12*' | prefold cat results --stdin                 # read
+prefold list results '*.err' --null | prefold remove results --stdin --null  # delete
+```
+
+`list DIR [PATTERN...]` prints the names that `find` would find and that match any pattern, or all of them if there's none. Each comes once, in byte order. It takes no lock, writes nothing and doesn't wait for balancing. It reads only the folders that could hold a match and those above them, so a pattern that begins with plain bytes is quick. Of two million files, listing all took 1 s and 160 MB, and listing a hundred by their prefix took 20 ms.
+
+A pattern matches the whole name, by bytes, and a leading dot isn't special. Put `--` before one that begins with a dash.
+
+| This | Matches |
+|-|-|
+| `*` | any run of bytes, even none |
+| `?` | one byte |
+| `[0-4x]` | one of those bytes. A `-` that's first or last is plain |
+| `[!0-4x]` or `[^0-4x]` | any other byte |
+| `\*` | the byte after the backslash, also in brackets |
+
+- A pattern is bad if it's empty, has a slash, has an empty or unclosed bracket or a backward range, or ends in a lone backslash. Then nothing is listed, and the exit code is 2. So it is if a folder that's needed can't be read.
+- A pattern that matches no result is named on standard error. The rest are listed, and the exit code is 1.
+- A name that has a line break is left out, with a message and exit code 2, unless you give `--null`.
+
+`--stdin` makes `find`, `cat` and `remove` read exact names from standard input, one on each line, in place of arguments. All the input is read and checked first. A name is bad if it's empty, `.` or `..`, is over 255 bytes, has a slash or a zero byte, or has no ending, since it may have been cut short. Then nothing is printed or removed, the error gives the name's position, and the exit code is 2. Empty input does nothing, so use `set -o pipefail` to notice a `list` that failed or was killed.
+
+`--null` puts a zero byte in place of the line break, in what `list` and `find` print and what `--stdin` reads. Give it to both ends of a pipe, or to neither.
 
 ## The lookup rule
 The routing record is `.prefold/routes`, in the top folder. Among its lines are some like these:
@@ -65,6 +95,11 @@ Proved:
 - Recovery's table of decisions never takes in a name that an unfinished step may have left, and never gives a file a name that's taken. It removes a name only if that's a second link, or is in a folder that the step abandoned. Telling which case a name is in is only tested.
 - A file that goes by `.prefold/moving/` gets its home only after it has left its old folder, and that has been synced. Telling which disks need that is only tested.
 - A lookup's answer comes from a look under its routing, and the record was read after that look and still had that routing's generation. Where it looks, and reading the generation, are only tested.
+- A pattern, once it's parsed, matches just the names that the rule above says. Parsing it is only tested.
+- The names that `list` gathers all match a pattern, and are in byte order with no repeats. Gathering them only reads and syncs.
+- The folders that `list` picks from a record include the home of every name that matches. When the record changes, the pairs of old and new homes that it follows include every name's. That it then gives every match, and no deleted file, is only tested.
+- `--stdin` accepts input only if all of it is legal names, each with its ending. Wherever the text that `list` makes of its names is cut, reading it with the same ending gives none but those names. That good input is accepted, and that the commands pass these names along, are only tested.
+- `remove` doesn't read its input once it has asked for its turn.
 
 Checked on every run:
 - `balance` says "balanced" only after a listing in which no folder is over the limit.
@@ -76,6 +111,8 @@ Only tested:
 - That a job's file with a new name is taken in after a kill. Each kind of step is killed at each point, and is followed by an `add`, a `remove` or a power cut. The run that resumes a split or a rejoin is killed at each point too.
 - That a script that follows the lookup rule gives what `find` gives. They're compared on a real disk at each point of a split, a rejoin and their recovery, with a file deleted or replaced at each point, and after a kill at each point once the record is about to change.
 - That a job's file is taken in or set aside, stays deleted and overwrites nothing, whatever kind of rename the disk has. A real disk is made to refuse each kind, and `balance` and `add` are killed at each point.
+- That `list` gives each result once, and none that was deleted before it began. It's compared with a plain map in the generated stories, and runs at each point of each kind of step and after a kill there. Balancing runs at each point of it too. On a real disk, steps run between its reads of a folder, it ends beside balancing that never does, and the folders that it reads are counted.
+- That `list` agrees with regular expressions on random patterns, that a pipe into `remove` deletes only matches, even if `list` is killed in the middle of a name, and that `--stdin` takes a million names.
 - That `add` keeps a file's contents and permissions from any disk, and that a group can still use the folder after a kill.
 
-Not tested: real NFS, Lustre and other network file systems. There the lock needs `flock` to work across machines, and a lookup needs a client that doesn't cache a stale record. Linux usually refuses to link a file that you neither own nor may write, so run `balance` as a user who can. Otherwise it stops, and names the file.
+Not tested: real NFS, Lustre and other network file systems. There the lock needs `flock` to work across machines, and a lookup needs a client that doesn't cache a stale record. `list` needs a disk that reports each name that stays in a folder while it's read, even if a new version is renamed over it, as ext4 does. Linux usually refuses to link a file that you neither own nor may write, so run `balance` as a user who can. Otherwise it stops, and names the file.
