@@ -10,6 +10,8 @@
 7. If a split is killed, a job's file with a new name is found after the next `balance` that finishes, unless that split left no list. Rule 3 comes first: on a disk like NFS, a second kill just as the file is taken in can leave it unclear, and it's then set aside.
 8. `list` gives each matching result that exists throughout its run exactly once, however balancing moves it meanwhile, and never one that was deleted before it began.
 9. Piping `list` into `remove --stdin`, with `--null` on both or neither, never deletes a result that the patterns don't match, even if `list` is killed.
+10. `find`, `cat`, `list` and the published rule agree about a job's file that's waiting in the top folder. They find it even as it's moved home. Rule 3 comes first: they miss it while it can't be told from a deleted file, at the times that README.md lists.
+11. A waiting file never hides or replaces a result that's at home.
 
 ## Other rules
 - Only regular files are results, even hidden ones. Symbolic links, pipes and the owner's own subfolders stay in the top folder, count against its limit, and aren't looked up.
@@ -23,6 +25,9 @@
 - Anything but a result or a prefix folder inside a prefix folder stops `measure` and `balance`, until it's moved out.
 - `add` takes only regular files, and none from `.prefold` but those that are set aside. It never replaces a result. A file that's already at home is accepted as it is. From another disk, it copies the file and then removes the original. The copy keeps the date and permissions, and the owner and group as far as the user may give them. If the original changes during the copy, `add` fails and leaves it.
 - A file that's written into the top folder under the name of a result in a subfolder is set aside, and the result stays. But if it replaces a link that an unfinished step has there, it may become the result, and the version before it is set aside.
+- `remove` sets a waiting file aside before it deletes the result of that name, so a kill can't leave the one in the other's place. It does that to any other regular file with the name in the top folder, even an old version that a killed step left. If the result is deleted by hand, lookups give the waiting file from then on.
+- To `add` and `remove`, a file in the top folder that lookups miss is no result, and its name is free. `add` can still be given that file itself.
+- Given another hard link to a waiting file, `add` moves the waiting file home and leaves that link.
 - An empty marker counts as no list, since older versions wrote those. A step that links nothing writes `none` in its marker.
 - A disk is treated like NFS if it has no exclusive rename, or can't swap two names. A run finds that out with two empty files in `.prefold`, before it first takes a file in. What a kill leaves in `.prefold/moving/` is dealt with by the next `balance`, `add` or `remove`. A file there that can't be linked is renamed to its home after a look, so it could replace one that's put there by hand in that instant.
 - If a folder is copied while a step is unconfirmed, so that a file's two names get different inodes, the one at the new name stays and the other is set aside.
