@@ -100,7 +100,11 @@ def traced_list(top, patterns, meanwhile):
             return Path("listed").read_bytes()
         number, descriptor = Path(f"/proc/{pid}/syscall").read_text().split()[:2]
         if is_entering and number == getdents:
-            meanwhile(os.path.relpath(os.readlink(f"/proc/{pid}/fd/{int(descriptor, 16)}"), top))
+            folder = os.readlink(f"/proc/{pid}/fd/{int(descriptor, 16)}")
+
+            # The runtime may list its own descriptors as it starts.
+            if folder != f"/proc/{pid}/fd":
+                meanwhile(os.path.relpath(folder, top))
 
 
 def numbered(size):
@@ -116,7 +120,7 @@ def reads_few_folders():
     assert listed == ended(sorted(filter(is_match, numbered(3000))))
     homes = {os.path.dirname(lookup(b"few", name))[4:].decode() for name in listed.split()}
     above = {str(parent) for home in homes for parent in Path(home).parents}
-    assert homes <= folders <= homes | above
+    assert homes <= folders <= homes | above, (homes, folders)
 
 
 # A folder takes several calls to read, and files can leave it and come back between those.
