@@ -23,13 +23,23 @@ pub fn list(top: io.Folder, patterns: [Pattern]) -> List<Name> {
   var routing = store.read_routing(top), previous = before_unconfirmed_step(top, routing)
   var unread = homes_for(routing, patterns), seen = Seen {}
 
-  // A parent comes after its subfolders, or each rejoin would mean reading it again.
+  // The top folder is read first, or a waiting file could leave it for a home that has been read.
+  // Otherwise a parent comes after its subfolders, or each rejoin would mean reading it again.
+  unread.push(unread.remove(0))
   while unread.pop() is some(Home { folder, prefix }) {
     invariant all_match(seen.sure, patterns) and all_match(seen.doubtful, patterns)
 
-    files = files_at_home(top, routing, folder, patterns_under(prefix, patterns))
+    may_have_links = folder == "" and store.step_records(top).has_any()
+    files = files_in(top, routing, folder, patterns_under(prefix, patterns))
     if files is some(names) and is_current(top, routing) {
-      for name in names { seen.add(name, folder, previous) }
+      for name in names {
+        if routing.home_of(name) == folder {
+          seen.add(name, folder, previous)
+        } else if folder == "" and not store.is_reserved(name) {
+          if may_have_links { seen.doubtful.push(name) } else { seen.sure.push(name) }
+        }
+      }
+
       continue
     }
 
@@ -37,7 +47,11 @@ pub fn list(top: io.Folder, patterns: [Pattern]) -> List<Name> {
     newer = store.read_routing(top)
     is_read = files is not none and newer.generation == routing.generation + 1
     for name in files else [] {
-      if is_read and newer.home_of(name) == folder { seen.add(name, folder, previous) }
+      if is_read and routing.home_of(name) == folder and newer.home_of(name) == folder {
+        seen.add(name, folder, previous)
+      } else if folder == "" {
+        seen.doubtful.push(name)
+      }
     }
 
     others = Set.of(unread.map(home => home.folder))
@@ -47,7 +61,14 @@ pub fn list(top: io.Folder, patterns: [Pattern]) -> List<Name> {
     previous = before_unconfirmed_step(top, routing)
   }
 
-  in_order(seen.sure + still_found(top, seen.doubtful))
+  // Most of a step's links in the top folder are to files that were seen at home.
+  sure = in_order(seen.sure)
+  doubtful = in_order(seen.doubtful).filter(name => not has_in_order(sure, name))
+  if doubtful.is_empty() { sure } else { in_order(sure + still_found(top, doubtful)) }
+}
+
+fn has_in_order(names: [Name], name: Name) -> Bool {
+  names.get(names.partition_point(other => other < name)) == name
 }
 
 // A file that moved may have been seen at both its homes.
@@ -69,7 +90,8 @@ spec fn is_wanted(name: [u8], patterns: [Pattern]) -> Bool {
   any pattern in patterns { pattern.fits(name) }
 }
 
-// The files that were seen at home. One that an unconfirmed step has moved takes a lookup too.
+// The files that were seen at home or in the top folder. A doubtful one takes a lookup too, since
+// it may be a step's link to a deleted file.
 type Seen { sure: List<Name> = [], doubtful: List<Name> = [] }
 
 fn Seen.add(edit self, name: Name, home: Str, previous: Routing?) {
@@ -107,8 +129,6 @@ fn still_found(top: io.Folder, names: [Name]) -> List<Name> {
   claim if succeeds {
     every name in result { names.has(name) }
   }
-
-  if names.is_empty() { return [] }
 
   var view = lookup.View(top)
   names.filter(name => lookup.find(top, edit view, name) is not none)
@@ -167,19 +187,11 @@ fn patterns_under(prefix: Prefix?, patterns: [Pattern]) -> List<Pattern> {
 
 // Returns none if the folder couldn't be read, and a step may have removed it. On NFS, the error
 // for that isn't :missing.
-fn files_at_home(
-  top: io.Folder,
-  routing: Routing,
-  folder: Str,
-  patterns: [Pattern],
-) -> List<Name>? {
-  var files = matching_files(top, folder, patterns) catch e {
-    if is_current(top, routing) { fail e }
+fn files_in(top: io.Folder, routing: Routing, folder: Str, patterns: [Pattern]) -> List<Name>? {
+  matching_files(top, folder, patterns) catch e {
+    if folder == "" or is_current(top, routing) { fail e }
     return none
   }
-
-  files.retain(name => routing.home_of(name) == folder)
-  files
 }
 
 // The regular files that match, whether or not this folder is their home.

@@ -3,6 +3,7 @@ import io
 import ./moves
 import ./routing { Routing, path_in }
 import ./store
+import ./waiting
 
 // Calls `look` with the routing until the record stays the same during a call. Only then does a
 // miss mean anything, since a step removes old names right after it changes the record.
@@ -38,7 +39,11 @@ fn look_under<T: Owned, E>(routing: Routing, look: fn(Routing) -> T fails E) -> 
 
 // What lookups have read so far, since a record is too large to read for each name. It may be out
 // of date, and each lookup brings it up to date.
-pub type View { routing: Routing, step: moves.Unconfirmed? = none }
+pub type View {
+  routing: Routing,
+  unconfirmed: moves.Unconfirmed? = none,
+  step: waiting.Step = waiting.Step(),
+}
 
 pub fn View.new(top: io.Folder) -> View { View { routing: store.read_routing(top) } }
 
@@ -61,14 +66,51 @@ fn look_up<T: Owned>(
   look_at: fn(Str) -> T? fails io.Error,
 ) -> T? {
   with_stable_routing(top, edit view.routing, current => {
-    // If the file was deleted or replaced as it moved, its home still has the version before that.
-    if moves.changed_old_path(top, current, edit view.step, name) is some(old_path) {
-      seen = look_at(old_path)
-      if moves.changed_old_path(top, current, edit view.step, name) is not none { return seen }
-    }
-
-    look_at(path_in(current.home_of(name), name))
+    look_everywhere(top, current, edit view.unconfirmed, edit view.step, name, look_at)
   })
+}
+
+fn look_everywhere<T: Owned>(
+  top: io.Folder,
+  routing: Routing,
+  edit unconfirmed: moves.Unconfirmed?,
+  edit step: waiting.Step,
+  name: [u8],
+  look_at: fn(Str) -> T? fails io.Error,
+) -> T? {
+  at_home = look_at_home(top, routing, edit unconfirmed, name, look_at)
+  if at_home is not none or routing.home_of(name) == "" { return at_home }
+
+  in_top = look_in_top(top, routing, edit step, name, look_at)
+
+  // The record doesn't change when a file is taken in, so it may have got home in the meantime.
+  look_at_home(top, routing, edit unconfirmed, name, look_at) else in_top
+}
+
+fn look_at_home<T: Owned>(
+  top: io.Folder,
+  routing: Routing,
+  edit unconfirmed: moves.Unconfirmed?,
+  name: [u8],
+  look_at: fn(Str) -> T? fails io.Error,
+) -> T? {
+  // If the file was deleted or replaced as it moved, its home still has the version before that.
+  if moves.changed_old_path(top, routing, edit unconfirmed, name) is some(old_path) {
+    seen = look_at(old_path)
+    if moves.changed_old_path(top, routing, edit unconfirmed, name) is not none { return seen }
+  }
+
+  look_at(path_in(routing.home_of(name), name))
+}
+
+fn look_in_top<T: Owned>(
+  top: io.Folder,
+  routing: Routing,
+  edit step: waiting.Step,
+  name: [u8],
+  look_at: fn(Str) -> T? fails io.Error,
+) -> T? {
+  if waiting.has_file(top, routing, edit step, name) { look_at(path_in("", name)) } else { none }
 }
 
 fn open_file(top: io.Folder, path: Str) -> io.File? {

@@ -47,8 +47,7 @@ test "a lookup follows the record, and a second init changes only the limit" wit
     _ = succeed("init d --limit 9")
     expect read_file("d/.prefold/routes")
       == "prefold 1\ngeneration 4\nlimit 9\nroute a a @a@\nend\n"
-    expect succeed("find d a1") == "d/@a@/a1\n"
-    expect run_command("find d a2").exit_code == 1
+    expect succeed("find d a1 a2") == "d/@a@/a1\nd/a2\n"
   })
 }
 
@@ -1386,8 +1385,8 @@ type Event =
 
 type Story = List<Event> where it.size <= 20
 
-// A file that a job wrote into the top folder, and that no lookup has found yet. It may be set
-// aside only if it was unclear when it came, or its name has been taken since.
+// A file that a job wrote into the top folder, and that no lookup has found at home yet. It may be
+// set aside only if it was unclear when it came, or its name has been taken since.
 type Arrival { name: Str, version: Text, may_be_set_aside: Bool }
 
 // Runs balance, calls `meanwhile` at that moment or else at the end, and kills it later.
@@ -1447,6 +1446,7 @@ fn exists_in_top(name: Str) -> Bool {
 type Model {
   files: Map<Str, Text>,
   arrivals: List<Arrival> = [],
+  waiting: Map<Str, Text> = Map(),  // the arrivals that lookups find in the top folder
   limit: Int = 4,
   seen_by_steps: Set<Str> = Set(),  // the names that a killed step may have been moving
 }
@@ -1522,12 +1522,25 @@ fn Model.play(edit self, event: Event, version: Str, date: Date) {
   }
 }
 
-// Looks up every name. Once a lookup has found a job's file, the model expects it like any other.
+fn is_waiting(name: Str, version: Str) -> Bool {
+  read_file("d/{name}") == version and main_host().run_function(() => {
+    store.read_routing(io.Folder.open_to_read("d")).home_of(name) != ""
+  })
+}
+
+// Looks up every name. Once a job's file is found at home, the model expects it like any other.
 fn Model.expect_match(edit self, was_killed: Bool = false) {
+  @waiting = Map()
+  unclear = pool.filter(name => @arrivals.any(it => it.name == name) and @is_unclear(name))
   for edit arrival in @arrivals {
     if @files.has(arrival.name) {
       arrival.may_be_set_aside = true
-    } else if run_command("cat d {arrival.name}").stdout == arrival.version {
+    } else if run_command("cat d {arrival.name}").stdout != arrival.version {
+      expect arrival.may_be_set_aside
+      expect unclear.has(arrival.name) or not is_waiting(arrival.name, arrival.version)
+    } else if is_waiting(arrival.name, arrival.version) {
+      @waiting[arrival.name] = arrival.version
+    } else {
       @files[arrival.name] = arrival.version
 
       // It needn't count yet if the step was killed, so a power cut could send it back to the top.
@@ -1539,8 +1552,8 @@ fn Model.expect_match(edit self, was_killed: Bool = false) {
 
   @arrivals.retain(arrival => @files.get(arrival.name) != arrival.version)
   expect run_command("cat d {pool.join(" ")}").stdout
-    == pool.filter_map(name => @files.get(name)).join("")
-  expect succeed("list d") == lines(@files.keys().sorted())
+    == pool.filter_map(name => @files.get(name) else @waiting.get(name)).join("")
+  expect succeed("list d") == lines((@files.keys() + @waiting.keys()).sorted())
 }
 
 fn expect_story_ends_well(story: [Event]) {
@@ -1694,7 +1707,7 @@ test "list gives the names that find would find, in byte order" with scenarios {
   with_run_tree(() => {
     main_host().run_function(() => file_details.make_symlink("Zed", "d/latest"))
     expect succeed("list d")
-      == ".notes\nZed\nrun-1\nrun-10\nrun-12\nrun-12*\nrun-123\nrun-19.err\nrun-2\nrun-3\n"
+      == ".notes\nZed\nrun-1\nrun-10\nrun-12\nrun-12*\nrun-123\nrun-15\nrun-19.err\nrun-2\nrun-3\n"
   })
 }
 
@@ -1703,11 +1716,11 @@ test "list gives each match once, and names each pattern that has none" with sce
     expect run_command(`list d 'run-[!2]' 'run-1?' 'run-9*' 'run-1[0-2]' 'run-12\*' '*es'`)
       == CommandResult {
         exit_code: 1,
-        stdout: ".notes\nrun-1\nrun-10\nrun-12\nrun-12*\nrun-3\n",
+        stdout: ".notes\nrun-1\nrun-10\nrun-12\nrun-12*\nrun-15\nrun-3\n",
         stderr: "prefold: no result matches 'run-9*'\n",
       }
 
-    pattern = each("run-15", "run-11", "plots", `run-1\*`)
+    pattern = each("run-11", "plots", `run-1\*`)
     expect run_command("list d '{pattern}'")
       == CommandResult { exit_code: 1, stderr: "prefold: no result matches '{pattern}'\n" }
   })
@@ -1771,7 +1784,7 @@ test "list needs only the folders that could hold a match, and names one that it
   with_run_tree(() => {
     for folder in ["plots", "@run-1@/@2@"] { set_access("d/{folder}", 0, 0, 0) }
     expect succeed("list d 'run-1[!2]*' 'run-[23]*' run-1")
-      == "run-1\nrun-10\nrun-19.err\nrun-2\nrun-3\n"
+      == "run-1\nrun-10\nrun-15\nrun-19.err\nrun-2\nrun-3\n"
     needy = "list d {each("", "'*3'", "Zed 'run-1?'")}"
     expect run_command(needy) == trouble("\"d/@run-1@/@2@\": access is denied")
 
@@ -1905,5 +1918,67 @@ test "list carries on if a folder that it can't read has just been rejoined" wit
     }) else return
 
     expect outcome == CommandResult { stdout: lines(names) }
+  })
+}
+
+// Runs a scene in a balanced folder in which jobs have written run-15, run-125, run-17 and a second
+// run-11. A folder there is named run-18.
+fn with_waiting_runs(scene: fn()) {
+  with_files([".prefold/lock", ".prefold/queue", "run-18/plot"], () => {
+    routes = "route run-1 run-1 @run-1@\nroute run-12 run-12 @run-1@/@2@\n"
+    write_file("d/.prefold/routes", "prefold 1\ngeneration 2\nlimit 6\n{routes}end\n")
+    for path in ["run-2", "@run-1@/run-10", "@run-1@/run-13", "run-15", "run-125", "run-17"] {
+      write_file("d/{path}", "{path.cut_last('-').1 else ""}\n")
+    }
+
+    for number in [12, 123] { write_file("d/@run-1@/@2@/run-{number}", "{number}\n") }
+    write_file("d/@run-1@/run-11", "first 11\n")
+    write_file("d/run-11", "second 11\n")
+    scene()
+  })
+}
+
+test "find, cat and list give a waiting file, unless its home has a result" with scenarios {
+  with_waiting_runs(() => {
+    before = main_host().edit_disk(disk => disk.files)
+    expect run_command("find d run-15 run-18 run-125 run-11") == CommandResult {
+      exit_code: 1,
+      stdout: "d/run-15\nd/run-125\nd/@run-1@/run-11\n",
+      stderr: "prefold: run-18: no such result\n",
+    }
+
+    expect run_command("cat d --stdin", input: "run-11\nrun-15\nrun-125\n")
+      == CommandResult { stdout: "first 11\n15\n125\n" }
+    expect succeed("list d 'run-1?' 'run-125*'")
+      == "run-10\nrun-11\nrun-12\nrun-125\nrun-13\nrun-15\nrun-17\n"
+    expect main_host().edit_disk(disk => disk.files) == before
+  })
+}
+
+// Runs a scene whose top folder has a link, a folder and a reserved name that belong in subfolders.
+fn with_no_waiting_file(scene: fn()) {
+  with_files([".prefold/lock", ".prefold/queue", "@x@", "a1/mine", "c"], () => {
+    routes = "route %40 %40 @%40@\nroute a a @a@\n"
+    write_file("d/.prefold/routes", "prefold 1\ngeneration 1\nlimit 9\n{routes}end\n")
+    main_host().run_function(() => file_details.make_symlink("c", "d/a2"))
+    scene()
+  })
+}
+
+test "only a regular file whose name isn't reserved can be waiting" with scenarios {
+  with_no_waiting_file(() => {
+    (command, name) = (each("find", "cat", "list"), each("@x@", "a1", "a2"))
+    outcome = run_command("{command} d {name}")
+    expect outcome.exit_code == 1 and outcome.stdout == "" and exists_in_top(name)
+  })
+}
+
+test "after a killed split, a file is waiting only if the step's list rules its name out"
+    with scenarios {
+  with_copied_split(["a2", "a4"], none, () => {
+    (list, found) = each((three_links, "a4"), ("none\n", "a2a4"), ("", ""))
+    write_file("d/.prefold/{each("unconfirmed", "confirmed")}-1", list)
+    expect run_command("cat d a2 a4").stdout == found
+    expect succeed("list d").replace("\n", "") == found
   })
 }

@@ -203,6 +203,22 @@ fn read_unfinished(top: io.Folder, generation: Size) -> UnfinishedStep? {
   :unlinking(previous)
 }
 
+// Like `read_unfinished`, but without a turn, so a step may change the records meanwhile.
+pub fn peek_unfinished(top: io.Folder) -> UnfinishedStep? {
+  if read_record(top, next_path) is some(next) { return :linking(next) }
+
+  :unlinking(try read_previous(top))
+}
+
+// The records that only an unfinished step has.
+pub data StepRecords { next: io.Stat?, previous: io.Stat? }
+
+pub fn StepRecords.has_any(self) -> Bool { @next is not none or @previous is not none }
+
+pub fn step_records(top: io.Folder) -> StepRecords {
+  StepRecords { next: top.stat(next_path), previous: top.stat(previous_path) }
+}
+
 fn open_lock(top: io.Folder, path: Str) -> io.File {
   top.open_to_write(path, create: false, durable: false) catch io.Error { reason: :missing, .. } {
     fail StoreError.not_set_up
@@ -226,6 +242,8 @@ fn Link.line(self) -> Text { "{@inode} {prefix.escape(@name)}" }
 // A step's list of its links. It has no lines if the step left no list.
 pub type LinkList { lines: Set<Text> = Set(), names: Set<Text> = Set() }
 
+pub fn LinkList.new() -> LinkList { LinkList {} }
+
 // Whether the step is known not to have been moving this name, so that none of its links has it.
 pub fn LinkList.rules_out(self, name: [u8]) -> Bool {
   not @lines.is_empty() and not @names.has(prefix.escape(name))
@@ -247,6 +265,12 @@ fn read_list(top: io.Folder, path: Str) -> LinkList {
 // The list of the step that led to `generation`, from when it's confirmed until it ends.
 pub fn read_confirmed_list(top: io.Folder, generation: Int) -> LinkList {
   read_list(top, confirmed_path(generation))
+}
+
+// That list under either of its names, which are tried in the order that it has them.
+pub fn read_step_list(top: io.Folder, generation: Int) -> LinkList {
+  list = read_list(top, unconfirmed_path(generation))
+  if list.lines.is_empty() { read_confirmed_list(top, generation) } else { list }
 }
 
 // The marker lists the step's links. Nothing else tells them from files that a user or a job has

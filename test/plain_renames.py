@@ -45,7 +45,7 @@ def deleted_after_a_kill_as_it_was_taken_in():
     run("balance", top)
     Path("runs/run-200").write_text("result")
     with held("balance", top) as points:
-        while lookup(top, b"run-200") is None:
+        while lookup(top, b"run-200") in (None, b"runs/run-200"):
             next(points)
 
     assert run("find", top, "run-200") == b"runs/@run-2@/run-200\n"

@@ -6,6 +6,7 @@ import ctypes
 import itertools
 import os
 import random
+import re
 import shutil
 import signal
 import stat
@@ -46,35 +47,68 @@ def path_by(record, top, name):
     return folder + b"/" + name
 
 
+def inodes_listed(links, name):
+    lines = (line.partition(b" ") for line in links.splitlines())
+    return [int(inode) for inode, _, escaped in lines if unquote_to_bytes(escaped) == name]
+
+
 def is_changed_at_old_path(name, old_path, new_path, marker):
     old, new = inode_at(old_path), inode_at(new_path)
     if old == new or (links := contents_of(marker)) is None:
         return False
-    lines = (line.partition(b" ") for line in links.splitlines())
-    listed = [int(inode) for inode, _, escaped in lines if unquote_to_bytes(escaped) == name]
+    listed = inodes_listed(links, name)
     return (listed or not links) if old is None else new in listed
+
+
+def generation_of(record):
+    return record.splitlines()[1].split()[1]
+
+
+# Steps 2 to 4 of the lookup rule.
+def look_at_home(record, top, name):
+    own, path = top + b"/.prefold/", path_by(record, top, name)
+    if previous := contents_of(own + b"routes.previous"):
+        folder = os.open(own, os.O_RDONLY)
+        os.fsync(folder)
+        os.close(folder)
+
+        marker = own + b"unconfirmed-" + generation_of(record)
+        old_path = path_by(previous, top, name)
+        if old_path != path and is_changed_at_old_path(name, old_path, path, marker):
+            found = inode_at(old_path) is not None
+            if os.path.exists(marker):
+                return old_path if found else None
+
+    return path if inode_at(path) is not None else None
+
+
+# Step 5.
+def look_in_top(record, top, name):
+    own, path = top + b"/.prefold/", top + b"/" + name
+    links = contents_of(own + b"unconfirmed-" + generation_of(record))
+    links = links or contents_of(own + b"confirmed-" + generation_of(record))
+    if (draft := contents_of(own + b"routes.next")) and path_by(draft, top, name) == path:
+        return None
+    if (previous := contents_of(own + b"routes.previous")) and path_by(previous, top, name) == path:
+        if not links or inodes_listed(links, name):
+            return None
+    return path if inode_at(path) is not None else None
 
 
 # The lookup rule, as README.md gives it.
 def lookup(top, name):
-    own = top + b"/.prefold/"
+    is_reserved = re.fullmatch(rb"\.prefold|@[-\w.%~+]+@", name)
     while True:
-        record = contents_of(own + b"routes")
-        path, uses_old_path = path_by(record, top, name), False
+        record = contents_of(top + b"/.prefold/routes")
+        path = look_at_home(record, top, name)
+        if not path and path_by(record, top, name) != top + b"/" + name and not is_reserved:
+            waiting = look_in_top(record, top, name)
+            path = look_at_home(record, top, name) or waiting
+        if contents_of(top + b"/.prefold/routes") == record:
+            return path
 
-        if previous := contents_of(own + b"routes.previous"):
-            folder = os.open(own, os.O_RDONLY)
-            os.fsync(folder)
-            os.close(folder)
 
-            marker = own + b"unconfirmed-" + record.splitlines()[1].split()[1]
-            old_path = path_by(previous, top, name)
-            if old_path != path and is_changed_at_old_path(name, old_path, path, marker):
-                path, uses_old_path = old_path, True
-
-        found = inode_at(path) is not None
-        if contents_of(own + b"routes") == record and (not uses_old_path or os.path.exists(marker)):
-            return path if found else None
+RULE = {function.__code__ for function in (lookup, look_at_home, look_in_top)}
 
 
 def make_folder(top, names, limit):
@@ -279,7 +313,7 @@ def rule_beside_recovery(work, contents):
         scene.change_and_kill(contents, 1)
 
         def trace(frame, event, _):
-            if frame.f_code is not lookup.__code__:
+            if frame.f_code not in RULE:
                 return None
             if event == "line" and next(lines) == moment:
                 subprocess.run([PROGRAM, "balance", scene.top], check=True, capture_output=True)
