@@ -1462,6 +1462,17 @@ fn Model.note(edit self, name: Str, change: Change, version: Str) {
   if change == :delete { _ = @files.swap_remove(name) } else { @files[name] = version }
 }
 
+fn Model.note_arrival(edit self, name: Str, version: Str) {
+  from name
+
+  @arrivals.push(Arrival { name, version, may_be_set_aside: @is_unclear(name) })
+}
+
+fn Model.forget_waiting(edit self, name: Str) {
+  version = @waiting.swap_remove(name) else return
+  @arrivals.retain(arrival => arrival.version != version)
+}
+
 fn Model.play(edit self, event: Event, version: Str, date: Date) {
   if event is :killed_balance(_) | :change_and_kill(_, _, _, _) {
     for name, _ in @files { @seen_by_steps.add(name) }
@@ -1476,12 +1487,19 @@ fn Model.play(edit self, event: Event, version: Str, date: Date) {
       _ = @files.get_or_insert(name, version)
     }
     :remove(pick) => {
-      expected = if @files.swap_remove(pool[pick]) is none { 1 } else { 0 }
-      expect run_command("remove d {pool[pick]}").exit_code == expected
+      name = pool[pick]
+      was_there = @files.swap_remove(name) is not none or @waiting.has(name)
+      @forget_waiting(name)
+      expect run_command("remove d {name}").exit_code == if was_there { 0 } else { 1 }
+      expect run_command("find d {name}").exit_code == 1
     }
     :change(pick, change) => if @files.has(pool[pick]) {
       change_by_hand(change, path_of(pool[pick]), version, date)
       @note(pool[pick], change, version)
+    } else if @waiting.has(pool[pick]) {
+      change_by_hand(change, path_of(pool[pick]), version, date)
+      @forget_waiting(pool[pick])
+      if change != :delete { @note_arrival(pool[pick], version) }
     }
     :change_and_kill(pick, change, moment, later) => if @files.has(pool[pick]) {
       beside_killed_balance(
@@ -1493,11 +1511,7 @@ fn Model.play(edit self, event: Event, version: Str, date: Date) {
     }
     :job_writes(pick) => if not exists_in_top(pool[pick]) {
       change_by_hand(:replace, "d/{pool[pick]}", version, date)
-      @arrivals.push(Arrival {
-        name: pool[pick],
-        version,
-        may_be_set_aside: @is_unclear(pool[pick]),
-      })
+      @note_arrival(pool[pick], version)
     }
     :set_limit(limit) => {
       @limit = limit
@@ -1967,7 +1981,7 @@ fn with_no_waiting_file(scene: fn()) {
 
 test "only a regular file whose name isn't reserved can be waiting" with scenarios {
   with_no_waiting_file(() => {
-    (command, name) = (each("find", "cat", "list"), each("@x@", "a1", "a2"))
+    (command, name) = (each("find", "cat", "list", "remove"), each("@x@", "a1", "a2"))
     outcome = run_command("{command} d {name}")
     expect outcome.exit_code == 1 and outcome.stdout == "" and exists_in_top(name)
   })
@@ -1980,5 +1994,48 @@ test "after a killed split, a file is waiting only if the step's list rules its 
     write_file("d/.prefold/{each("unconfirmed", "confirmed")}-1", list)
     expect run_command("cat d a2 a4").stdout == found
     expect succeed("list d").replace("\n", "") == found
+    expect run_command("remove d a2 a4").exit_code == if found == "a2a4" { 0 } else { 1 }
+    expect tree().join("") + found == "a2a4"
+  })
+}
+
+test "remove deletes a waiting file, or sets it aside if it deletes a result" with scenarios {
+  with_waiting_runs(() => {
+    expect run_command("remove d run-17 run-11") == CommandResult {
+      stderr: "prefold: set d/run-11 aside as d/.prefold/set-aside/1/run-11: another result has its name\n",
+    }
+
+    power_loss()
+    expect versions_aside("run-11") == ["second 11\n"] and versions_aside("run-17") == []
+    expect succeed("list d") == "run-10\nrun-12\nrun-123\nrun-125\nrun-13\nrun-15\nrun-2\n"
+    expect succeed("balance d")
+      == "step 1: removed 0 leftover names, took in 2 files, set 0 aside\nbalanced: 7 files, 2 subfolders\n"
+    expect run_command("find d run-15 run-17 run-125 run-11") == CommandResult {
+      exit_code: 1,
+      stdout: "d/@run-1@/run-15\nd/@run-1@/@2@/run-125\n",
+      stderr: "prefold: run-17: no such result\nprefold: run-11: no such result\n",
+    }
+  })
+}
+
+test "a name that remove is given twice doesn't cost the waiting file too" with scenarios {
+  with_waiting_runs(() => {
+    expect run_command("remove d run-11 run-11").exit_code == 1
+    expect versions_aside("run-11") == ["second 11\n"]
+  })
+}
+
+test "whatever fails in remove, a waiting file isn't lost, or found in a result's place"
+    with scenarios {
+  set_time_limit(300s)
+  with_waiting_runs(() => {
+    outcome = simulate(() => run_command("remove d run-11 run-17"))
+    power_loss()
+    left = run_command("cat d run-11 run-17").stdout
+    expect left == ""
+      or (outcome.exit_code != 0 and left is "first 11\n17\n" | "first 11\n" | "17\n")
+    expect run_command("balance d").exit_code == 0
+    expect run_command("cat d run-11 run-17").stdout == left
+    expect versions_aside("run-11").has("second 11\n")
   })
 }

@@ -8,6 +8,7 @@ import ./prefix { Name }
 import ./recovery
 import ./routing { parent_of, path_in }
 import ./store { Turn }
+import ./waiting
 
 pub fn take_turn(top: io.Folder) -> Turn {
   turn = store.take_turn_between_steps(top)
@@ -103,34 +104,51 @@ fn match_permissions(original: Path, top: io.Folder, path: Str) {
 
 // Durably deletes the results with these names, and returns the names that had none.
 pub fn remove(top: io.Folder, turn: Turn, names: [Name]) -> List<Name> {
-  // Second links go first, while they can still be recognized as twins of the result. An
-  // interrupted step may have left one, and so may an interrupted move from the top folder.
-  var spare_folders = Set<Text>()
+  clear_other_names(top, turn, names)
+
+  var folders = Set<Text>(), missing = List<Name>(), step = waiting.Step()
   for name in names {
     home = turn.routing.home_of(name)
-    for folder in [turn.spare_folder_of(name) else "", ""] {
-      if folder == home { continue }
-
-      spare_folders.add(folder)
-      if moves.are_twins(top, path_in(folder, name), path_in(home, name)) {
-        top.remove(path_in(folder, name), durable: false)
-      }
-    }
-  }
-
-  top.sync_all(spare_folders.keys())
-
-  var homes = Set<Text>(), missing = List<Name>()
-  for name in names {
-    home = turn.routing.home_of(name)
-    homes.add(home)
+    folders.add(home)
     if top.stat(path_in(home, name))?.kind == :file {
       top.remove(path_in(home, name), durable: false)
+    } else if waiting.has_file(top, turn.routing, edit step, name) {
+      folders.add("")
+      top.remove(path_in("", name), durable: false)
     } else {
       missing.push(name)
     }
   }
 
-  top.sync_all(homes.keys())
+  top.sync_all(folders.keys())
   missing
+}
+
+// Durably clears away what could take the place of these results once they're deleted.
+fn clear_other_names(top: io.Folder, turn: Turn, names: [Name]) {
+  var spare_folders = Set<Text>()
+  for name in names {
+    home = turn.routing.home_of(name)
+    home_path = path_in(home, name)
+
+    // Second links can be recognized only while the result is there. An interrupted step may have
+    // left one, and so may an interrupted move from the top folder.
+    if turn.spare_folder_of(name) is some(folder) and folder != home {
+      spare_folders.add(folder)
+      if moves.are_twins(top, path_in(folder, name), home_path) {
+        top.remove(path_in(folder, name), durable: false)
+      }
+    }
+
+    if home != "" { spare_folders.add("") }
+    if not waiting.is_misplaced(top, turn.routing, name) { continue }
+
+    if moves.are_twins(top, path_in("", name), home_path) {
+      top.remove(path_in("", name), durable: false)
+    } else if top.stat(home_path)?.kind == :file {
+      _ = store.set_aside(top, "", name, "another result has its name")
+    }
+  }
+
+  top.sync_all(spare_folders.keys())
 }
