@@ -16,6 +16,7 @@ import ./results
 import ./routing { Limit, Routing }
 import ./store
 import ./survey { survey }
+import ./waiting
 
 // Spreads a crowded folder into prefix subfolders, and keeps every file findable.
 type Command =
@@ -183,13 +184,13 @@ fn cat(dir: Path, names: [Name]) -> u8 {
 fn add(dir: Path, files: [cli.File]) -> u8 {
   top = io.Folder.open_to_edit(dir)
   turn = results.take_turn(top)
-  var renames = intake.Renames(), code: u8 = 0
+  var renames = intake.Renames(), step = waiting.Step(), code: u8 = 0
   for file in files {
     (whole, after_slash) = file.text().cut_last('/')
     name = system.raw_name_bytes(after_slash else whole)
     if store.is_reserved(name) { fail store.StoreError.reserved_name(file.text()) }
     if store.is_own_file(dir, file.path()) { fail store.StoreError.own_file(file.text()) }
-    if not results.add(dir, top, turn, edit renames, file.path(), name) {
+    if not results.add(dir, top, turn, edit renames, edit step, file.path(), name) {
       code = io.report(exit_refused, "prefold: {file.text()}: that name is taken")
     }
   }
@@ -208,7 +209,7 @@ fn remove(dir: Path, names: [Name]) -> u8 {
 
 fn run(command: Command) -> u8 {
   // No result is added or removed while a deleted file may still have its new name.
-  claim before results.add(_, _, _, _, _, _) { recovery.confirm_interrupted returned _ }
+  claim before results.add(_, _, _, _, _, _, _) { recovery.confirm_interrupted returned _ }
   claim before results.remove(_, _, _) { recovery.confirm_interrupted returned _ }
 
   // A command that has taken its turn never waits for input.

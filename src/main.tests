@@ -1483,8 +1483,9 @@ fn Model.play(edit self, event: Event, version: Str, date: Date) {
     :add(pick) => {
       name = pool[pick]
       write_file("new/{name}", version)
-      expect run_command("add d new/{name}").exit_code == if @files.has(name) { 1 } else { 0 }
-      _ = @files.get_or_insert(name, version)
+      is_taken = @files.has(name) or @waiting.has(name)
+      expect run_command("add d new/{name}").exit_code == if is_taken { 1 } else { 0 }
+      if not is_taken { @files[name] = version }
     }
     :remove(pick) => {
       name = pool[pick]
@@ -2037,5 +2038,50 @@ test "whatever fails in remove, a waiting file isn't lost, or found in a result'
     expect run_command("balance d").exit_code == 0
     expect run_command("cat d run-11 run-17").stdout == left
     expect versions_aside("run-11").has("second 11\n")
+  })
+}
+
+test "add refuses a waiting file's name, but moves that file itself home" with scenarios {
+  with_waiting_runs(() => {
+    if each(false, true) { use_plain_renames() }
+    source = each("run-15", "/tmp/run-15")
+    write_file(source, "another 15\n")
+    expect run_command("add d {source}")
+      == CommandResult { exit_code: 1, stderr: "prefold: {source}: that name is taken\n" }
+    expect read_file(source) == "another 15\n"
+
+    expect run_command("add d d/run-15 d/run-11")
+      == CommandResult { exit_code: 1, stderr: "prefold: d/run-11: that name is taken\n" }
+    expect succeed("find d run-15") == "d/@run-1@/run-15\n" and not exists_in_top("run-15")
+    expect succeed("cat d run-15 run-11") == "15\nfirst 11\n"
+  })
+}
+
+test "a waiting file that's added by another link to it can be deleted for good" with scenarios {
+  with_waiting_runs(() => {
+    if each(false, true) { use_plain_renames() }
+    main_host().run_function(() => {
+      file_details.make_hard_link_in(io.Folder.open_to_edit("."), "d/run-15", "run-15")
+    })
+
+    expect succeed("add d run-15") == "" and read_file("run-15") == "15\n"
+    delete_by_hand(path_of("run-15"))
+    expect run_command("find d run-15").exit_code == 1
+  })
+}
+
+test "a deleted file's last link isn't waiting, and doesn't keep its name" with scenarios {
+  set_time_limit(300s)
+  work = each(Work.split, Work.rejoin)
+  with_work(work, names => {
+    _ = paused_at(each(1..=most_operations_to_step), "balance d", () => kill()) else return
+    delete_a1(:by_hand)
+    expect run_command("cat d a1").exit_code == 1
+    expect succeed("list d") == lines(without_a1(names))
+    if each(false, true) { expect run_command("remove d a1").exit_code == 1 }
+
+    write_file("new/a1", "a1")
+    expect run_command("add d new/a1").exit_code == 0
+    expect_finished_with(names, work.limit())
   })
 }

@@ -18,12 +18,13 @@ pub fn take_turn(top: io.Folder) -> Turn {
 }
 
 // Moves `source` to the home of `name`, durably. Returns false, and leaves it, if another file
-// has the name.
+// has the name, at home or waiting.
 pub fn add(
   dir: Path,
   top: io.Folder,
   turn: Turn,
   edit renames: Renames,
+  edit step: waiting.Step,
   source: Path,
   name: [u8],
 ) -> Bool {
@@ -31,7 +32,8 @@ pub fn add(
   if stat.kind != :file { fail io.error(source, :not_file) }
 
   // The owner's subfolder or link would stop the result from ever being rejoined into the top.
-  if top.stat(path_in("", name)) is some(other) and other.kind != :file { return false }
+  in_top = top.stat(path_in("", name))
+  if in_top is some(other) and other.kind != :file { return false }
 
   home = turn.routing.home_of(name)
   target = store.path_below(dir, path_in(home, name))
@@ -44,14 +46,22 @@ pub fn add(
     return true
   }
 
+  var origin = source
+  if in_top is some(other) and waiting.has_file(top, turn.routing, edit step, name) {
+    if not other.is_same_file(stat) { return false }
+
+    // If `source` is another link to it, the one in the top folder mustn't outlast the result.
+    origin = store.path_below(dir, path_in("", name))
+  }
+
   store.make_folder(top, home)
-  if folder_in_tree(dir, source) is some(folder) and not renames.are_exclusive(top) {
+  if folder_in_tree(dir, origin) is some(folder) and not renames.are_exclusive(top) {
     intake.move_by_holding(top, name, folder, home, durable: true)
     return true
   }
 
-  io.rename_new(source, target) catch io.Error { reason: :cross_device, .. } {
-    copy_in(dir, top, source, stat, target)
+  io.rename_new(origin, target) catch io.Error { reason: :cross_device, .. } {
+    copy_in(dir, top, origin, stat, target)
   }
 
   true
