@@ -29,12 +29,16 @@ test "more lookups read only the record's head again, wherever balancing has sto
   // Telling which of a file's two names was replaced takes the step's marker.
   top.save(find(top, edit view, names[15]) else panic("it's missing"), "second")
 
-  for name in names { expect find(top, edit view, name) is not none }
+  // Telling these from the step's links takes its records and its list.
+  written = names.map(name => "{name}-job")
+  for name in written { top.save(name, "") }
+
+  for name in names + written { expect find(top, edit view, name) is not none }
   before = bytes_read()
-  for name in names {
+  for name in names + written {
     expect find(top, edit view, name) is not none
     expect open(top, edit view, name) is not none
   }
 
-  expect 0 < bytes_read() - before <= 2 * names.size * record.head_size
+  expect 0 < bytes_read() - before <= 2 * (names + written).size * record.head_size
 }

@@ -1537,10 +1537,18 @@ fn Model.play(edit self, event: Event, version: Str, date: Date) {
   }
 }
 
-fn is_waiting(name: Str, version: Str) -> Bool {
-  read_file("d/{name}") == version and main_host().run_function(() => {
-    store.read_routing(io.Folder.open_to_read("d")).home_of(name) != ""
+// Unlike `read_file`, this reads a file by any of its links.
+fn contents_at(path: Str) -> Text? {
+  main_host().run_function(() => {
+    io.Folder.open_to_read(".").read_text(path) catch io.Error { reason: :missing, .. } { none }
   })
+}
+
+// Whether this version is in the top folder, and its home is a subfolder that it hasn't reached.
+fn is_waiting(name: Str, version: Str) -> Bool {
+  home = main_host()
+    .run_function(() => Text(store.read_routing(io.Folder.open_to_read("d")).home_of(name)))
+  home != "" and contents_at("d/{name}") == version and contents_at("d/{home}/{name}") != version
 }
 
 // Looks up every name. Once a job's file is found at home, the model expects it like any other.
@@ -2083,5 +2091,139 @@ test "a deleted file's last link isn't waiting, and doesn't keep its name" with 
     write_file("new/a1", "a1")
     expect run_command("add d new/a1").exit_code == 0
     expect_finished_with(names, work.limit())
+  })
+}
+
+// Checks that find, cat and list all give a file that holds its own name, or that none does.
+fn expect_lookups_agree(name: Str, is_found: Bool) {
+  code = if is_found { 0 } else { 1 }
+  (found, read_out, listed) =
+    (run_command("find d {name}"), run_command("cat d {name}"), run_command("list d {name}"))
+  expect [found, read_out, listed].all(outcome => outcome.exit_code == code)
+  if is_found {
+    expect contents_at(found.stdout.trim()) == name
+    expect (read_out.stdout, listed.stdout) == (name, "{name}\n")
+  }
+}
+
+test "a waiting file is found at every point of its move home, and of the steps after it"
+    with scenarios {
+  set_time_limit(300s)
+  (work, command) = (each(Work.deepen, Work.rejoin), each("balance d", "add d d/a3"))
+  with_work(work, _ => {
+    write_file("d/a3", "a3")
+    operation = each(1..=most_operations)
+    outcome = paused_at(operation, command, () => expect_lookups_agree("a3", true)) else return
+    expect operation < most_operations and outcome.exit_code == 0
+  })
+}
+
+test "a job's file is found as soon as it's written at any point, unless its rejoin is pending"
+    with scenarios {
+  set_time_limit(300s)
+  with_work(each(Work.all), _ => {
+    _ = paused_at(each(1..=most_operations), "balance d", () => {
+      write_file("d/a3", "a3")
+      expect_lookups_agree("a3", not is_under_pending_rejoin("a3"))
+    })
+  })
+}
+
+test "a waiting file is found, whatever balancing does at any point of the lookup" with scenarios {
+  set_time_limit(300s)
+  (work, rounds, operation) = (each(Work.all), each(1..=3), each(1..=most_operations_to_list))
+  with_work(work, names => {
+    if work == :split { change_a1_and_kill(:replace, 12) }
+    write_file("d/a3", "a3")
+    (command, output) = each(("cat d a3", "a3"), ("list d", lines((names + ["a3"]).sorted())))
+    outcome = paused_at(operation, command, () => rebalance(rounds, work.limit())) else return
+    expect operation < most_operations_to_list and outcome == CommandResult { stdout: output }
+  })
+}
+
+test "list gives a file that's left waiting by a split at any point of it" with scenarios {
+  with_five(() => {
+    // The step is held before it commits, and has listed the top folder without this file.
+    _ = balance_up_to_commit()
+    kill()
+    write_file("d/a3", "a3")
+    outcome = paused_at(
+      each(1..=most_operations_to_list),
+      "list d",
+      () => main_host()
+        .run_function(() => { io.rename("d/.prefold/routes.next", "d/.prefold/routes") }),
+    ) else return
+    expect outcome == CommandResult { stdout: lines((five + ["a3"]).sorted()) }
+  })
+}
+
+test "a second file doesn't hide one that's taken in at any point of a lookup" with scenarios {
+  with_five(() => {
+    _ = succeed("balance d")
+    write_file("d/a3", "first")
+    operation = each(1..=60)
+    outcome = paused_at(operation, "cat d a3", () => {
+      _ = succeed("balance d")
+      write_file("d/a3", "second")
+    }) else return
+
+    expect operation < 60 and outcome == CommandResult { stdout: "first" }
+  })
+}
+
+test "a deleted file's last link isn't found if its step is cleared up at any point of a lookup"
+    with scenarios {
+  set_time_limit(300s)
+  (work, is_confirmed) = each((Work.rejoin, false), (Work.split, false), (Work.split, true))
+  with_work(work, names => {
+    _ = balance_up_to_commit()
+    if work == :split {
+      while has_record("next") { sim.sleep(100us) }
+    }
+
+    kill()
+    if is_confirmed { _ = run_command("remove d z") }
+    delete_a1(:by_hand)
+    expect exists_in_top("a1")
+
+    operation = each(1..=most_operations_to_list)
+    (command, output) = each(("find d a1", ""), ("list d", lines(without_a1(names))))
+    outcome = paused_at(operation, command, () => rebalance(1, work.limit())) else return
+    expect operation < most_operations_to_list and outcome.stdout == output
+  })
+}
+
+test "a lookup that has found a waiting file notices the next step's links" with scenarios {
+  with_work(:rejoin, _ => main_host().run_function(() => {
+    top = io.Folder.open_to_read("d")
+    var view = lookup.View(top)
+    write_file("d/a3", "a3")
+    expect lookup.find(top, edit view, "a3") == "a3"
+
+    _ = balance_up_to_commit()
+    kill()
+    delete_a1(:by_hand)
+    expect exists_in_top("a1") and lookup.find(top, edit view, "a1") is none
+  }))
+}
+
+test "waiting files can be read, listed, added and removed beside a balancer" with scenarios {
+  set_time_limit(300s)
+  with_work(:deepen, names => {
+    for name in ["a3", "a4", "b3"] { write_file("d/{name}", name) }
+    for path in ["d/a2", "d/b1", "new/a3"] { write_file(path, "rival") }
+    commands = [("balance d --batch 1", 0), ("add d new/a3", 1), ("remove d a4 b1", 0)]
+    _ = simulate(only: [], () => tasks.map_index(5, i => {
+      if commands.get(i) is some((command, code)) {
+        expect run_command(command).exit_code == code
+      } else if i == 3 {
+        for _ in 0..10 { expect_found(["a2", "a3", "b3"]) }
+      } else {
+        for _ in 0..10 { expect succeed("list d '?[23]'") == "a2\na3\nb2\nb3\n" }
+      }
+    }))
+
+    expect_finished_with(names.filter(name => name != "b1") + ["a3", "b3"], 4)
+    expect versions_aside("a2") == ["rival"] and versions_aside("b1") == ["rival"]
   })
 }
