@@ -123,6 +123,37 @@ def reads_few_folders():
     assert homes <= folders <= homes | above, (homes, folders)
 
 
+def waiting_files_cost_no_reads():
+    make_folder(b"waiting", numbered(3000), 50)
+    run("balance", "waiting")
+    before, after, logs = [], [], [b"run-123.log", b"run-1239.log", b"run-124.log"]
+    listed = traced_list("waiting", ["run-12[34]*"], before.append).split()
+    for name in logs + [b"run-123", b"run-7.log"]:
+        os.mknod(b"waiting/" + name, 0o644)
+    assert traced_list("waiting", ["run-12[34]*"], after.append) == ended(sorted(listed + logs))
+    assert after == before
+
+
+# Files are taken in before each read of a folder's entries in turn.
+def beside_intake():
+    names, logs = numbered(100), [name + b".log" for name in numbered(100)]
+    for moment in itertools.count():
+        shutil.rmtree("intake", ignore_errors=True)
+        make_folder(b"intake", names, 40)
+        run("balance", "intake")
+        for name in logs:
+            os.mknod(b"intake/" + name, 0o644)
+        reads = itertools.count()
+
+        def take_in(_):
+            if next(reads) == moment:
+                run("balance", "intake")
+
+        assert traced_list("intake", [], take_in) == ended(sorted(names + logs)), moment
+        if next(reads) <= moment:
+            return
+
+
 # A folder takes several calls to read, and files can leave it and come back between those.
 def beside_random_steps(seed):
     choose, names = random.Random(seed), sorted(numbered(1200))
@@ -187,6 +218,12 @@ def large_folder(size):
             assert run("list", "large") == ended(names)
     assert balancer.returncode == 0
 
+    # A tenth of the files go back to the top folder, as if jobs had just written them.
+    paths = attempt("find", "large", "--stdin", input=ended(names[::10])).stdout.split()
+    for path, name in zip(paths, names[::10], strict=True):
+        os.rename(path, b"large/" + name)
+    assert run("list", "large") == ended(names)
+
     # In a smaller folder, names come more than once.
     million = ended(itertools.islice(itertools.cycle(names), 1_000_000))
     missing = max(1_000_000 - size, 0)
@@ -206,6 +243,8 @@ with tempfile.TemporaryDirectory(dir=".") as scratch:
         for limit in (3, 40):
             random_patterns(limit)
         reads_few_folders()
+        waiting_files_cost_no_reads()
+        beside_intake()
         for seed in range(30):
             beside_random_steps(seed)
         for limits in ((20, 5000), (5000, 20)):

@@ -104,10 +104,20 @@ def kept_after_a_kill(command, source, may_be_unclear):
             assert [path.read_bytes() for path in versions_aside("a3")] == [b"first"]
 
 
+# Lookups miss a waiting file only while it's on its way through the holding folder.
+def found_as_it_moves(command, may_be_held):
+    for _ in at_each_point(command, "d/a3"):
+        is_held = os.path.exists("d/.prefold/moving/a3") and not os.path.exists("d/@a@/a3")
+        assert may_be_held or not is_held
+        seen = (result("a3"), b"a3" in run("list", "d").split(), lookup(b"d", b"a3") is not None)
+        assert seen == ((b"", False, False) if is_held else (b"first", True, True))
+
+
 def deleted_after_a_kill(command, source):
     for _ in at_each_point(command, source):
         if path := lookup(b"d", b"a3"):
             os.remove(path)
+            assert result("a3") == b"" and lookup(b"d", b"a3") is None
             finish()
             assert result("a3") == b"" and lookup(b"d", b"a3") is None
 
@@ -155,6 +165,8 @@ for refused in (0, RENAME_NOREPLACE, RENAME_EXCHANGE):
             written_again_after_a_kill(command, source, next_command)
         for rival in (source, "d/@a@/a3"):
             beside_a_rival(command, source, rival)
+    for command in ("balance", "add"):
+        found_as_it_moves(command, may_be_held=refused != 0)
     beside_a_rival("balance", "d/a1", "d/a1")
     deleted_from_where_it_was_set_aside()
 

@@ -259,10 +259,11 @@ class Scene:
         self.files[self.victim] = contents
 
     def check(self):
-        names = [*self.files, self.newcomer]
+        names = list({**self.files, self.newcomer: None})
         paths = {name: lookup(self.top, name) for name in names}
         found = subprocess.run([PROGRAM, "find", self.top, *names], capture_output=True).stdout
         assert found.splitlines() == [path for path in paths.values() if path], (found, paths)
+        assert run("list", self.top).splitlines() == sorted(filter(paths.get, names))
         for name, contents in self.files.items():
             assert (paths[name] and contents_of(paths[name])) == contents, name
 
@@ -306,24 +307,63 @@ def rule_after_a_kill_at_each_point(work, contents):
                 scene.check()
 
 
+# A job writes a file at each point in turn, which the rule misses only under a pending rejoin.
+def rule_after_a_write_at_each_point(work):
+    for moment in itertools.count():
+        scene = Scene(work)
+        with held("balance", scene.top) as points:
+            if len(list(itertools.islice(points, moment + 1))) <= moment:
+                assert moment > 15
+                return
+
+            scene.save(scene.top + b"/" + scene.newcomer, b"new")
+            for _ in itertools.chain([None], points):
+                is_pending = work == "rejoin" and os.path.exists("scene/.prefold/routes.next")
+                scene.files[scene.newcomer] = None if is_pending else b"new"
+                scene.check()
+
+
+# Follows the rule, and balances before one of its lines. Also returns whether it had that line.
+def lookup_beside_balance(top, name, moment):
+    lines = itertools.count()
+
+    def trace(frame, event, _):
+        if frame.f_code not in RULE:
+            return None
+        if event == "line" and next(lines) == moment:
+            subprocess.run([PROGRAM, "balance", top], check=True, capture_output=True)
+        return trace
+
+    sys.settrace(trace)
+    path = lookup(top, name)
+    sys.settrace(None)
+    return path, next(lines) > moment
+
+
 # The step is resumed, and ends, before each line of the script in turn.
 def rule_beside_recovery(work, contents):
     for moment in itertools.count():
-        scene, lines = Scene(work), itertools.count()
+        scene = Scene(work)
         scene.change_and_kill(contents, 1)
-
-        def trace(frame, event, _):
-            if frame.f_code not in RULE:
-                return None
-            if event == "line" and next(lines) == moment:
-                subprocess.run([PROGRAM, "balance", scene.top], check=True, capture_output=True)
-            return trace
-
-        sys.settrace(trace)
-        path = lookup(scene.top, scene.victim)
-        sys.settrace(None)
+        path, has_balanced = lookup_beside_balance(scene.top, scene.victim, moment)
         assert (path is None) == (contents is None), moment
-        if next(lines) <= moment:
+        if not has_balanced:
+            return
+
+
+# So it is here, where the top folder has a waiting file, or else a deleted file's last link.
+def rule_beside_intake(is_waiting):
+    for moment in itertools.count():
+        scene = Scene("split")
+        scene.change_and_kill(b"second", 1)
+        if is_waiting:
+            scene.save(scene.top + b"/" + scene.newcomer, b"new")
+        else:
+            os.remove(lookup(scene.top, b"a2"))
+        name = scene.newcomer if is_waiting else b"a2"
+        path, has_balanced = lookup_beside_balance(scene.top, name, moment)
+        assert (path is not None) == is_waiting, moment
+        if not has_balanced:
             return
 
 
@@ -406,6 +446,10 @@ if __name__ == "__main__":
                 rule_after_a_change_at_each_point(work, contents)
                 rule_after_a_kill_at_each_point(work, contents)
                 rule_beside_recovery(work, contents)
+            for work in ("split", "rejoin"):
+                rule_after_a_write_at_each_point(work)
+            for is_waiting in (False, True):
+                rule_beside_intake(is_waiting)
             killed_repeatedly(int(sys.argv[1]) if sys.argv[1:] else 60_000)
         finally:
             os.chdir(start)
