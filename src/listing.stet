@@ -33,6 +33,8 @@ pub fn list(top: io.Folder, patterns: [Pattern]) -> List<Name> {
     files = files_in(top, routing, folder, patterns_under(prefix, patterns))
     if files is some(names) and is_current(top, routing) {
       for name in names {
+        invariant all_match(seen.sure, patterns) and all_match(seen.doubtful, patterns)
+
         if routing.home_of(name) == folder {
           seen.add(name, folder, previous)
         } else if folder == "" and not store.is_reserved(name) {
@@ -47,6 +49,8 @@ pub fn list(top: io.Folder, patterns: [Pattern]) -> List<Name> {
     newer = store.read_routing(top)
     is_read = files is not none and newer.generation == routing.generation + 1
     for name in files else [] {
+      invariant all_match(seen.sure, patterns) and all_match(seen.doubtful, patterns)
+
       if is_read and routing.home_of(name) == folder and newer.home_of(name) == folder {
         seen.add(name, folder, previous)
       } else if folder == "" {

@@ -49,6 +49,10 @@ pub fn View.new(top: io.Folder) -> View { View { routing: store.read_routing(top
 
 // Returns the file's path below `top`.
 pub fn find(top: io.Folder, edit view: View, name: [u8]) -> Text? {
+  // Reading the record may sync its folder.
+  claim never uses files except [files.read, io.Folder.sync]
+  claim io.File.lock never called
+
   look_up(top, edit view, name, path => {
     if top.stat(path)?.kind == :file { some(Text(path)) } else { none }
   })
@@ -56,6 +60,9 @@ pub fn find(top: io.Folder, edit view: View, name: [u8]) -> Text? {
 
 // Like `find`, but a later step can't take the answer away.
 pub fn open(top: io.Folder, edit view: View, name: [u8]) -> io.File? {
+  claim never uses files except [files.read, io.Folder.sync]
+  claim io.File.lock never called
+
   look_up(top, edit view, name, path => open_file(top, path))
 }
 
@@ -78,6 +85,23 @@ fn look_everywhere<T: Owned>(
   name: [u8],
   look_at: fn(Str) -> T? fails io.Error,
 ) -> T? {
+  // If any look at home sees a result, that's the answer.
+  claim if succeeds {
+    every look_at_home<T>(_, _, _, _, _) returned seen { seen is none or identical(seen, result) }
+  }
+
+  // Home is looked at again after the top folder.
+  claim if succeeds {
+    after look_in_top<T>(_, _, _, _, _) returned _ {
+      look_at_home<T>(_, routing, _, name, _) returned _
+    }
+  }
+
+  // A name that belongs in a subfolder is missing only if the top folder has no waiting file.
+  claim if succeeds and result is none and routing.home_of(name) != "" {
+    look_in_top<T>(_, routing, _, name, _) returned none
+  }
+
   at_home = look_at_home(top, routing, edit unconfirmed, name, look_at)
   if at_home is not none or routing.home_of(name) == "" { return at_home }
 
@@ -110,6 +134,8 @@ fn look_in_top<T: Owned>(
   name: [u8],
   look_at: fn(Str) -> T? fails io.Error,
 ) -> T? {
+  claim if succeeds and result is not none { waiting.has_file(_, routing, _, name) returned true }
+
   if waiting.has_file(top, routing, edit step, name) { look_at(path_in("", name)) } else { none }
 }
 

@@ -7,6 +7,7 @@ import ./moves
 import ./routing { Routing, path_in }
 import ./store { LinkList, Turn }
 import ./survey { Stray, Survey, survey }
+import ./waiting
 
 // How a name may have come to be where it is.
 type Origin =
@@ -50,6 +51,11 @@ fn origin_of(stray: Stray, turn: Turn, list: LinkList, routed_folders: Set<Text>
       or (stray.folder == ""
         and turn.unfinished is some(:unlinking(_))
         and list.rules_out(stray.name)))
+
+  // Lookups take a file in the top folder for a job's just when recovery does.
+  claim if stray.folder == "" {
+    (result == :arrival) == not waiting.may_be_link(turn.unfinished, list, stray.name)
+  }
 
   if turn.spare_folder_of(stray.name) != stray.folder { return :arrival }
 

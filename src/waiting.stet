@@ -17,6 +17,12 @@ pub fn Step.new() -> Step { Step {} }
 // Whether the top folder has a waiting file with this name, whatever is at its home. Without the
 // lock, look at the file afterward: the one that this saw may be a link that has just been cleared.
 pub fn has_file(top: io.Folder, routing: Routing, edit step: Step, name: [u8]) -> Bool {
+  claim if succeeds and result {
+    routing.home_of(name) != ""
+      and not store.is_reserved(name)
+      and not may_be_link(step.unfinished, step.list, name)
+  }
+
   if not is_misplaced(top, routing, name) { return false }
 
   step.refresh(top, routing.generation)
