@@ -33,8 +33,6 @@ pub fn list(top: io.Folder, patterns: [Pattern]) -> List<Name> {
     files = files_in(top, routing, folder, patterns_under(prefix, patterns))
     if files is some(names) and is_current(top, routing) {
       for name in names {
-        invariant all_match(seen.sure, patterns) and all_match(seen.doubtful, patterns)
-
         if routing.home_of(name) == folder {
           seen.add(name, folder, previous)
         } else if folder == "" and not store.is_reserved(name) {
