@@ -17,10 +17,9 @@ pub fn Step.new() -> Step { Step {} }
 // Whether the top folder has a waiting file with this name, whatever is at its home. Without the
 // lock, look at the file afterward: the one that this saw may be a link that has just been cleared.
 pub fn has_file(top: io.Folder, routing: Routing, edit step: Step, name: [u8]) -> Bool {
-  claim if succeeds and result {
-    routing.home_of(name) != ""
-      and not store.is_reserved(name)
-      and not may_be_link(step.unfinished, step.list, name)
+  claim if succeeds {
+    last is_misplaced(_, routing, name) returned is_there
+      and result == (is_there and not may_be_link(step.unfinished, step.list, name))
   }
 
   if not is_misplaced(top, routing, name) { return false }
@@ -31,6 +30,15 @@ pub fn has_file(top: io.Folder, routing: Routing, edit step: Step, name: [u8]) -
 
 // Whether the top folder has a regular file with this name, which belongs in a subfolder.
 pub fn is_misplaced(top: io.Folder, routing: Routing, name: [u8]) -> Bool {
+  claim if succeeds {
+    result
+      == (routing.home_of(name) != ""
+        and not store.is_reserved(name)
+        and any io.Folder.stat(_, path) returned some(seen) {
+          path == path_in("", name) and seen.kind == :file
+        })
+  }
+
   routing.home_of(name) != ""
     and not store.is_reserved(name)
     and top.stat(path_in("", name))?.kind == :file
