@@ -8,13 +8,14 @@
 5. A result that was accepted stays, even if it arrived in the middle of balancing or the power fails afterward.
 6. Running it again always finishes the job, and then changes nothing more.
 7. If a split is killed, a job's file with a new name is found after the next `balance` that finishes, unless that split left no list. Rule 3 comes first: on a disk like NFS, a second kill just as the file is taken in can leave it unclear, and it's then set aside.
-8. `list` gives each matching result that exists throughout its run exactly once, however balancing moves it meanwhile, and never one that was deleted before it began.
+8. `list` gives each matching result that exists throughout its run exactly once, however balancing moves it meanwhile, and never one that was deleted before it began. That covers waiting files, as far as rule 10 does.
 9. Piping `list` into `remove --stdin`, with `--null` on both or neither, never deletes a result that the patterns don't match, even if `list` is killed.
 10. `find`, `cat`, `list` and the published rule agree about a job's file that's waiting in the top folder. They find it even as it's moved home. Rule 3 comes first: they miss it while it can't be told from a deleted file, at the times that README.md lists.
 11. A waiting file never hides or replaces a result that's at home.
 
 ## Other rules
 - Only regular files are results, even hidden ones. Symbolic links, pipes and the owner's own subfolders stay in the top folder, count against its limit, and aren't looked up.
+- A waiting file's path is its own only until it's moved home. A file that's renamed to that path afterward is set aside.
 - An old name doesn't count once the record has changed. Removing a path that was looked up before then doesn't reliably delete the result, and a file that's renamed over it just before the step unlinks it is lost.
 - One file that can't be linked stops all balancing, on every run until it's dealt with. The error names it and says why, and the exit code is 2. That goes for a colleague's read-only file, and for one that would pass the disk's limit on links (65,000 on ext4), where a smaller `--batch` may help.
 - A folder's entries are its files and its subfolders, and `.prefold` counts in the top one. The limit doesn't apply inside `.prefold`.

@@ -20,6 +20,22 @@ prefold remove results run-3000.csv
 
 On a local ext4 disk, two million files took 48 s and 250 MB of memory, and a lookup then took 2 ms.
 
+## Files that jobs write
+Jobs can write straight into the top folder. A regular file there is *waiting* if its home is a subfolder and its name isn't reserved (`.prefold` or `@…@`). The next `balance` moves it home, and so does `add` if it's given that file.
+
+| | If its home has no result of that name | If it has one |
+|-|-|-|
+| `find`, `cat`, `list` | give the waiting file, even as it's moved home | give that result |
+| `remove` | deletes the waiting file | deletes that result, and sets the waiting file aside |
+| `add` | refuses another file of that name | refuses the name |
+
+A deleted file must never come back, so lookups still miss a waiting file while it can't be told from one's last link. That's so at three times:
+- A step is rejoining its home into the top folder, and hasn't changed the record yet.
+- A step has changed the record but hasn't ended, and was moving a result of that name out of the top folder. If the step left no list, as older versions of prefold did, that goes for every name whose home it moved out of there.
+- On a disk like NFS, `balance` or `add` is passing that one file through `.prefold/moving/`.
+
+If that run is killed, the file stays missing, and is set aside when the run is cleared up.
+
 ## Listing by pattern
 Once a folder is balanced, the shell's patterns no longer reach its files, and a search of the tree can show a file twice, or one that was deleted. Use `list`, and quote the patterns:
 
@@ -63,14 +79,20 @@ Each is `route FIRST LAST FOLDER`. FIRST and LAST are percent-encoded, and diffe
 3. If the two paths differ, see which regular file each has, if any, following no symbolic link. After that, read the step's marker, `.prefold/unconfirmed-G`, whose lines are `INODE NAME`, with NAME percent-encoded. If there's a marker, use the old path in place of the path in two cases:
    - The file was deleted: the old path has no file, and the marker has a line with the name, or is empty.
    - The file was replaced: the two paths have different files, and the marker has a line with the name and the inode of the one at the path.
-4. Look there. Only a regular file counts. Then read the record again. Start over if it has changed, or if you used the old path and the marker has gone.
+4. Look there. Only a regular file counts. If you used the old path and the marker has gone by then, look at the path instead.
+5. If there's no file, the path isn't in the top folder and the name isn't reserved, a file may be waiting. Read the step's *list*: `.prefold/unconfirmed-G`, or if that's missing, `.prefold/confirmed-G`. Then look in the top folder, unless one of these records exists and puts the name there:
+   - `.prefold/routes.next`
+   - `.prefold/routes.previous`, if the list is missing, is empty or has a line with the name
+
+   Either way, do steps 2 to 4 again, since the file may have just been moved home. What they find comes before what's in the top folder.
+6. Read the record again, and start over if it has changed.
 
 `find` and `cat` follow this rule, and it needs no lock. `lookup` in test/real_disk.py is the rule in Python. A later step can move the file, so use `cat`, or open it as you look, and don't keep the path.
 
 ## How a step works
 A step lists the tree and writes the next record as `routes.next`. It links the files into their new places, and renames that record over `routes`. It then *confirms* the step: it looks at each old name again, does to the new name what a user has done there, and renames its marker from `unconfirmed-GENERATION` to `confirmed-GENERATION`. It removes the old names last. Until they're gone, the old record is kept as `routes.previous`. There's no journal: the next run sees from these files how far the step got, and from the links which names are left over. The marker lists the inode and the name of each link until the step ends, only to tell those links from files that a user or a job has put there.
 
-A file counts, so that every lookup finds it, if it was there at the first `init`, once `add` has accepted it, or once a step has taken it in from the top folder and ended. Jobs can keep writing into the top folder, and the next step that begins takes their files in. Until then a lookup may miss them. No name is exempt, and a file may be moved while it's being written, so **jobs should write scratch files elsewhere**, such as an `x.tmp` that they'll rename.
+A file counts, so that every lookup finds it, if it was there at the first `init`, once `add` has accepted it, or once a step has taken it in from the top folder and ended. Jobs can keep writing into the top folder, and the next step that begins takes their files in. Until then they're waiting, and lookups find them except at the three times above. No name is exempt, and a file may be read or moved while it's being written, so **jobs should write scratch files elsewhere**, such as an `x.tmp` that they'll rename.
 
 A job's file is taken in after a kill too. It's set aside if its name is taken, or if a kill has left it unclear whether it's a deleted file. That's so of:
 - one with a name that the interrupted step was moving
@@ -80,7 +102,7 @@ A job's file is taken in after a kill too. It's set aside if its name is taken, 
 
 Such a disk refuses a rename that mustn't replace. So there a job's file is first renamed into `.prefold/moving/`, and is linked to its home from there.
 
-You can also `rm` the path that a lookup gives, or rename a new version over it, even while a step is running or interrupted. But that path is only the file's own until the record changes. To rule out a change between the lookup and the `rm`, use `remove`, or do both under `flock results/.prefold/lock`. NOTES.md has the fine points.
+You can also `rm` the path that a lookup gives, or rename a new version over it, even while a step is running or interrupted. But that path is only the file's own until the record changes, or a waiting file is moved home. To rule out a change between the lookup and the `rm`, use `remove`, or do both under `flock results/.prefold/lock`. NOTES.md has the fine points.
 
 A file that prefold can neither keep nor safely delete goes to `.prefold/set-aside/`, with a message. No lookup finds it there. Delete it, or `add` it.
 
@@ -95,6 +117,8 @@ Proved:
 - Recovery's table of decisions never takes in a name that an unfinished step may have left, and never gives a file a name that's taken. It removes a name only if that's a second link, or is in a folder that the step abandoned. Telling which case a name is in is only tested.
 - A file that goes by `.prefold/moving/` gets its home only after it has left its old folder, and that has been synced. Telling which disks need that is only tested.
 - A lookup's answer comes from a look under its routing, and the record was read after that look and still had that routing's generation. Where it looks, and reading the generation, are only tested.
+- If a lookup sees a result at home, that's its answer, and it looks at home again after it has tried the top folder. It tries there before it calls a name missing, and takes a file there only if the name isn't reserved. Given the same records and list, it takes that file for a job's just when recovery does. Reading those beside a running step is only tested.
+- `find` and `cat` look a name up with no lock, and only read and sync.
 - A pattern, once it's parsed, matches just the names that the rule above says. Parsing it is only tested.
 - The names that `list` gathers all match a pattern, and are in byte order with no repeats. Gathering them only reads and syncs.
 - The folders that `list` picks from a record include the home of every name that matches. When the record changes, the pairs of old and new homes that it follows include every name's. That it then gives every match, and no deleted file, is only tested.
@@ -109,6 +133,8 @@ Only tested:
 - That the planner reaches the limit and then stops, and keeps a result out of the top folder while another entry there has its name. It gets awkward names, and generated ones of any bytes.
 - That files stay findable, are never lost and stay deleted. A simulated disk has kills, power cuts and errors, and other commands run in the middle of a step. A file is deleted or replaced just before the record changes, and the step is killed at each later point. Files have past and future dates, and a job's scratch file comes and goes at each point. Generated stories mix those with jobs that write into the top folder. A real disk has repeated kills, with deletions and a reader beside them. slow/millions.sh does that with two million files.
 - That a job's file with a new name is taken in after a kill. Each kind of step is killed at each point, and is followed by an `add`, a `remove` or a power cut. The run that resumes a split or a rejoin is killed at each point too.
+- That `find`, `cat` and `list` agree about a waiting file, and never take a deleted file's link for one. They run at each point of its move home and of each kind of step, and balancing runs at each point of them. On a real disk the lookup rule does too, and `list` reads the same folders with waiting files as without.
+- What `add` and `remove` do with a waiting file. They're compared with a plain map in the generated stories, and `remove` gets kills, power cuts and errors.
 - That a script that follows the lookup rule gives what `find` gives. They're compared on a real disk at each point of a split, a rejoin and their recovery, with a file deleted or replaced at each point, and after a kill at each point once the record is about to change.
 - That a job's file is taken in or set aside, stays deleted and overwrites nothing, whatever kind of rename the disk has. A real disk is made to refuse each kind, and `balance` and `add` are killed at each point.
 - That `list` gives each result once, and none that was deleted before it began. It's compared with a plain map in the generated stories, and runs at each point of each kind of step and after a kill there. Balancing runs at each point of it too. On a real disk, steps run between its reads of a folder, it ends beside balancing that never does, and the folders that it reads are counted.
