@@ -107,23 +107,29 @@ You can also `rm` the path that a lookup gives, or rename a new version over it,
 A file that prefold can neither keep nor safely delete goes to `.prefold/set-aside/`, with a message. No lookup finds it there. Delete it, or `add` it.
 
 ## What's proved, and what's tested
-The proofs are about the calls that prefold makes, and their order. What the disk then holds is only tested, and so is joining a folder and a name into a path.
+The proofs cover prefold's decisions, the calls that it makes, and their order. What the disk then holds is only tested, so no proof says that a file is never lost or stays deleted. Joining a folder and a name into a path is only tested too, and so is reading and writing the records and markers.
 
-Proved:
-- The folder that prefold takes for a name's home is the one that the lookup rule's first step gives: that of the last route that covers it, or else the top. Writing and reading the record's text is only tested.
-- When a step changes the record, each listed file whose home changes has been linked there or seen to be gone, and every new home has been synced since the last link. That the listing has every file is only tested.
-- After that, a step looks again at the old name of each file that it linked, and marks itself confirmed, before it removes any old name. In that look, it takes a file for deleted just when its old name is missing, the step is still unconfirmed and its list doesn't rule the name out, and then sets the new name aside. It puts another file at a new name only if the marker lists the one that's there. What the marker lists is only tested, and so are the rest of a replacement and finding the files to confirm after a kill.
-- A step removes an old name only just after it has seen the same file under a second one. Something else can still happen between that look and the removal.
-- Recovery's table of decisions never takes in a name that an unfinished step may have left, and never gives a file a name that's taken. It removes a name only if that's a second link, or is in a folder that the step abandoned. Telling which case a name is in is only tested.
+Proved about balancing:
+- A name's home is the folder that step 1 of the lookup rule gives.
+- Before the record changes, each file that has to move has been linked into its new home or seen to be gone, and the new homes have been synced. That the step knows of every file is only tested.
+- Before a step deletes any old name, it looks again at the old name of each file that it linked, and marks itself confirmed.
+- In that look, a file counts as deleted just when its old name is missing, the step is still unconfirmed, and the marker doesn't show that the name wasn't moving. Its new name is then set aside. A file at a new name is replaced only if the marker lists it. The rest of a replacement is only tested, and so is finding the files to look at after a kill.
+- A step deletes an old name only just after it has seen the same file under the new one. Another program can still change either name in between.
+- After a kill, a table decides what becomes of each misplaced name. It never takes in one that the step may have left, and never gives a file a name that's taken. It deletes only a second link, or a name in a folder that the step abandoned. Telling which case a name is in, and doing what the table says, are only tested.
 - A file that goes by `.prefold/moving/` gets its home only after it has left its old folder, and that has been synced. Telling which disks need that is only tested.
-- A lookup's answer comes from a look under its routing, and the record was read after that look and still had that routing's generation. Where it looks, and reading the generation, are only tested.
-- If a lookup sees a result at home, that's its answer, and it looks at home again after it has tried the top folder. It tries there before it calls a name missing, and takes a file there only if the name isn't reserved. Given the same records and list, it takes that file for a job's just when recovery does. Reading those beside a running step is only tested.
-- `find` and `cat` look a name up with no lock, and only read and sync.
-- A pattern, once it's parsed, matches just the names that the rule above says. Parsing it is only tested.
-- The names that `list` gathers all match a pattern, and are in byte order with no repeats. Gathering them only reads and syncs.
-- The folders that `list` picks from a record include the home of every name that matches. When the record changes, the pairs of old and new homes that it follows include every name's. That it then gives every match, and no deleted file, is only tested.
-- `--stdin` accepts input only if all of it is legal names, each with its ending. Wherever the text that `list` makes of its names is cut, reading it with the same ending gives none but those names. That good input is accepted, and that the commands pass these names along, are only tested.
-- `remove` doesn't read its input once it has asked for its turn.
+
+Proved about lookups:
+- `find`, `cat` and `list` take no lock, and only read and sync, as they search for names.
+- `find` and `cat` answer only if the record hasn't changed since they began that look.
+- They give the file that steps 2 to 4 of the lookup rule find, if there is one, ahead of a waiting file. They follow those steps again after trying the top folder. That the steps lead to the right file is only tested. While a step is unfinished, a job's file with a result's name can still replace that result (see REVIEWS.md).
+- They take a file for a waiting one only if its name isn't reserved and recovery, given the same records and marker, would also take it for a job's. That they do find a waiting file is only tested.
+
+Proved about patterns and pipes:
+- A pattern matches just the names that "Listing by pattern" says. Parsing its text is only tested.
+- Every name that `list` gathers matches a pattern, and they're in byte order with no repeats.
+- The folders that `list` picks from a record include the home of every name that matches. If the record changes, the moves that it works out include every name's. That it then gives every match, waiting files included, and no deleted file, is only tested.
+- `--stdin` accepts input only if all of it is legal names, each with its ending. So if `list`'s output is cut anywhere, reading it with the same ending gives no name that `list` didn't mean. That good input is accepted, and that the commands pass these names along, are only tested.
+- `remove` never waits for input once it has asked for the lock.
 
 Checked on every run:
 - `balance` says "balanced" only after a listing in which no folder is over the limit.
