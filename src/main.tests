@@ -579,6 +579,40 @@ test "a colleague can change the limit and balance" with scenarios {
   })
 }
 
+// The bits of a mode that apply to this user.
+fn bits_for(access: (Int, Int, Int), user: Int, groups: [Int]) -> Int {
+  (mode, owner, group) = access
+  (if user == owner { mode >> 6 } else if groups.has(group) { mode >> 3 } else { mode }) & 7
+}
+
+test "on a disk without ACLs, nobody gains by a folder's having another owner or group"
+    with scenarios {
+  with_files(five, () => {
+    (owner, group) = (each(12, 14), each(13, 15))
+    mode = each(0o500, 0o700) | each(0o010, 0o050, 0o070) | each(0, 0o005, 0o007)
+    top = (mode, owner, group)
+    if bits_for(top, 14, [13]) != 7 { return }
+
+    set_access("d", mode, owner, group)
+    main_host().edit_disk(disk => {
+      disk.user = 14
+      disk.group = 13
+    })
+
+    for command in ["init d --limit 4", "balance d"] { _ = succeed(command) }
+
+    memberships: List<List<Int>> = [[], [13], [15], [13, 15]]
+    for path in ["@a@", ".prefold", ".prefold/routes", ".prefold/lock"] {
+      made = access_of("d/{path}")
+      for user in [12, 16] {
+        for groups in memberships {
+          expect (bits_for(made, user, groups) & ~bits_for(top, user, groups)) == 0
+        }
+      }
+    }
+  })
+}
+
 // Checks the access to every folder and record in d, apart from drafts, which nobody else reads.
 fn expect_shared(except_new_folders: Bool = false) {
   for entry in main_host().run_function(() => io.walk("d", _ => true)) {

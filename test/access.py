@@ -2,14 +2,18 @@
 # Runs the built program, $PROGRAM, in folders with ACLs, which the simulated disk doesn't have. It
 # stays user 0 throughout, and stands for anyone else by giving up root's capabilities.
 import ctypes
+import itertools
 import os
+import random
+import shutil
+import stat
 import struct
 import subprocess
 import sys
 from pathlib import Path
 
 sys.dont_write_bytecode = True
-from real_disk import PROGRAM, run
+from real_disk import PROGRAM, held, run
 
 ACCESS, DEFAULT = "system.posix_acl_access", "system.posix_acl_default"
 OWNER, USER, OWNING_GROUP, GROUP, MASK, OTHERS = 1, 2, 4, 8, 16, 32
@@ -62,6 +66,159 @@ def a_colleague_who_could_read_by_the_acl():
     assert is_allowed(PROGRAM, "cat", "s", "run-10")
 
 
+READ, WRITE, SEARCH = 4, 2, 1
+USERS, GROUPS = (0, 12, 14), (0, 13, 15)
+PEOPLE = [
+    (user, groups)
+    for user in USERS + (16,)
+    for size in range(4)
+    for groups in itertools.combinations(GROUPS, size)
+]
+
+
+def attribute_of(path, attribute):
+    return os.getxattr(path, attribute) if attribute in os.listxattr(path) else None
+
+
+# Returns Linux's test of whether a person has all of some rights there.
+def judge_of(path):
+    found, saved = os.stat(path), attribute_of(path, ACCESS)
+    mask = found.st_mode >> 3 & 7
+    has_acl = saved and mask != 0
+    entries = list(struct.iter_unpack("<HHI", saved[4:])) if has_acl else [(OWNING_GROUP, mask, 0)]
+
+    def may(person, wanted):
+        user, groups = person
+        by_name = [rights for tag, rights, who in entries if (tag, who) == (USER, user)]
+        by_group = [
+            rights
+            for tag, rights, who in entries
+            if (tag == GROUP and who in groups) or (tag == OWNING_GROUP and found.st_gid in groups)
+        ]
+        given = [rights & mask for rights in by_name or by_group] or [found.st_mode & 7]
+        if user == found.st_uid:
+            given = [found.st_mode >> 6 & 7]
+        return any(rights & wanted == wanted for rights in given)
+
+    return may
+
+
+RESULTS = ("a1", "a2", "a31", "a32", "a33", "b1", "b2", "c")
+
+
+def own_entries():
+    for folder, subfolders, files in os.walk("d"):
+        yield from (f"{folder}/{name}" for name in subfolders + files if name not in RESULTS)
+
+
+# Nobody can do more with what prefold has made than with the top folder. With `is_exact`, nobody
+# can do less either.
+def check_access(is_exact):
+    top, at_top = os.stat("d"), judge_of("d")
+    is_sticky = top.st_mode & stat.S_ISVTX
+    for path in own_entries():
+        found, here = os.stat(path), judge_of(path)
+        if stat.S_ISDIR(found.st_mode):
+            acts = {rights: rights for rights in (READ, SEARCH, WRITE | SEARCH)}
+            if found.st_mode & 0o077 or is_exact:
+                assert found.st_mode & stat.S_ISVTX == is_sticky, path
+            if is_exact:
+                assert attribute_of(path, DEFAULT) == attribute_of("d", DEFAULT), path
+            if found.st_mode & stat.S_ISGID:
+                assert found.st_gid == top.st_gid or not found.st_mode & 0o077, path
+        elif is_sticky and os.path.basename(path) not in ("lock", "queue"):
+            acts = {READ: READ, WRITE: None}  # Nobody can replace another's file there.
+        else:
+            acts = {READ: READ, WRITE: WRITE | SEARCH}
+
+        for person, (act, needed) in itertools.product(PEOPLE, acts.items()):
+            # An owner can change the mode at any time.
+            if person[0] != found.st_uid and at_top(person, SEARCH):
+                may, might = here(person, act), needed is not None and at_top(person, needed)
+                assert may == might if is_exact else may <= might, (path, person, act, may)
+
+
+def drawn_acl(choose):
+    keys = [OWNER, OWNING_GROUP, OTHERS]
+    if choose.random() < 0.7:
+        names = [(USER, user) for user in USERS] + [(GROUP, group) for group in GROUPS]
+        keys += [MASK] + choose.sample(names, choose.randrange(4))
+    return {key: choose.choice((0, 5, 7, choose.randrange(8))) for key in keys}
+
+
+# Gives d any access that lets the program change it. Returns whether that can be passed on exactly.
+def draw_access(choose, is_root):
+    while True:
+        acl, group = drawn_acl(choose), choose.choice(GROUPS)
+        os.chown("d", choose.choice(USERS), group)
+        os.chmod("d", choose.choice((0, 0, stat.S_ISGID, stat.S_ISVTX)))
+        set_acl("d", acl)
+        if is_root or judge_of("d")((0, (0,)), 7):
+            break
+
+    set_acl("d", drawn_acl(choose) if choose.random() < 0.5 else {}, DEFAULT)
+    os.umask(choose.choice((0, 0o002, 0o022, 0o077)))
+
+    # These are the cases that README.md leaves out.
+    mask = acl.get(MASK, 7)
+    of_groups = [acl[OWNING_GROUP] & mask] + [acl.get((GROUP, it), 7) & mask for it in GROUPS]
+    is_unusual = (GROUP, group) in acl or any(acl[OTHERS] & ~rights for rights in of_groups)
+    return is_root or (mask != 0 and (group == 0 or not is_unusual))
+
+
+def results_access():
+    return {
+        (found.st_ino, found.st_mode, found.st_uid, found.st_gid, attribute_of(path, ACCESS))
+        for path in Path("d").rglob("*")
+        if path.name in RESULTS and (found := path.stat())
+    }
+
+
+def any_access(seed, is_root):
+    choose = random.Random(seed)
+    shutil.rmtree("d", ignore_errors=True)
+    os.mkdir("d")
+    for name in RESULTS:
+        os.mknod(f"d/{name}", 0o640)
+
+    # Some runs are held at each point, since what's open for a moment can be kept open.
+    def run_and_check(command, *arguments):
+        if seed % 10 == 0:
+            with held(command, b"d", *arguments) as points:
+                for _ in points:
+                    check_access(is_exact=False)
+        else:
+            subprocess.run([PROGRAM, command, "d", *arguments], check=True, capture_output=True)
+        check_access(is_exact)
+
+    is_exact = draw_access(choose, is_root)
+    run_and_check("init", "--limit", "4")
+    run_and_check("balance")
+
+    # One of these is taken in, and the other is set aside.
+    os.remove("d/@b@/b2")
+    for name in ("b1", "b2"):
+        os.mknod(f"d/{name}", 0o640)
+    run_and_check("balance")
+
+    # The top folder changes, perhaps while a step is unfinished.
+    run("init", "d", "--limit", choose.choice(("3", "30")))
+    with held("balance", b"d") as points:
+        list(itertools.islice(points, choose.randrange(25)))
+    for draft in Path("d/.prefold").glob("*incoming*"):
+        draft.rmdir() if draft.is_dir() else draft.unlink()
+
+    is_exact, before = draw_access(choose, is_root), results_access()
+    if choose.random() < 0.7:
+        run("init", "d", "--limit", "5")
+        check_access(is_exact)
+        assert results_access() == before
+    else:
+        is_exact = False
+    subprocess.run([PROGRAM, "balance", "d"], check=True, capture_output=True)
+    check_access(is_exact)
+
+
 os.umask(0o022)
 try:
     assert os.geteuid() == os.getegid() == 0
@@ -75,3 +232,11 @@ except (AssertionError, OSError):
 
 a_group_that_could_only_read()
 a_colleague_who_could_read_by_the_acl()
+for is_root in (True, False):
+    if not is_root:
+        drop_capabilities()
+    for seed in range(150):
+        try:
+            any_access(seed, is_root)
+        except Exception as failure:
+            raise AssertionError(f"seed {seed}, is_root {is_root}") from failure
