@@ -5,6 +5,7 @@ import io
 import unix { FileInfo }
 import ./moves
 import ./routing { path_in }
+import ./sharing
 import ./store
 
 // On such a disk a file waits here, so it has left the tree before any lookup can find it.
@@ -28,7 +29,10 @@ pub fn Renames.are_exclusive(edit self, top: io.Folder) -> Bool {
 // and an open file's name is gone after a link and an unlink, where it would follow a rename.
 fn try_renames(top: io.Folder) -> Bool {
   (one, other) = probe_paths
-  for path in [one, other] { top.save(path, "", durable: false) }
+  for path in [one, other] {
+    top.remove(path, durable: false)
+    top.save(path, "", mode: sharing.private_file_mode, durable: false)
+  }
 
   var is_exclusive = top.swap(one, other, durable: false)
   top.remove(other, durable: false)

@@ -5,6 +5,7 @@ import system
 import ./prefix
 import ./record
 import ./routing { Limit, Routing, parent_of, path_in }
+import ./sharing { Access, private_file_mode, private_folder_mode }
 
 pub const control_folder = ".prefold"
 const record_path = ".prefold/routes"
@@ -112,16 +113,16 @@ pub fn set_up(top: io.Folder, limit: Limit) {
     }
   }
 
-  top.make_folders(control_folder)
-  queue = top.open_to_write(queue_path)
+  top.make_folders(control_folder, mode: private_folder_mode)
+  queue = top.open_to_write(queue_path, mode: private_file_mode)
   queue.lock(shared: true)
-  lock = top.open_to_write(lock_path)
+  lock = top.open_to_write(lock_path, mode: private_file_mode)
   lock.lock()
 
   // They may have just been made, or been made by a run that was killed. If they're a colleague's,
   // only that colleague can change them.
   for path in [lock_path, queue_path] {
-    share_like_top(top, path, :file) catch io.Error { reason: :denied, .. } {}
+    share_like_top(top, path, :lock) catch io.Error { reason: :denied, .. } {}
   }
 
   if read_record(top, record_path) is some(current) {
@@ -434,29 +435,23 @@ pub fn sync_set_aside(top: io.Folder) {
   top.sync_all(shelves.map(shelf => "{aside_path}/{shelf}") + [aside_path])
 }
 
-// Makes a folder and those above it, if they're missing.
+// Makes a folder and those above it, if they're missing. Each gets its name last, so a kill can't
+// leave one that others can't use.
 pub fn make_folder(top: io.Folder, path: Str, durable: Bool = true) {
   if path == "" or top.exists(path) { return }
 
   make_folder(top, parent_of(path), durable)
-
-  // A step's own new folders can be made in place, since they're removed if it's killed.
-  if not durable {
-    top.make_folders(path, durable: false)
-    return share_like_top(top, path, :folder)
-  }
-
   _ = top.remove_folder_if_empty(incoming_folder, durable: false)
-  top.make_folders(incoming_folder, durable: false)
+  top.make_folders(incoming_folder, mode: private_folder_mode, durable: false)
   share_like_top(top, incoming_folder, :folder)
-  top.rename_new(incoming_folder, path)
+  top.rename_new(incoming_folder, path, durable)
 }
 
 // Saves a file durably. It gets its name last, so a kill can't leave one that others can't use.
 fn save_shared(top: io.Folder, path: Str, text: Str) {
   top.remove(incoming_path, durable: false)
-  top.save(incoming_path, text, durable: false)
-  share_like_top(top, incoming_path, :file)
+  top.save(incoming_path, text, mode: private_file_mode, durable: false)
+  share_like_top(top, incoming_path, :record)
   top.rename(incoming_path, path)
 }
 
@@ -464,15 +459,6 @@ fn save_shared(top: io.Folder, path: Str, text: Str) {
 // last, since a file that's renamed goes downward, and its new name has to be safe first.
 pub fn sync_folders(top: io.Folder, folders: [Text]) { top.sync_all(folders.reversed() + [""]) }
 
-// Gives a new entry the top folder's mode, so that the same people can use it whatever our umask.
-// It gets that folder's owner and group too, as far as this user may give them away.
-fn share_like_top(top: io.Folder, path: Str, kind: system.FileKind) {
-  model = file_details.metadata_of(top)
-  file_details.set_metadata(top, path, group: model.group) catch io.Error { reason: :denied, .. } {}
-  file_details.set_metadata(
-    top,
-    path,
-    mode: if kind == :folder { model.mode } else { model.mode & 0o666 },
-  )
-  file_details.set_metadata(top, path, user: model.user) catch io.Error { reason: :denied, .. } {}
+fn share_like_top(top: io.Folder, path: Str, kind: sharing.Kind) {
+  Access.of(top).give(top, path, kind)
 }

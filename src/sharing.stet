@@ -1,0 +1,116 @@
+// Gives prefold's folders and files the access that the top folder gives. Each is made for its
+// owner alone, and then shared, so that a umask or a default ACL never opens it to anyone.
+import file_details
+import io
+import unix { FileControl, FileInfo }
+import ./acl { Acl }
+
+pub const private_folder_mode = 0o700
+pub const private_file_mode = 0o600
+
+pub type Kind = folder | lock | record
+
+const acl_attribute = "system.posix_acl_access"
+const default_attribute = "system.posix_acl_default"
+const set_group = 0o2000
+const sticky = 0o1000
+
+pub type Access {
+  acl: Acl,
+  flags: Int,             // the mode's bits above the rights
+  default_acl: List<u8>,  // what a folder gives to new files, if anything
+}
+
+pub fn Access.of(top: io.Folder) -> Access {
+  match FileControl.reopen(top.handle) {
+    :ok(handle) => read_access(io.File.of(handle, top.name))
+    :failed(reason) => fail top.error("", reason)
+  }
+}
+
+fn Access.is_sticky(self) -> Bool { (@flags & sticky) != 0 }
+
+// What this folder's access comes to for an entry that has the owner and group in `present`.
+fn Access.for_entry(self, kind: Kind, present: Acl) -> Access {
+  acl = @acl.under(present.user, present.group)
+  if kind != :folder {
+    // In a sticky folder, nobody can replace another's file.
+    is_shared = kind == :lock or not @is_sticky()
+    return Access { acl: acl.for_file(is_shared), flags: 0, default_acl: [] }
+  }
+
+  // New files mustn't be handed to another group than the top folder's.
+  Access { ..self, acl, flags: if acl.group == @acl.group { @flags } else { @flags & ~set_group } }
+}
+
+// Gives an entry this access, and its group and owner too, as far as this user may give them away.
+pub fn Access.give(self, top: io.Folder, path: Str, kind: Kind) {
+  entry = if kind == :folder { open_folder(top, path) } else { top.open(path) }
+
+  // The rights come first, so that an old group's or owner's don't pass to the new one.
+  acl = @set_rights(entry, kind)
+  if acl.group != @acl.group { @hand_over(entry, kind, group: @acl.group) }
+  if acl.user != @acl.user { @hand_over(entry, kind, user: @acl.user) }
+}
+
+fn Access.hand_over(self, entry: io.File, kind: Kind, user: Int? = none, group: Int? = none) {
+  {
+    file_details.set_metadata(entry, user: user, group: group)
+    _ = @set_rights(entry, kind)
+  } catch io.Error { reason: :denied, .. } {}
+}
+
+fn Access.set_rights(self, entry: io.File, kind: Kind) -> Acl {
+  present = read_access(entry)
+  wanted = @for_entry(kind, present.acl)
+  if wanted == present { return present.acl }
+
+  if wanted.default_acl != present.default_acl {
+    set_attribute(entry, default_attribute, wanted.default_acl)
+  }
+
+  var acl = wanted.acl
+  if not (acl.is_plain() and present.acl.is_plain()) {
+    // An ACL takes effect at once, so a folder has to be sticky before it's opened up.
+    if wanted.is_sticky() {
+      file_details.set_metadata(entry, mode: sticky | present.acl.mode())
+    }
+
+    set_attribute(entry, acl_attribute, acl.encode()) catch io.Error { reason: :unsupported, .. } {
+      acl = acl.as_plain()
+    }
+  }
+
+  file_details.set_metadata(entry, mode: wanted.flags | acl.mode())
+  acl
+}
+
+fn open_folder(top: io.Folder, path: Str) -> io.File {
+  io.File.of(top.subfolder(path).into_handle(), top.name_of(path))
+}
+
+fn read_access(entry: io.File) -> Access {
+  found = file_details.metadata_of(entry)
+  var acl = Acl.of_mode(found.user, found.group, found.mode)
+  if get_attribute(entry, acl_attribute) is some(bytes) {
+    acl = acl.with_attribute(bytes) else fail entry.error(:unsupported)
+  }
+
+  default_acl = if found.kind == :folder { get_attribute(entry, default_attribute) } else { none }
+  Access { acl, flags: found.mode & ~0o777, default_acl: default_acl else [] }
+}
+
+fn get_attribute(entry: io.File, name: Str) -> List<u8>? {
+  match FileInfo.get_attribute(entry.handle, name) {
+    :ok(bytes) => bytes
+    :failed(:missing | :unsupported) => none
+    :failed(reason) => fail entry.error(reason)
+  }
+}
+
+// Setting an ACL to no bytes removes it.
+fn set_attribute(entry: io.File, name: Str, bytes: [u8]) {
+  if FileControl.set_attribute(entry.handle, name, bytes) is :failed(reason) {
+    fail entry.error(reason)
+  }
+}
