@@ -566,6 +566,45 @@ test "the group can use a lock that init has made again" with scenarios {
   })
 }
 
+test "init brings all that's prefold's into line with the top folder, and nothing else"
+    with scenarios {
+  with_five(() => {
+    write_file("d/mine/plot", "")
+    _ = succeed("init d --limit 5")
+    change_a1_and_kill(:delete, 12)
+    write_file("d/.prefold/set-aside/1/x", "")
+    write_file("d/.prefold/moving/y", "")
+    theirs = ["mine", "mine/plot", "a2", "@b@/b1", ".prefold/set-aside/1/x", ".prefold/moving/y"]
+    before = theirs.map(path => access_of("d/{path}"))
+
+    set_access("d/@a@", each(0, 0o777), 0, 0)
+    set_access("d", shared_mode, 12, 13)
+    _ = succeed("init d --limit 5")
+    for path in ["@a@", "@b@", ".prefold", ".prefold/moving", ".prefold/set-aside/1"] {
+      expect access_of("d/{path}") == (shared_mode, 12, 13)
+    }
+
+    for name in ["lock", "queue", "routes", "routes.previous", "unconfirmed-1"] {
+      expect access_of("d/.prefold/{name}") == (0o660, 12, 13)
+    }
+
+    expect theirs.map(path => access_of("d/{path}")) == before
+  })
+}
+
+test "init can make the tree read-only, and open it again" with scenarios {
+  with_five(() => {
+    _ = succeed("balance d")
+    for mode in [0o555, 0o750] {
+      set_access("d", mode, 0, 0)
+      _ = succeed("init d --limit 4")
+      expect access_of("d/@a@").0 == mode and access_of("d/.prefold/lock").0 == (mode & 0o666)
+    }
+
+    _ = succeed("remove d a1")
+  })
+}
+
 test "a colleague can change the limit and balance" with scenarios {
   with_shared_five(() => {
     _ = succeed("init d --limit 9")

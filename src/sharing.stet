@@ -53,6 +53,15 @@ pub fn Access.give(self, top: io.Folder, path: Str, kind: Kind) {
   if acl.user != @acl.user { @hand_over(entry, kind, user: @acl.user) }
 }
 
+// Like `give`, for an entry that may have been closed even to its owner.
+pub fn Access.give_again(self, top: io.Folder, path: Str, kind: Kind) {
+  @give(top, path, kind) catch io.Error { reason: :denied, .. } {
+    mode = if kind == :folder { private_folder_mode } else { private_file_mode }
+    file_details.set_metadata(top, path, mode: mode)
+    @give(top, path, kind)
+  }
+}
+
 fn Access.hand_over(self, entry: io.File, kind: Kind, user: Int? = none, group: Int? = none) {
   {
     file_details.set_metadata(entry, user: user, group: group)

@@ -5,7 +5,7 @@ import system
 import ./prefix
 import ./record
 import ./routing { Limit, Routing, parent_of, path_in }
-import ./sharing { Access, private_file_mode, private_folder_mode }
+import ./sharing { Access, Kind, private_file_mode, private_folder_mode }
 
 pub const control_folder = ".prefold"
 const record_path = ".prefold/routes"
@@ -105,6 +105,7 @@ pub fn read_generation(top: io.Folder) -> Int {
 }
 
 // Gives a flat folder a record with no routes, or changes the limit in the record that it has.
+// Either way, all that's prefold's gets the top folder's access.
 pub fn set_up(top: io.Folder, limit: Limit) {
   if not top.exists(control_folder) {
     // A folder of the owner's with such a name would be taken for one of ours, and emptied.
@@ -113,20 +114,24 @@ pub fn set_up(top: io.Folder, limit: Limit) {
     }
   }
 
+  save_limit(top, limit) catch io.Error { reason: :denied, .. } {
+    // The top folder may have been opened to this user since the last time.
+    share_all(top)
+    save_limit(top, limit)
+  }
+}
+
+fn save_limit(top: io.Folder, limit: Limit) {
   top.make_folders(control_folder, mode: private_folder_mode)
   queue = top.open_to_write(queue_path, mode: private_file_mode)
   queue.lock(shared: true)
   lock = top.open_to_write(lock_path, mode: private_file_mode)
   lock.lock()
 
-  // They may have just been made, or been made by a run that was killed. If they're a colleague's,
-  // only that colleague can change them.
-  for path in [lock_path, queue_path] {
-    share_like_top(top, path, :lock) catch io.Error { reason: :denied, .. } {}
-  }
-
+  // Sharing comes last here, since the top folder may have been made read-only.
   if read_record(top, record_path) is some(current) {
-    return save_shared(top, record_path, record.encode(Routing { ..current, limit }))
+    save_shared(top, record_path, record.encode(Routing { ..current, limit }))
+    return share_all(top)
   }
 
   // Without the record, an unfinished step's links could be mistaken for new results.
@@ -134,8 +139,50 @@ pub fn set_up(top: io.Folder, limit: Limit) {
     fail StoreError.damaged(top.name_of(control_folder))
   }
 
-  share_like_top(top, control_folder, :folder)
+  share_all(top)
   save_shared(top, record_path, record.encode(Routing { limit }))
+}
+
+// Brings prefold's folders and files into line with the top folder, as far as this user may.
+fn share_all(top: io.Folder) {
+  access = Access.of(top)
+  for_each_own(top, (path, kind) => access.give_again(top, path, kind))
+}
+
+// Visits prefold's folders and files, each before what it leads to, and passes over those that are
+// gone or aren't this user's to change. What's being prepared may be a user's file, so it's left
+// out.
+fn for_each_own(top: io.Folder, visit: fn(Str, Kind) fails io.Error) {
+  if_within_reach(() => visit(control_folder, :folder))
+  for folder in [control_folder, aside_path] {
+    if_within_reach(() => {
+      for entry in top.list(folder) {
+        path = "{folder}/{entry.name}"
+        if kind_of(path, entry.stat) is some(kind) { if_within_reach(() => visit(path, kind)) }
+      }
+    })
+  }
+
+  // The records name the prefix folders, which saves listing millions of results.
+  for path in [record_path, next_path, previous_path] {
+    if_within_reach(() => {
+      for folder in record.decode(top.read(path))?.folders() else [] {
+        if_within_reach(() => visit(folder, :folder))
+      }
+    })
+  }
+}
+
+fn kind_of(path: Str, stat: io.Stat) -> Kind? {
+  if stat.kind == :folder { return :folder }
+  if path == lock_path or path == queue_path { return :lock }
+
+  stems = [record_path, "{control_folder}/unconfirmed-", "{control_folder}/confirmed-"]
+  if stems.any(stem => path.starts_with(stem)) { :record } else { none }
+}
+
+fn if_within_reach(work: fn() fails io.Error) {
+  work() catch io.Error { reason: :denied | :missing | :not_folder | :not_file | :link, .. } {}
 }
 
 // The right to change the tree, which one process has at a time. The system takes it back from a
@@ -459,6 +506,4 @@ fn save_shared(top: io.Folder, path: Str, text: Str) {
 // last, since a file that's renamed goes downward, and its new name has to be safe first.
 pub fn sync_folders(top: io.Folder, folders: [Text]) { top.sync_all(folders.reversed() + [""]) }
 
-fn share_like_top(top: io.Folder, path: Str, kind: sharing.Kind) {
-  Access.of(top).give(top, path, kind)
-}
+fn share_like_top(top: io.Folder, path: Str, kind: Kind) { Access.of(top).give(top, path, kind) }

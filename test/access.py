@@ -66,6 +66,16 @@ def a_colleague_who_could_read_by_the_acl():
     assert is_allowed(PROGRAM, "cat", "s", "run-10")
 
 
+def init_by_a_colleague():
+    make_runs("t", 13, {(USER, 0): 7})
+    run("init", "t", "--limit", "20")
+    run("balance", "t")
+    os.chown("t/@run-2@", 0, 13)
+    os.chmod("t", 0o775)
+    assert is_allowed(PROGRAM, "init", "t", "--limit", "20")
+    assert [os.stat(f"t/@run-{digit}@").st_mode & 0o777 for digit in (1, 2)] == [0o770, 0o775]
+
+
 READ, WRITE, SEARCH = 4, 2, 1
 USERS, GROUPS = (0, 12, 14), (0, 13, 15)
 PEOPLE = [
@@ -232,6 +242,7 @@ except (AssertionError, OSError):
 
 a_group_that_could_only_read()
 a_colleague_who_could_read_by_the_acl()
+init_by_a_colleague()
 for is_root in (True, False):
     if not is_root:
         drop_capabilities()
