@@ -90,7 +90,13 @@ pub fn Acl.under(self, user: Int, group: Int) -> Acl {
     for_users: each_within(@for_users, @mask),
     for_group: @for_group.within(@mask),
     for_groups: each_within(@for_groups, @mask),
-    mask: @mask.plus(@for_others),  // Linux ignores the names if this is empty.
+    mask: @mask.plus(@for_others),  // It mustn't be empty while others have rights.
+  }
+
+  // Linux ignores the names in an ACL whose mask is empty.
+  if @mask.is_empty() {
+    acl.for_users = Map()
+    acl.for_groups = Map()
   }
 
   if user != @user {

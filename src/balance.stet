@@ -18,6 +18,7 @@ pub fn step(top: io.Folder, batch: Batch?) -> Outcome {
   claim before recovery.tidy(_, _, _, _) { recovery.confirm_interrupted returned _ }
 
   turn = store.take_turn_for_step(top)
+  store.close_up(top)
   recovery.confirm_interrupted(top, turn)
   held = recovery.clear_held(top, turn)
 

@@ -37,6 +37,7 @@ fn try_renames(top: io.Folder) -> Bool {
   var is_exclusive = top.swap(one, other, durable: false)
   top.remove(other, durable: false)
   if is_exclusive {
+    sharing.keep_private(top, one, :record)
     file = top.open(one)
     top.rename_new(one, other, durable: false)
     is_exclusive = FileInfo.real_path_of(file.handle) is not :failed(:missing)

@@ -605,6 +605,17 @@ test "init can make the tree read-only, and open it again" with scenarios {
   })
 }
 
+test "a job's file isn't moved into a folder that's more open than the top one" with scenarios {
+  with_shared_five(() => {
+    for command in ["init d --limit 4", "balance d"] { _ = succeed(command) }
+    set_access("d/@b@", 0o700, 12, 13)
+    set_access("d", 0o750, 12, 13)
+    write_file("d/a3", "a3")
+    _ = succeed("balance d")
+    expect access_of("d/@a@") == (0o750, 12, 13) and access_of("d/@b@") == (0o700, 12, 13)
+  })
+}
+
 test "a colleague can change the limit and balance" with scenarios {
   with_shared_five(() => {
     _ = succeed("init d --limit 9")
@@ -670,7 +681,7 @@ test "wherever a command is killed, what it made is the group's once it's run ag
   set_time_limit(300s)
   with_shared_five(() => {
     commands = ["init d --limit 4", "balance d", "add d new/a3", "balance d", "init d --limit 9"]
-    (victim, operation) = (each(0..commands.size), each(1..=400))
+    (victim, operation) = (each(0..commands.size), each(1..=600))
     write_file("new/a3", "a3")
     for at, command in commands[..victim + 1] {
       // These leave a home to be made again, a file to be set aside, and no lock.
@@ -679,7 +690,7 @@ test "wherever a command is killed, what it made is the group's once it's run ag
       if at == 4 { delete_by_hand("d/.prefold/lock") }
       if at == victim {
         _ = paused_at(operation, command, () => kill()) else return
-        expect operation < 400
+        expect operation < 600
 
         // Anyone in the group may be the next to read the records.
         if not command.starts_with("init") { expect_shared(except_new_folders: true) }
@@ -861,7 +872,7 @@ fn balance_up_to_commit() -> HostProcess {
 const most_operations_to_end = 200
 
 // More than balancing makes until the end of its first step.
-const most_operations_to_step = 300
+const most_operations_to_step = 400
 
 // Changes a1 just before a step changes the record, and kills that step `n` file operations later.
 fn change_a1_and_kill(change: Change, n: Int = 1) {
@@ -1054,7 +1065,7 @@ test "if that step is then killed, the job's file is taken in, unless its rejoin
     with scenarios {
   set_time_limit(300s)
   with_work(each(Work.split, Work.rejoin), names => {
-    beside_killed_balance(:at_operation(each(1..=300)), each(1, 40), () => write_file("d/a3", "a3"))
+    beside_killed_balance(:at_operation(each(1..=400)), each(1, 40), () => write_file("d/a3", "a3"))
     is_unclear = is_under_pending_rejoin("a3")
     expect run_command("balance d").exit_code == 0
     expect versions_aside("a3").join("") == if is_unclear { "a3" } else { "" }
@@ -1435,7 +1446,7 @@ test "of two results with one name, only one is accepted" with scenarios {
   })
 }
 
-type Operation = Int where 1 <= it <= 300
+type Operation = Int where 1 <= it <= 400
 type SmallLimit = Int where 3 <= it <= 30
 
 const pool: List<Str> = ["a", "aa", "aaa", "aab", "ab", "ac", "b", "ba", "bb", "c", "d", "é"]
@@ -1685,7 +1696,7 @@ fn busy_story(seed: Int) -> List<Event> {
   first = rng.below(pool.size - 2)
   List.filled_by(20, _ => {
     (pick, change) = (first + rng.below(3), Change.all[rng.below(3)])
-    (operation, soon) = (1 + rng.below(300), 1 + rng.below(60))
+    (operation, soon) = (1 + rng.below(400), 1 + rng.below(60))
     match rng.below(12) {
       0 => Event.add(pick)
       1 => :remove(pick)
@@ -1708,7 +1719,7 @@ test "and so it does after a busy story" with scenarios {
 test "a job's file is kept if a power cut brings back a step that seemed to have ended"
     with scenarios {
   set_time_limit(300s)
-  expect_story_ends_well([:remove(7), :killed_balance(each(1..=300)), :job_writes(7), :power_cut])
+  expect_story_ends_well([:remove(7), :killed_balance(each(1..=400)), :job_writes(7), :power_cut])
 }
 
 test "names from standard input are treated just as arguments are" with scenarios {

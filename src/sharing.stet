@@ -43,23 +43,28 @@ fn Access.for_entry(self, kind: Kind, present: Acl) -> Access {
   Access { ..self, acl, flags: if acl.group == @acl.group { @flags } else { @flags & ~set_group } }
 }
 
+// Whether an entry may give anyone more than this access does. Only a plain mode is seen to give
+// less.
+pub fn Access.may_be_exceeded(self, top: io.Folder, path: Str, kind: Kind) -> Bool {
+  present = read_access(open_entry(top, path, kind))
+  wanted = @for_entry(kind, present.acl)
+  if wanted.is_sticky() and not present.is_sticky() { return true }
+  if not present.acl.is_plain() { return present.acl != wanted.acl }
+
+  (present.acl.mode() & ~wanted.acl.as_plain().mode() & 0o077) != 0
+}
+
 // Gives an entry this access, and its group and owner too, as far as this user may give them away.
 pub fn Access.give(self, top: io.Folder, path: Str, kind: Kind) {
-  entry = if kind == :folder { open_folder(top, path) } else { top.open(path) }
+  entry = open_entry(top, path, kind) catch io.Error { reason: :denied, .. } {
+    keep_private(top, path, kind)
+    open_entry(top, path, kind)
+  }
 
   // The rights come first, so that an old group's or owner's don't pass to the new one.
   acl = @set_rights(entry, kind)
   if acl.group != @acl.group { @hand_over(entry, kind, group: @acl.group) }
   if acl.user != @acl.user { @hand_over(entry, kind, user: @acl.user) }
-}
-
-// Like `give`, for an entry that may have been closed even to its owner.
-pub fn Access.give_again(self, top: io.Folder, path: Str, kind: Kind) {
-  @give(top, path, kind) catch io.Error { reason: :denied, .. } {
-    mode = if kind == :folder { private_folder_mode } else { private_file_mode }
-    file_details.set_metadata(top, path, mode: mode)
-    @give(top, path, kind)
-  }
 }
 
 fn Access.hand_over(self, entry: io.File, kind: Kind, user: Int? = none, group: Int? = none) {
@@ -94,7 +99,15 @@ fn Access.set_rights(self, entry: io.File, kind: Kind) -> Acl {
   acl
 }
 
-fn open_folder(top: io.Folder, path: Str) -> io.File {
+// Opens an entry to its owner alone. An old mode or a default ACL may have closed it even to them.
+pub fn keep_private(top: io.Folder, path: Str, kind: Kind) {
+  mode = if kind == :folder { private_folder_mode } else { private_file_mode }
+  file_details.set_metadata(top, path, mode: mode)
+}
+
+fn open_entry(top: io.Folder, path: Str, kind: Kind) -> io.File {
+  if kind != :folder { return top.open(path) }
+
   io.File.of(top.subfolder(path).into_handle(), top.name_of(path))
 }
 

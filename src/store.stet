@@ -146,7 +146,16 @@ fn save_limit(top: io.Folder, limit: Limit) {
 // Brings prefold's folders and files into line with the top folder, as far as this user may.
 fn share_all(top: io.Folder) {
   access = Access.of(top)
-  for_each_own(top, (path, kind) => access.give_again(top, path, kind))
+  for_each_own(top, (path, kind) => access.give(top, path, kind))
+}
+
+// Does that for just those that give more than the top folder now does, since a file that's moved
+// from there would be opened up.
+pub fn close_up(top: io.Folder) {
+  access = Access.of(top)
+  for_each_own(top, (path, kind) => {
+    if access.may_be_exceeded(top, path, kind) { access.give(top, path, kind) }
+  })
 }
 
 // Visits prefold's folders and files, each before what it leads to, and passes over those that are

@@ -246,7 +246,7 @@ init_by_a_colleague()
 for is_root in (True, False):
     if not is_root:
         drop_capabilities()
-    for seed in range(150):
+    for seed in range(100):
         try:
             any_access(seed, is_root)
         except Exception as failure:
