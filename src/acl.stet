@@ -47,6 +47,8 @@ fn shared_with(rights: Rights, named: Map<Int, Rights>) -> Rights {
 }
 
 fn each_within(named: Map<Int, Rights>, limit: Rights) -> Map<Int, Rights> {
+  claim every id: Int { result.get(id) == named.get(id)?.within(limit) }
+
   var limited = Map<Int, Rights>()
   for id, rights in named { limited[id] = rights.within(limit) }
   limited
@@ -61,6 +63,27 @@ pub data Acl {
   for_groups: Map<Int, Rights> = Map(),
   mask: Rights,  // the most that a named user or any group gets
   for_others: Rights,
+}
+
+pub data Person { user: Int, groups: List<Int> }
+
+// Linux's test of whether a person has all of these rights.
+pub spec fn Acl.allows(self, person: Person, wanted: Rights) -> Bool {
+  if person.user == @user { return @for_owner.has(wanted) }
+
+  is_in_group = person.groups.has(@group)
+  if @mask.is_empty() {
+    return if is_in_group { wanted.is_empty() } else { @for_others.has(wanted) }
+  }
+
+  if @for_users.get(person.user) is some(rights) { return @mask.has(wanted) and rights.has(wanted) }
+  if not is_in_group and every id, _ in @for_groups { not person.groups.has(id) } {
+    return @for_others.has(wanted)
+  }
+
+  @mask.has(wanted)
+    and ((is_in_group and @for_group.has(wanted))
+      or any id, rights in @for_groups { person.groups.has(id) and rights.has(wanted) })
 }
 
 pub fn Acl.of_mode(user: Int, group: Int, mode: Int) -> Acl {
@@ -81,6 +104,18 @@ pub fn Acl.is_plain(self) -> Bool {
 // The same access, for something that has another owner or group. The ones that it lacks get
 // entries by name.
 pub fn Acl.under(self, user: Int, group: Int) -> Acl {
+  // Nobody gains a right but the new owner, who could change the mode anyway.
+  claim every person: Person, wanted: Rights {
+    if person.user != user and result.allows(person, wanted) { @allows(person, wanted) }
+  }
+
+  // If only the owner differs, nobody else loses one.
+  claim every person: Person, wanted: Rights {
+    if group == @group and person.user != user and @allows(person, wanted) {
+      result.allows(person, wanted)
+    }
+  }
+
   if (user, group) == (@user, @group) { return self }
 
   var acl = Acl {
@@ -119,6 +154,11 @@ pub fn Acl.under(self, user: Int, group: Int) -> Acl {
 
 // As much of this access as a mode can give, for a disk that has no ACLs.
 pub fn Acl.as_plain(self) -> Acl {
+  claim result.is_plain()
+  claim every person: Person, wanted: Rights {
+    if result.allows(person, wanted) { @allows(person, wanted) }
+  }
+
   if @is_plain() { return self }
 
   for_group = shared_with(@for_group.within(@mask), @for_users)
@@ -126,21 +166,41 @@ pub fn Acl.as_plain(self) -> Acl {
   Acl { ..self, for_users: Map(), for_group, for_groups: Map(), mask: for_group, for_others }
 }
 
+const reading = Rights { may_read: true, may_write: false, may_search: false }
+const writing = Rights { may_read: false, may_write: true, may_search: false }
+const changing = Rights { may_read: false, may_write: true, may_search: true }
+
 // Changing a folder takes the right to search it too.
 fn Rights.for_file(self, may_write: Bool) -> Rights {
   Rights { ..self, may_write: may_write and @may_write and @may_search, may_search: false }
 }
 
+fn each_for_file(named: Map<Int, Rights>, may_write: Bool) -> Map<Int, Rights> {
+  claim every id: Int { result.get(id) == named.get(id)?.for_file(may_write) }
+
+  var limited = Map<Int, Rights>()
+  for id, rights in named { limited[id] = rights.for_file(may_write) }
+  limited
+}
+
 // A folder's access, for a file that those who can list the folder may read. If it `is_shared`,
 // those who can change the folder may write it, and otherwise only its owner may.
 pub fn Acl.for_file(self, is_shared: Bool) -> Acl {
-  var acl = copy self
-  acl.for_owner = @for_owner.for_file(true)
-  for id, rights in @for_users { acl.for_users[id] = rights.for_file(is_shared) }
-  acl.for_group = @for_group.for_file(is_shared)
-  for id, rights in @for_groups { acl.for_groups[id] = rights.for_file(is_shared) }
-  acl.for_others = @for_others.for_file(is_shared)
-  acl.mask = @mask.for_file(is_shared)
+  claim every person: Person { result.allows(person, reading) == @allows(person, reading) }
+  claim every person: Person {
+    result.allows(person, writing)
+      == (@allows(person, changing) and (is_shared or person.user == @user))
+  }
+
+  var acl = Acl {
+    ..self,
+    for_owner: @for_owner.for_file(true),
+    for_users: each_for_file(@for_users, is_shared),
+    for_group: @for_group.for_file(is_shared),
+    for_groups: each_for_file(@for_groups, is_shared),
+    mask: @mask.for_file(is_shared),
+    for_others: @for_others.for_file(is_shared),
+  }
 
   // Linux would count those who are named among the others if the mask became empty.
   if acl.mask.is_empty() and not @mask.is_empty() and not @is_plain() { acl.mask.may_search = true }
