@@ -2311,3 +2311,39 @@ test "waiting files can be read, listed, added and removed beside a balancer" wi
     expect versions_aside("a2") == ["rival"] and versions_aside("b1") == ["rival"]
   })
 }
+
+fn refusal_of(path: Str) -> Text {
+  "prefold: {path}: an unfinished step may have left this file. Run `prefold balance` first\n"
+}
+
+test "add doesn't bring back a file that was deleted after a split was killed" with scenarios {
+  with_runs(() => {
+    _ = start_command("balance d")
+    while not exists_in_top(".prefold/confirmed-1") { sim.sleep(100us) }
+    kill()
+
+    delete_by_hand(path_of("run-49"))
+    write_file("d/run-4x", "job's")
+    expect run_command("add d d/run-48 d/run-49 d/run-4x")
+      == CommandResult { exit_code: 1, stderr: refusal_of("d/run-49") }
+    expect run_command("find d run-49 run-4x").stdout == "d/@run-4@/run-4x\n"
+    expect exists_in_top("run-49")
+
+    expect run_command("balance d").exit_code == 0
+    _ = succeed("add d d/.prefold/set-aside/1/run-49")
+    expect_found(["run-49"])
+  })
+}
+
+test "add refuses a name that the step was moving, and takes one that it wasn't" with scenarios {
+  with_copied_split(["a2", "a4", "@a@/a1", "@a@/a3"], none, () => {
+    write_file("d/.prefold/confirmed-1", three_links)
+    expect run_command("add d d/a2 d/a4")
+      == CommandResult { exit_code: 1, stderr: refusal_of("d/a2") }
+    expect run_command("find d a2 a4") == CommandResult {
+      exit_code: 1,
+      stdout: "d/@a@/a4\n",
+      stderr: "prefold: a2: no such result\n",
+    }
+  })
+}
