@@ -2347,3 +2347,28 @@ test "add refuses a name that the step was moving, and takes one that it wasn't"
     }
   })
 }
+
+test "wherever a step is killed, add can be given the whole tree, and a deleted file stays deleted"
+    with scenarios {
+  set_time_limit(300s)
+  (work, is_deleted_first) = (each(Work.all), each(false, true))
+  with_work(work, names => {
+    if is_deleted_first {
+      change_a1_and_kill(:delete, each(1..=most_operations_to_end))
+    } else {
+      _ = paused_at(each(1..=most_operations), "balance d", () => kill()) else return
+      delete_a1(:by_hand)
+    }
+
+    main_host().run_function(() => file_details.make_symlink("d", "shortcut"))
+    folder = if work is :split | :deepen { "d" } else { "shortcut/.prefold/.." }
+    paths = tree().filter(path => not path.ends_with("@")).map(path => "{folder}/{path}")
+    links_left = paths.filter(path => path.ends_with("/a1"))
+    write_file("new/z", "z")
+    outcome = run_command("add d {paths.join(" ")} new/z")
+    expect outcome.exit_code == if links_left.is_empty() { 0 } else { 1 }
+    expect links_left.all(path => outcome.stderr.contains(refusal_of(path)))
+    expect succeed("list d") == lines((without_a1(names) + ["z"]).sorted())
+    expect_finished_with(without_a1(names) + ["z"], work.limit())
+  })
+}
