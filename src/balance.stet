@@ -19,7 +19,7 @@ pub fn step(top: io.Folder, batch: Batch?) -> Outcome {
 
   turn = store.take_turn_for_step(top)
   store.close_up(top)
-  recovery.confirm_interrupted(top, turn)
+  _ = recovery.confirm_interrupted(top, turn)
   held = recovery.clear_held(top, turn)
 
   var found = recovery.durable_survey(top, turn.routing), tidied: Tally? = none

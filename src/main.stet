@@ -183,15 +183,16 @@ fn cat(dir: Path, names: [Name]) -> u8 {
 
 fn add(dir: Path, files: [cli.File]) -> u8 {
   top = io.Folder.open_to_edit(dir)
-  turn = results.take_turn(top)
+  (turn, cleared) = results.take_turn(top)
   var renames = intake.Renames(), step = waiting.Step(), code: u8 = 0
   for file in files {
     (whole, after_slash) = file.text().cut_last('/')
     name = system.raw_name_bytes(after_slash else whole)
     if store.is_reserved(name) { fail store.StoreError.reserved_name(file.text()) }
     if store.is_own_file(dir, file.path()) { fail store.StoreError.own_file(file.text()) }
-    if not results.add(dir, top, turn, edit renames, edit step, file.path(), name) {
-      code = io.report(exit_refused, "prefold: {file.text()}: that name is taken")
+    refusal = results.add(dir, top, turn, cleared, edit renames, edit step, file.path(), name)
+    if refusal is some(reason) {
+      code = io.report(exit_refused, "prefold: {file.text()}: {reason.message}")
     }
   }
 
@@ -200,7 +201,7 @@ fn add(dir: Path, files: [cli.File]) -> u8 {
 
 fn remove(dir: Path, names: [Name]) -> u8 {
   top = io.Folder.open_to_edit(dir)
-  turn = results.take_turn(top)
+  (turn, _) = results.take_turn(top)
   var code: u8 = 0
   for name in results.remove(top, turn, names) { code = report_missing(name) }
 
@@ -209,7 +210,7 @@ fn remove(dir: Path, names: [Name]) -> u8 {
 
 fn run(command: Command) -> u8 {
   // No result is added or removed while a deleted file may still have its new name.
-  claim before results.add(_, _, _, _, _, _, _) { recovery.confirm_interrupted returned _ }
+  claim before results.add(_, _, _, _, _, _, _, _) { recovery.confirm_interrupted returned _ }
   claim before results.remove(_, _, _) { recovery.confirm_interrupted returned _ }
 
   // A command that has taken its turn never waits for input.

@@ -2367,7 +2367,7 @@ test "wherever a step is killed, add can be given the whole tree, and a deleted 
     write_file("new/z", "z")
     outcome = run_command("add d {paths.join(" ")} new/z")
     expect outcome.exit_code == if links_left.is_empty() { 0 } else { 1 }
-    expect links_left.all(path => outcome.stderr.contains(refusal_of(path)))
+    expect links_left.all(path => outcome.stderr.replace("\"", "").contains(refusal_of(path)))
     expect succeed("list d") == lines((without_a1(names) + ["z"]).sorted())
     expect_finished_with(without_a1(names) + ["z"], work.limit())
   })

@@ -10,6 +10,8 @@ pub type Move { name: [u8], from: Str, to: Str }
 fn Move.old_path(self) -> Text { path_in(@from, @name) }
 fn Move.new_path(self) -> Text { path_in(@to, @name) }
 
+pub fn names_of(moves: [Move]) -> Set<Name> { Set.of(moves.map(move => copy move.name)) }
+
 // Returns how many files moved. `names` has every file, each at its home under `current`.
 pub fn apply(top: io.Folder, current: Routing, next: Routing, names: [Name]) -> Size {
   // When the record changes, each file whose home changes has been linked there, or seen to be

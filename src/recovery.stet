@@ -4,6 +4,7 @@ import io
 import system
 import ./intake { Renames }
 import ./moves
+import ./prefix { Name }
 import ./routing { Routing, path_in }
 import ./store { LinkList, Turn }
 import ./survey { Stray, Survey, survey }
@@ -84,17 +85,15 @@ pub fn Tally.summary(self) -> Text {
 }
 
 // Confirms a step that was interrupted just after it changed the record, so that what's at a name's
-// home can be trusted.
-pub fn confirm_interrupted(top: io.Folder, turn: Turn) {
-  some(:unlinking(previous)) = turn.unfinished else return
-  if not store.is_unconfirmed(top, turn.routing.generation) { return }
+// home can be trusted. Returns the names whose homes had only a deleted file's link.
+pub fn confirm_interrupted(top: io.Folder, turn: Turn) -> Set<Name> {
+  some(:unlinking(previous)) = turn.unfinished else return Set()
+  if not store.is_unconfirmed(top, turn.routing.generation) { return Set() }
 
   found = durable_survey(top, turn.routing)
-  _ = moves.confirm(
-    top,
-    turn.routing.generation,
-    moves.moves_between(previous, turn.routing, found.names),
-  )
+  moving = moves.moves_between(previous, turn.routing, found.names)
+  kept = moves.confirm(top, turn.routing.generation, moving)
+  moves.names_of(moving).difference(moves.names_of(kept))
 }
 
 // A killed run may have linked or renamed files without syncing them.

@@ -10,61 +10,82 @@ import ./routing { parent_of, path_in }
 import ./store { Turn }
 import ./waiting
 
-pub fn take_turn(top: io.Folder) -> Turn {
+// Also returns the names whose homes have just been cleared of a deleted file's link.
+pub fn take_turn(top: io.Folder) -> (Turn, Set<Name>) {
   turn = store.take_turn_between_steps(top)
-  recovery.confirm_interrupted(top, turn)
+  cleared = recovery.confirm_interrupted(top, turn)
   _ = recovery.clear_held(top, turn)
-  turn
+  (turn, cleared)
 }
 
-// Moves `source` to the home of `name`, durably. Returns false, and leaves it, if another file
-// has the name, at home or waiting.
+pub table Refusal | message: LogLine {
+  name_taken      | "that name is taken"
+  left_by_step    | "an unfinished step may have left this file. Run `prefold balance` first"
+}
+
+// Moves `source` to the home of `name`, durably. It's refused, and left, if another file has the
+// name, at home or waiting, or if it may be a deleted file's last link.
 pub fn add(
   dir: Path,
   top: io.Folder,
   turn: Turn,
+  cleared: Set<Name>,
   edit renames: Renames,
   edit step: waiting.Step,
   source: Path,
   name: [u8],
-) -> Bool {
-  stat = io.stat_no_follow(source) else fail io.error(source, :missing)
+) -> Refusal? {
+  home = turn.routing.home_of(name)
+  stat = io.stat_no_follow(source) else {
+    if cleared.has(name) and is_in_folder(top, home, source) { return :left_by_step }
+    fail io.error(source, :missing)
+  }
+
   if stat.kind != :file { fail io.error(source, :not_file) }
 
   // The owner's subfolder or link would stop the result from ever being rejoined into the top.
   in_top = top.stat(path_in("", name))
-  if in_top is some(other) and other.kind != :file { return false }
+  if in_top is some(other) and other.kind != :file { return :name_taken }
 
-  home = turn.routing.home_of(name)
   target = store.path_below(dir, path_in(home, name))
   if top.stat(path_in(home, name)) is some(present) {
-    if not present.is_same_file(stat) { return false }
+    if not present.is_same_file(stat) { return :name_taken }
 
     // A job wrote it into the top folder, which happens to be its home.
     io.sync(target)
     top.sync(home)
-    return true
+    return none
   }
 
   var origin = source
   if in_top is some(other) and waiting.has_file(top, turn.routing, edit step, name) {
-    if not other.is_same_file(stat) { return false }
+    if not other.is_same_file(stat) { return :name_taken }
 
     // If `source` is another link to it, the one in the top folder mustn't outlast the result.
     origin = store.path_below(dir, path_in("", name))
+  } else if turn.spare_folder_of(name) is some(spare)
+      and top.stat(path_in(spare, name))?.is_same_file(stat) == true
+      and is_in_folder(top, spare, source) {
+    return :left_by_step
   }
 
   store.make_folder(top, home)
   if folder_in_tree(dir, origin) is some(folder) and not renames.are_exclusive(top) {
     intake.move_by_holding(top, name, folder, home, durable: true)
-    return true
+    return none
   }
 
   io.rename_new(origin, target) catch io.Error { reason: :cross_device, .. } {
     copy_in(dir, top, origin, stat, target)
   }
 
-  true
+  none
+}
+
+// Whether a path names an entry of this folder, however it gets there.
+fn is_in_folder(top: io.Folder, folder: Str, path: Path) -> Bool {
+  parent = file_details.with_parent(path, (opened, _) => opened.stat()) else return false
+  top.stat(folder)?.is_same_file(parent) == true
 }
 
 // The folder that a file is in, if it's one that balancing takes files in from.
