@@ -2372,3 +2372,27 @@ test "wherever a step is killed, add can be given the whole tree, and a deleted 
     expect_finished_with(without_a1(names) + ["z"], work.limit())
   })
 }
+
+fn reserved_folder(path: Str) -> CommandResult {
+  trouble("\"{path}\" is reserved for prefold, so it can't be balanced by itself")
+}
+
+test "init refuses a prefix folder and .prefold, and the results stay findable" with scenarios {
+  with_runs(() => {
+    _ = succeed("balance d")
+    folder = each("d/@run-1@", "d/.prefold")
+    expect run_command("init {folder} --limit 3") == reserved_folder(folder)
+    expect run_command("balance {folder}") == reserved_folder(folder)
+    expect succeed("list d").lines().size == 40
+  })
+}
+
+test "balance refuses a prefix folder that an older version has set up" with scenarios {
+  with_files(
+    ["@a@/a1", "@a@/a2", "@a@/a3", "@a@/a4", "@a@/.prefold/lock", "@a@/.prefold/queue"],
+    () => {
+      write_file("d/@a@/.prefold/routes", flat_record)
+      expect run_command("balance d/@a@") == reserved_folder("d/@a@")
+    },
+  )
+}
