@@ -2396,3 +2396,30 @@ test "balance refuses a prefix folder that an older version has set up" with sce
     },
   )
 }
+
+test "whichever folder below is set up and balanced, by whatever path, no result is hidden"
+    with scenarios {
+  with_work(:split, names => {
+    _ = succeed("balance d")
+    for path in ["d/b1", "d/mine/@x/plot"] { write_file(path, "") }
+    for command in ["init d --limit 5", "balance d"] { expect run_command(command).exit_code == 0 }
+
+    walk = main_host().run_function(() => io.walk("d", _ => true))
+    folders = walk.filter(entry => entry.stat.kind == :folder).map(entry => entry.name)
+    expect folders.size == 7
+    folder = folders[each(0..7)]
+    main_host()
+      .run_function(() => file_details.make_symlink(system.any_path("d/{folder}"), "@link@"))
+    path = each("d/{folder}", "d/{folder}/", "d/{folder}/.", "d/@a@/../{folder}", "@link@")
+
+    before = main_host().edit_disk(disk => (disk.files, disk.folders))
+    outcomes = [run_command("init {path} --limit 3"), run_command("balance {path}")]
+    expect succeed("list d") == lines(names.sorted())
+    if folder.starts_with("mine") {
+      expect outcomes.all(outcome => outcome.exit_code == 0)
+    } else {
+      expect outcomes.all(outcome => outcome.exit_code == 2 and outcome.stderr.contains("reserved"))
+      expect main_host().edit_disk(disk => (disk.files, disk.folders)) == before
+    }
+  })
+}
