@@ -109,7 +109,7 @@ fn print_measures(dir: Path, limit: Limit?) {
 }
 
 fn run_steps(dir: Path, options: Balance) -> u8 {
-  top = io.Folder.open_to_edit(dir)
+  top = store.open_unreserved(dir)
   var steps = 0
   while steps != options.steps {
     steps += 1
@@ -218,7 +218,7 @@ fn run(command: Command) -> u8 {
 
   match command {
     :init(dir, options) => {
-      store.set_up(io.Folder.open_to_edit(dir.path()), options.limit)
+      store.set_up(store.open_unreserved(dir.path()), options.limit)
       0
     }
     :measure(dir, options) => {

@@ -30,6 +30,7 @@ pub type StoreError =
   | not_set_up
   | damaged(path: Text)
   | reserved_name(path: Text)
+  | reserved_folder(path: Text)
   | own_file(path: Text)
 
 pub StoreError is Shown {
@@ -38,6 +39,7 @@ pub StoreError is Shown {
       :not_set_up => "the folder has no routing record. Run `prefold init` first"
       :damaged(path) => "{path} is damaged"
       :reserved_name(path) => "{path} has a name that's reserved for prefold's folders"
+      :reserved_folder(path) => "{path} is reserved for prefold, so it can't be balanced by itself"
       :own_file(path) => "{path} is one of prefold's own files"
     }
   }
@@ -67,6 +69,19 @@ pub fn make_link(top: io.Folder, from: Str, to: Str) {
 
 pub fn is_reserved(name: [u8]) -> Bool {
   name == control_folder.bytes or prefix.is_folder_name(name)
+}
+
+// Opens a folder to set it up or balance it. Doing that to one of prefold's own would hide the
+// results, or the record, of the folder above.
+pub fn open_unreserved(dir: Path) -> io.Folder {
+  top = io.Folder.open_to_edit(dir)
+  real_path = io.real_path(dir)
+  parts = real_path.split('/').list()
+  if parts.has(control_folder) or (parts.last() is some(name) and is_reserved(name)) {
+    fail StoreError.reserved_folder(top.name)
+  }
+
+  top
 }
 
 // Whether `path` is a record, a lock or the like. What's set aside is the user's.
