@@ -168,13 +168,22 @@ fn find(dir: Path, names: [Name], ending: u8) -> u8 {
   code
 }
 
+fn is_output(file: io.File, output: io.Stat?) -> Bool {
+  output is some(stat) and stat.kind == :file and file.stat().is_same_file(stat)
+}
+
 fn cat(dir: Path, names: [Name]) -> u8 {
   top = io.Folder.open_to_read(dir)
+  output = io.stat("/proc/self/fd/1")
   var view = lookup.View(top), code: u8 = 0
   for name in names {
     match lookup.open(top, edit view, name) {
+      some(file) if is_output(file, output) => {
+        shown = system.decode_file_name(name)
+        code = io.report(exit_trouble, "prefold: {shown}: left out, since it's the output file")
+      }
       some(file) => file.read_with(chunk => io.write_stdout(chunk))
-      none => code = report_missing(name)
+      none => code = max(code, report_missing(name))
     }
   }
 
