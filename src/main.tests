@@ -2423,3 +2423,35 @@ test "whichever folder below is set up and balanced, by whatever path, no result
     }
   })
 }
+
+test "measure forecasts what balancing does with jobs' files" with scenarios {
+  with_runs(() => {
+    _ = succeed("balance d")
+    for number in 100..500 { write_file("d/run-{number}", "") }
+    expect succeed("measure d").contains(
+      "subfolders once balanced: 44\nfiles to move: 440\nlargest prefixes:\n       110  run-1\n"
+    )
+  })
+}
+
+test "measure counts a waiting file once, unless a result has its name" with scenarios {
+  at_home: List<Str> = ["b1", "@a@/a10", "@a@/a11", "@a@/a20", "@a@/a21", "plots/p1"]
+  with_files(at_home + ["a12", "a13", "a14", "a22", "a3", "a10"], () => {
+    write_file("d/.prefold/routes", "prefold 1\ngeneration 1\nlimit 6\nroute a a @a@\nend\n")
+    expect succeed("measure d") == """
+      files: 5
+      misplaced names: 6
+      subfolders: 1
+      entry limit: 6
+      entries in the fullest folder: 10
+      folders over the limit: 1
+      subfolders once balanced: 3
+      files to move: 9
+      largest prefixes:
+               9  a
+               5  a1
+               3  a2
+
+      """
+  })
+}
