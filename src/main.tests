@@ -2455,3 +2455,37 @@ test "measure counts a waiting file once, unless a result has its name" with sce
       """
   })
 }
+
+// The path of each name that list gives.
+fn paths_by_name() -> Map<Text, Text> {
+  Map.of(succeed("list d").lines(), name => (Text(name), path_of(name)))
+}
+
+fn largest_prefixes(report: Str) -> Str { report.cut_text("largest prefixes:").1 else "" }
+
+test "measure's forecast is what balance then does, whatever jobs wrote and a kill left"
+    with scenarios {
+  set_time_limit(300s)
+  var rng = random.new(each(0..400))
+  with_files(pool.filter(_ => rng.below(2) == 0) + ["z"], () => {
+    for command in [
+      "init d --limit 4",
+      "balance d",
+      "init d --limit {[3, 4, 6, 30][rng.below(4)]}",
+    ] {
+      _ = succeed(command)
+    }
+
+    if rng.below(2) == 0 { _ = paused_at(1 + rng.below(300), "balance d", () => kill()) }
+    for name in pool {
+      if rng.below(2) == 0 and not exists_in_top(name) { write_file("d/{name}", "job's") }
+    }
+
+    (before, forecast) = (paths_by_name(), succeed("measure d"))
+    expect run_command("balance d").exit_code == 0
+    moved = paths_by_name().count((name, path) => before.get(name) != path)
+    subfolders = tree().count(path => path.ends_with("@"))
+    expect forecast.contains("subfolders once balanced: {subfolders}\nfiles to move: {moved}\n")
+    expect largest_prefixes(forecast) == largest_prefixes(succeed("measure d"))
+  })
+}
