@@ -69,12 +69,12 @@ pub fn list(top: io.Folder, patterns: [Pattern]) -> List<Name> {
   if doubtful.is_empty() { sure } else { in_order(sure + still_found(top, doubtful)) }
 }
 
-fn has_in_order(names: [Name], name: Name) -> Bool {
+pub fn has_in_order(names: [Name], name: Name) -> Bool {
   names.get(names.partition_point(other => other < name)) == name
 }
 
 // A file that moved may have been seen at both its homes.
-fn in_order(take names: List<Name>) -> List<Name> {
+pub fn in_order(take names: List<Name>) -> List<Name> {
   claim every name in result { (old names).has(name) }
   claim every name in old names { result.has(name) }
   claim every at in 1..result.size { result[at - 1] < result[at] }

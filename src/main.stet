@@ -100,12 +100,14 @@ fn print_measures(dir: Path, limit: Limit?) {
     flat = Routing { limit: tried }
     var found = survey(top, flat)
     found.fixed.push(copy store.control_folder.bytes)  // init will add it.
-    return io.write_stdout(measure.report(flat, found))
+    return io.write_stdout(measure.report(flat, found, Set()))
   }
 
   var routing = store.read_routing(top)
   found = lookup.with_stable_routing(top, edit routing, current => survey(top, current))
-  io.write_stdout(measure.report(Routing { ..routing, limit: limit else routing.limit }, found))
+  waiting_names = measure.waiting_names(top, routing, found)
+  tried = Routing { ..routing, limit: limit else routing.limit }
+  io.write_stdout(measure.report(tried, found, waiting_names))
 }
 
 fn run_steps(dir: Path, options: Balance) -> u8 {

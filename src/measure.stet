@@ -1,17 +1,41 @@
 // Reports how the names are distributed, and what balancing would do. It changes nothing.
+import io
+import ./listing
+import ./lookup
 import ./plan
 import ./prefix { Name }
-import ./routing { Route, Routing }
+import ./routing { Route, Routing, path_in }
+import ./store
 import ./survey { Survey }
 
 const prefixes_shown = 10
 
-pub fn report(routing: Routing, found: Survey) -> Text {
+// The misplaced files that lookups find in the top folder.
+pub fn waiting_names(top: io.Folder, routing: Routing, found: Survey) -> Set<Name> {
+  // Until a step is confirmed, what's at home may be a deleted file's link.
+  is_home_sure = not store.is_unconfirmed(top, routing.generation)
+  var names = found.strays.filter(stray => stray.folder == "").map(stray => copy stray.name)
+  names.retain(name => not (is_home_sure and listing.has_in_order(found.names, name)))
+  if store.step_records(top).has_any() {
+    var view = lookup.View(top)
+    names.retain(name => lookup.find(top, edit view, name) == path_in("", name))
+  }
+
+  Set.of(names)
+}
+
+pub fn report(routing: Routing, take found: Survey, waiting: Set<Name>) -> Text {
+  // The forecast is for the waiting files too.
+  files_at_home = found.names.size
+  found.names = listing.in_order(take found.names + waiting.keys())
   target = plan.final_routing(routing, found.names, found.fixed)
-  moves = found.names.count(name => routing.home_of(name) != target.home_of(name))
+  moves = found.names.count(name => {
+    target.home_of(name) != if waiting.has(name) { "" } else { routing.home_of(name) }
+  })
+
   fullest = found.entries.values().max() else panic("a survey always has the top folder")
   figures = [
-    ("files", found.names.size),
+    ("files", files_at_home),
     ("misplaced names", found.strays.size),
     ("subfolders", found.subfolders().size),
     ("entry limit", routing.limit),
