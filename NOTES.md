@@ -1,9 +1,12 @@
 # Notes
 
+## Open questions
+- Should `balance` stop if a colleague's prefix folder gives more than the top folder now does? It can't change that folder, and carries on, so rule 12 has a gap until that colleague or root runs `init`.
+
 ## Rules that must always hold
 1. If my file exists, the lookup finds it: before, during and after a split or a rejoin, and after a crash at any point. A file counts if it was there at the first `init`, once `add` has accepted it, or once a step has taken it in from the top folder and ended.
 2. When balancing says that it has finished, no folder has more entries than the limit, however alike the names are.
-3. A file that I deleted never comes back, by `find` or by the published rule, whatever kind of rename the disk has, even if a split was running or interrupted at the time, or is killed afterward. I delete a file with `remove`, or at the path that a lookup leads to at that moment.
+3. A file that I deleted never comes back, by `find` or by the published rule, whatever kind of rename the disk has, even if a split was running or interrupted at the time, or is killed afterward. I delete a file with `remove`, or at the path that a lookup leads to at that moment. Nor does it come back because `add` is given a link that a step left.
 4. Balancing never destroys or overwrites a result.
 5. A result that was accepted stays, even if it arrived in the middle of balancing or the power fails afterward.
 6. Running it again always finishes the job, and then changes nothing more.
@@ -11,7 +14,9 @@
 8. `list` gives each matching result that exists throughout its run exactly once, however balancing moves it meanwhile, and never one that was deleted before it began. That covers waiting files, as far as rule 10 does.
 9. Piping `list` into `remove --stdin`, with `--null` on both or neither, never deletes a result that the patterns don't match, even if `list` is killed.
 10. `find`, `cat`, `list` and the published rule agree about a job's file that's waiting in the top folder. They find it even as it's moved home. Rule 3 comes first: they miss it while it can't be told from a deleted file, at the times that README.md lists.
-11. A waiting file never hides or replaces a result that's at home.
+11. A waiting file never hides or replaces a result that's at home. The exception is while a step is unfinished: a job that writes a result's name in the top folder can then replace that result, or overwrite it with no copy kept.
+12. Balancing never lets anyone read, change or delete what the top folder kept from them, within the limits in README.md's "Who has access".
+13. `cat` never prints the file that is its own standard output.
 
 ## Other rules
 - Only regular files are results, even hidden ones. Symbolic links, pipes and the owner's own subfolders stay in the top folder, count against its limit, and aren't looked up.
@@ -25,14 +30,18 @@
 - The names `.prefold` and `@…@`, with only letters, digits and `-._%~+` in between, are reserved. `init`, `measure`, `balance` and `add` refuse a file that has one. A folder that's given one after `init` is taken for prefold's own.
 - Anything but a result or a prefix folder inside a prefix folder stops `measure` and `balance`, until it's moved out.
 - `add` takes only regular files, and none from `.prefold` but those that are set aside. It never replaces a result. A file that's already at home is accepted as it is. From another disk, it copies the file and then removes the original. The copy keeps the date and permissions, and the owner and group as far as the user may give them. If the original changes during the copy, `add` fails and leaves it.
-- A file that's written into the top folder under the name of a result in a subfolder is set aside, and the result stays. But if it replaces a link that an unfinished step has there, it may become the result, and the version before it is set aside.
+- A file that's written into the top folder under the name of a result in a subfolder is set aside, and the result stays. But if it's renamed over a link that an unfinished step has there, it may become the result, and the version before it is set aside. If it's written into that link, it changes the result itself.
 - `remove` sets a waiting file aside before it deletes the result of that name, so a kill can't leave the one in the other's place. It does that to any other regular file with the name in the top folder, even an old version that a killed step left. If the result is deleted by hand, lookups give the waiting file from then on.
-- To `add` and `remove`, a file in the top folder that lookups miss is no result, and its name is free. `add` can still be given that file itself.
+- To `add` and `remove`, a file in the top folder that lookups miss is no result, and its name is free.
+- `add` refuses a file in a prefix folder that an unfinished step was moving such names into or out of, even if the step's list doesn't have its name. It accepts a step's link to a result that's at home, and says that the name is taken if another result has it. A deleted file's link that `add` itself sets aside, as it confirms the step, is refused like the others. A user's own link to such a file, outside the tree, is accepted.
 - Given another hard link to a waiting file, `add` moves the waiting file home and leaves that link.
 - An empty marker counts as no list, since older versions wrote those. A step that links nothing writes `none` in its marker.
 - A disk is treated like NFS if it has no exclusive rename, or can't swap two names. A run finds that out with two empty files in `.prefold`, before it first takes a file in. What a kill leaves in `.prefold/moving/` is dealt with by the next `balance`, `add` or `remove`. A file there that can't be linked is renamed to its home after a look, so it could replace one that's put there by hand in that instant.
 - If a folder is copied while a step is unconfirmed, so that a file's two names get different inodes, the one at the new name stays and the other is set aside.
-- New folders and records get the top folder's mode, and its owner and group as far as the user may give them. `init` gives them to the record and the locks again. A step that's killed as it makes a folder may leave one that only the same user can clear up.
+- A folder that can't have the top folder's group isn't set-group-ID. If `init` is killed before it has made the record, only the same user can be relied on to run it again.
+- `init` says nothing of what it may not change. It finds the prefix folders by the records, and takes any folder in `.prefold`, and any file there that's named like a lock, a record or a marker, for prefold's own.
+- `cat` finds its output by `/proc/self/fd/1`. It fails if that file's full path is over 4,096 bytes.
+- While a step is unconfirmed, `measure` counts a file that was deleted as it moved, in the forecast too.
 - If the top folder is sticky and anyone can write it (mode 1777), only the user who ran `init` can be relied on to change the tree.
 - If a step was killed before it was confirmed, the next `add` or `remove` confirms it first, which takes a listing of the whole tree.
 - Before each step, balancing holds back for up to 5 s for any `add`, `remove` or `init` that's waiting.

@@ -1,6 +1,6 @@
 # prefold
 
-Spreads a huge flat folder into prefix subfolders, so that no folder has more entries than a limit. Every file can be found by one rule the whole time, and it's safe to kill at any point. It needs Linux, and a file system with hard links.
+Spreads a huge flat folder into prefix subfolders, so that no folder has more entries than a limit. Every file can be found by one rule the whole time, and it's safe to kill at any point. It needs Linux with /proc, and a file system with hard links.
 
 Build it with `stet build`, and copy tmp/main to your PATH as `prefold`.
 
@@ -16,7 +16,9 @@ prefold cat results run-3000.csv     # 42
 prefold remove results run-3000.csv
 ```
 
-`balance --steps N` stops after N steps, and `--batch N` sets about how many files a step moves. Run `balance` now and then, since new results can crowd a folder again. The exit code is 0 for success, 1 if a name is missing or taken or a pattern matches nothing, 2 for an error, and 3 if `--steps` ran out.
+`balance --steps N` stops after N steps, and `--batch N` sets about how many files a step moves. Run `balance` now and then, since new results can crowd a folder again. The exit code is 0 for success, 1 if a name is missing, `add` refuses a file or a pattern matches nothing, 2 for an error, and 3 if `--steps` ran out.
+
+`measure`'s forecast includes waiting files (see below), and "files to move" counts each file that would end in another folder than it's in now. `init` and `balance` refuse a folder that has a reserved name (`.prefold` or `@…@`) or lies inside a `.prefold`, whatever path leads to it.
 
 On a local ext4 disk, two million files took 48 s and 250 MB of memory, and a lookup then took 2 ms.
 
@@ -29,12 +31,25 @@ Jobs can write straight into the top folder. A regular file there is *waiting* i
 | `remove` | deletes the waiting file | deletes that result, and sets the waiting file aside |
 | `add` | refuses another file of that name | refuses the name |
 
+A waiting file never hides or replaces a result, with one exception: while a step is unfinished, a job that writes a result's name in the top folder can replace that result, or overwrite it with no copy kept.
+
 A deleted file must never come back, so lookups still miss a waiting file while it can't be told from one's last link. That's so at three times:
 - A step is rejoining its home into the top folder, and hasn't changed the record yet.
 - A step has changed the record but hasn't ended, and was moving a result of that name out of the top folder. If the step left no list, as older versions of prefold did, that goes for every name whose home it moved out of there.
 - On a disk like NFS, `balance` or `add` is passing that one file through `.prefold/moving/`.
 
-If that run is killed, the file stays missing, and is set aside when the run is cleared up.
+If that run is killed, the file stays missing, and is set aside when the run is cleared up. Until then `add` refuses it, as it does any file in the top folder or a prefix folder that an unfinished step may have left there. It names the file, goes on with the others and exits with 1. Run `balance`, and then add it from `.prefold/set-aside/` if it was a job's.
+
+## Who has access
+prefold's folders get the top folder's mode, ACL and default ACL, and its owner and group. Its records and locks can be read by those who can list the top folder, and written by those who can change it. In a sticky folder, only its owner can write a record. Results keep their own permissions.
+
+**After you change the top folder's access, run `init` again.** It brings prefold's folders and files into line, as far as you may change them. `balance` does that too, but only for those that may give more than the top folder does.
+
+A user can't always pass on the same access:
+- Only root can give a folder away, so whoever makes one owns it. That user can always change its mode, and delete from it even if it's sticky. Only that user or root can bring it into line, and until one of them runs `init` it keeps its old access, also for files that are moved into it. So let the top folder's owner or root run `balance`.
+- An owner or a group that can't be kept gets an ACL entry by name. If it's the group, a few people may get less: where the ACL names that group as well, or gives some group less than everyone else.
+- On a disk without ACLs, the mode is narrowed instead, so that nobody gains. The top folder's owner or group may then be shut out.
+- Only POSIX ACLs are passed on. On a disk with another kind, such as NFSv4's, prefold sees only the mode, and can't promise the same access or less.
 
 ## Listing by pattern
 Once a folder is balanced, the shell's patterns no longer reach its files, and a search of the tree can show a file twice, or one that was deleted. Use `list`, and quote the patterns:
@@ -63,6 +78,8 @@ A pattern matches the whole name, by bytes, and a leading dot isn't special. Put
 - A name that has a line break is left out, with a message and exit code 2, unless you give `--null`.
 
 `--stdin` makes `find`, `cat` and `remove` read exact names from standard input, one on each line, in place of arguments. All the input is read and checked first. A name is bad if it's empty, `.` or `..`, is over 255 bytes, has a slash or a zero byte, or has no ending, since it may have been cut short. Then nothing is printed or removed, the error gives the name's position, and the exit code is 2. Empty input does nothing, so use `set -o pipefail` to notice a `list` that failed or was killed.
+
+`cat` leaves out a file that is its own standard output, as in `prefold list results | prefold cat results --stdin > results/all`. It names that file, prints the rest and exits with 2.
 
 `--null` puts a zero byte in place of the line break, in what `list` and `find` print and what `--stdin` reads. Give it to both ends of a pipe, or to neither.
 
@@ -106,6 +123,20 @@ You can also `rm` the path that a lookup gives, or rename a new version over it,
 
 A file that prefold can neither keep nor safely delete goes to `.prefold/set-aside/`, with a message. No lookup finds it there. Delete it, or `add` it.
 
+## Known limits
+- While a step is unfinished, a job that writes a result's name in the top folder can replace that result, or overwrite it with no copy kept.
+- Once a step has changed the record, `rm` of a file's old name may not delete it.
+- Lookups don't say when they may be missing a waiting file.
+- A log that a job appends to by name is cut in two when it's moved home, and the later part is set aside. A job's scratch file is taken in even while it's open.
+- Balancing leaves a symbolic link to a result dangling, and empties and removes a folder named `@…@` that was made after `init`, with no warning.
+- A stray folder inside a prefix folder stops `measure` and `balance` until it's moved.
+- In a sticky folder, `balance` can begin a split that it may not finish, if the files are another user's.
+- If a link to the folder is pointed elsewhere while `add` waits for its turn, the file may be missing until the next `balance`.
+- From another disk, `add` fills in a sparse file and drops extended attributes. If it's killed, its partial copy can stay in `.prefold` until the next such `add`.
+- A step that regroups subfolders can move every file, whatever `--batch` says.
+- `balance`'s count of files set aside leaves out those that were deleted as they moved.
+- `list` takes minutes with tens of thousands of patterns. Pass them a few hundred at a time.
+
 ## What's proved, and what's tested
 The proofs cover prefold's decisions, the calls that it makes, and their order. What the disk then holds is only tested, so no proof says that a file is never lost or stays deleted. Joining a folder and a name into a path is only tested too, and so is reading and writing the records and markers.
 
@@ -121,7 +152,7 @@ Proved about balancing:
 Proved about lookups:
 - `find`, `cat` and `list` take no lock, and only read and sync, as they search for names.
 - `find` and `cat` answer only if the record hasn't changed since they began that look.
-- They give the file that steps 2 to 4 of the lookup rule find, if there is one, ahead of a waiting file. They follow those steps again after trying the top folder. That the steps lead to the right file is only tested. While a step is unfinished, a job's file with a result's name can still replace that result (see REVIEWS.md).
+- They give the file that steps 2 to 4 of the lookup rule find, if there is one, ahead of a waiting file. They follow those steps again after trying the top folder. That the steps lead to the right file is only tested. While a step is unfinished, a job's file with a result's name can still replace that result.
 - They take a file for a waiting one only if its name isn't reserved and recovery, given the same records and marker, would also take it for a job's. That they do find a waiting file is only tested.
 
 Proved about patterns and pipes:
@@ -130,6 +161,10 @@ Proved about patterns and pipes:
 - The folders that `list` picks from a record include the home of every name that matches. If the record changes, the moves that it works out include every name's. That it then gives every match, waiting files included, and no deleted file, is only tested.
 - `--stdin` accepts input only if all of it is legal names, each with its ending. So if `list`'s output is cut anywhere, reading it with the same ending gives no name that `list` didn't mean. That good input is accepted, and that the commands pass these names along, are only tested.
 - `remove` never waits for input once it has asked for the lock.
+
+Proved about access:
+- The ACL that's worked out for another owner or group gives nobody but that owner a right that the top folder's doesn't. If only the owner differs, nobody else loses one. Narrowing it to a mode gives nobody more.
+- The ACL that's worked out for a record or a lock lets just those read it who can list a folder with that ACL, and lets only those write it who can change one. All this goes by a model of Linux's rule. Reading and setting ACLs, and which entries get one, are only tested.
 
 Checked on every run:
 - `balance` says "balanced" only after a listing in which no folder is over the limit.
@@ -145,6 +180,9 @@ Only tested:
 - That a job's file is taken in or set aside, stays deleted and overwrites nothing, whatever kind of rename the disk has. A real disk is made to refuse each kind, and `balance` and `add` are killed at each point.
 - That `list` gives each result once, and none that was deleted before it began. It's compared with a plain map in the generated stories, and runs at each point of each kind of step and after a kill there. Balancing runs at each point of it too. On a real disk, steps run between its reads of a folder, it ends beside balancing that never does, and the folders that it reads are counted.
 - That `list` agrees with regular expressions on random patterns, that a pipe into `remove` deletes only matches, even if `list` is killed in the middle of a name, and that `--stdin` takes a million names.
+- That prefold's folders and files give the top folder's access, and never more. On a real disk, owners, groups, ACLs and umasks are drawn and then changed, with and without root's capabilities, and some runs are checked at each point. A simulated disk has no ACLs.
+- That `add` refuses a deleted file's last link, when it's given the whole tree after a kill at each point of each kind of step.
+- That `init` and `balance` refuse each of prefold's folders by several paths, that `cat` leaves out its output wherever that is or moves, and that `measure`'s forecast is what `balance` then does, on drawn folders.
 - That `add` keeps a file's contents and permissions from any disk, and that a group can still use the folder after a kill.
 
-Not tested: real NFS, Lustre and other network file systems. There the lock needs `flock` to work across machines, and a lookup needs a client that doesn't cache a stale record. `list` needs a disk that reports each name that stays in a folder while it's read, even if a new version is renamed over it, as ext4 does. Linux usually refuses to link a file that you neither own nor may write, so run `balance` as a user who can. Otherwise it stops, and names the file.
+Not tested: two real users at once, and real NFS, Lustre and other network file systems. There the lock needs `flock` to work across machines, and a lookup needs a client that doesn't cache a stale record. `list` needs a disk that reports each name that stays in a folder while it's read, even if a new version is renamed over it, as ext4 does. Linux usually refuses to link a file that you neither own nor may write, so run `balance` as a user who can. Otherwise it stops, and names the file.
