@@ -38,7 +38,7 @@
 - An empty marker counts as no list, since older versions wrote those. A step that links nothing writes `none` in its marker.
 - A disk is treated like NFS if it has no exclusive rename, or can't swap two names. A run finds that out with two empty files in `.prefold`, before it first takes a file in. What a kill leaves in `.prefold/moving/` is dealt with by the next `balance`, `add` or `remove`. A file there that can't be linked is renamed to its home after a look, so it could replace one that's put there by hand in that instant.
 - If a folder is copied while a step is unconfirmed, so that a file's two names get different inodes, the one at the new name stays and the other is set aside.
-- A folder that can't have the top folder's group isn't set-group-ID. If `init` is killed before it has made the record, only the same user can be relied on to run it again.
+- A folder that can't have the top folder's group isn't set-group-ID. A step that's killed as it makes a folder may leave one that stops other users' `measure` until the next `balance`. If `init` is killed before it has made the record, only the same user can be relied on to run it again.
 - `init` says nothing of what it may not change. It finds the prefix folders by the records, and takes any folder in `.prefold`, and any file there that's named like a lock, a record or a marker, for prefold's own.
 - `cat` finds its output by `/proc/self/fd/1`. It fails if that file's full path is over 4,096 bytes.
 - While a step is unconfirmed, `measure` counts a file that was deleted as it moved, in the forecast too.

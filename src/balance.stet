@@ -21,6 +21,7 @@ pub fn step(top: io.Folder, batch: Batch?) -> Outcome {
   store.close_up(top)
   _ = recovery.confirm_interrupted(top, turn)
   held = recovery.clear_held(top, turn)
+  recovery.remove_empty_new_folders(top, turn)
 
   var found = recovery.durable_survey(top, turn.routing), tidied: Tally? = none
   if turn.unfinished is not none or found.has_clutter(turn.routing) or held != (Tally {}) {

@@ -616,6 +616,16 @@ test "a job's file isn't moved into a folder that's more open than the top one" 
   })
 }
 
+test "a step can be resumed by someone who can't open the folder that it was making"
+    with scenarios {
+  with_five(() => {
+    write_file("d/.prefold/routes.next", split_record)
+    main_host().run_function(() => io.make_folders("d/@a@"))
+    set_access("d/@a@", 0, 0, 0)
+    expect_finished_with(five, 4)
+  })
+}
+
 test "a colleague can change the limit and balance" with scenarios {
   with_shared_five(() => {
     _ = succeed("init d --limit 9")

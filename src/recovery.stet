@@ -96,6 +96,20 @@ pub fn confirm_interrupted(top: io.Folder, turn: Turn) -> Set<Name> {
   moves.names_of(moving).difference(moves.names_of(kept))
 }
 
+// A step that's killed as it makes a folder leaves it empty, and closed to other users. They can
+// remove it, but couldn't list the tree while it's there.
+pub fn remove_empty_new_folders(top: io.Folder, turn: Turn) {
+  some(:linking(next)) = turn.unfinished else return
+  routed_folders = Set.of(turn.routing.folders())
+  for folder in next.folders() {
+    if routed_folders.has(folder) { continue }
+
+    _ = top.remove_folder_if_empty(folder, durable: false) catch io.Error { reason: :denied, .. } {
+      false
+    }
+  }
+}
+
 // A killed run may have linked or renamed files without syncing them.
 pub fn durable_survey(top: io.Folder, routing: Routing) -> Survey {
   found = survey(top, routing)

@@ -506,16 +506,23 @@ pub fn sync_set_aside(top: io.Folder) {
   top.sync_all(shelves.map(shelf => "{aside_path}/{shelf}") + [aside_path])
 }
 
-// Makes a folder and those above it, if they're missing. Each gets its name last, so a kill can't
-// leave one that others can't use.
+// Makes a folder and those above it, if they're missing.
 pub fn make_folder(top: io.Folder, path: Str, durable: Bool = true) {
   if path == "" or top.exists(path) { return }
 
   make_folder(top, parent_of(path), durable)
+
+  // A step's own new folders are made in place, since they're removed if it's killed. Renames that
+  // aren't synced could leave one folder with two names after a power cut.
+  if not durable {
+    top.make_folders(path, mode: private_folder_mode, durable: false)
+    return share_like_top(top, path, :folder)
+  }
+
   _ = top.remove_folder_if_empty(incoming_folder, durable: false)
   top.make_folders(incoming_folder, mode: private_folder_mode, durable: false)
   share_like_top(top, incoming_folder, :folder)
-  top.rename_new(incoming_folder, path, durable)
+  top.rename_new(incoming_folder, path)
 }
 
 // Saves a file durably. It gets its name last, so a kill can't leave one that others can't use.
