@@ -83,8 +83,9 @@ fn Access.set_rights(self, entry: io.File, kind: Kind) -> Acl {
     set_attribute(entry, default_attribute, wanted.default_acl)
   }
 
+  // Even an ACL that names nobody has to go, or the mode would set only its mask.
   var acl = wanted.acl
-  if not (acl.is_plain() and present.acl.is_plain()) {
+  if not acl.is_plain() or get_attribute(entry, acl_attribute) is not none {
     // An ACL takes effect at once, so a folder has to be sticky before it's opened up.
     if wanted.is_sticky() {
       file_details.set_metadata(entry, mode: sticky | present.acl.mode())

@@ -76,6 +76,14 @@ def init_by_a_colleague():
     assert [os.stat(f"t/@run-{digit}@").st_mode & 0o777 for digit in (1, 2)] == [0o770, 0o775]
 
 
+def a_default_acl_that_names_nobody():
+    os.mkdir("u")
+    set_acl("u", {OWNER: 7, OWNING_GROUP: 5, OTHERS: 0})
+    set_acl("u", {OWNER: 7, OWNING_GROUP: 0, MASK: 7, OTHERS: 0}, DEFAULT)
+    run("init", "u", "--limit", "20")
+    assert judge_of("u/.prefold/routes")((16, (0,)), READ)
+
+
 READ, WRITE, SEARCH = 4, 2, 1
 USERS, GROUPS = (0, 12, 14), (0, 13, 15)
 PEOPLE = [
@@ -243,6 +251,7 @@ except (AssertionError, OSError):
 a_group_that_could_only_read()
 a_colleague_who_could_read_by_the_acl()
 init_by_a_colleague()
+a_default_acl_that_names_nobody()
 for is_root in (True, False):
     if not is_root:
         drop_capabilities()
