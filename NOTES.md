@@ -42,7 +42,7 @@
 - `init` says nothing of what it may not change. It finds the prefix folders by the records, and takes any folder in `.prefold`, and any file there that's named like a lock, a record or a marker, for prefold's own.
 - `cat` finds its output by `/proc/self/fd/1`. It fails if that file's full path is over 4,096 bytes.
 - While a step is unconfirmed, `measure` counts a file that was deleted as it moved, in the forecast too.
-- If the top folder is sticky and anyone can write it (mode 1777), only the user who ran `init` can be relied on to change the tree.
+- If the top folder is sticky and anyone can write it (mode 1777), only the user who ran `init` can be relied on to change the tree, and `balance` may fail after a change of owner until `init` is run again.
 - If a step was killed before it was confirmed, the next `add` or `remove` confirms it first, which takes a listing of the whole tree.
 - Before each step, balancing holds back for up to 5 s for any `add`, `remove` or `init` that's waiting.
 - A result that's added or deleted while `list` runs may be listed or not.

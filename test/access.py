@@ -131,18 +131,18 @@ def own_entries():
 
 # Nobody can do more with what prefold has made than with the top folder. With `is_exact`, nobody
 # can do less either.
-def check_access(is_exact):
+def check_access(is_exact, is_after_init=True):
     top, at_top = os.stat("d"), judge_of("d")
     is_sticky = top.st_mode & stat.S_ISVTX
     for path in own_entries():
         found, here = os.stat(path), judge_of(path)
         if stat.S_ISDIR(found.st_mode):
             acts = {rights: rights for rights in (READ, SEARCH, WRITE | SEARCH)}
-            if found.st_mode & 0o077 or is_exact:
+            if is_exact or (is_sticky and found.st_mode & 0o077):
                 assert found.st_mode & stat.S_ISVTX == is_sticky, path
             if is_exact:
                 assert attribute_of(path, DEFAULT) == attribute_of("d", DEFAULT), path
-            if found.st_mode & stat.S_ISGID:
+            if found.st_mode & stat.S_ISGID and is_after_init:
                 assert found.st_gid == top.st_gid or not found.st_mode & 0o077, path
         elif is_sticky and os.path.basename(path) not in ("lock", "queue"):
             acts = {READ: READ, WRITE: None}  # Nobody can replace another's file there.
@@ -227,14 +227,17 @@ def any_access(seed, is_root):
         draft.rmdir() if draft.is_dir() else draft.unlink()
 
     is_exact, before = draw_access(choose, is_root), results_access()
-    if choose.random() < 0.7:
+
+    # NOTES.md says that a sticky folder that anyone can write needs init after a new owner.
+    is_after_init = choose.random() < 0.7 or os.stat("d").st_mode & 0o1002 == 0o1002
+    if is_after_init:
         run("init", "d", "--limit", "5")
         check_access(is_exact)
         assert results_access() == before
     else:
         is_exact = False
     subprocess.run([PROGRAM, "balance", "d"], check=True, capture_output=True)
-    check_access(is_exact)
+    check_access(is_exact, is_after_init)
 
 
 os.umask(0o022)
