@@ -548,10 +548,7 @@ fn with_shared_five(scene: fn()) {
 
 test "the group can read the record after an init that was killed is run again" with scenarios {
   with_shared_five(() => {
-    _ = start_command("init d --limit 4")
-    while not exists_in_top(".prefold/routes") { sim.sleep(100us) }
-    kill()
-
+    kill_when("init d --limit 4", () => exists_in_top(".prefold/routes"))
     _ = succeed("init d --limit 4")
     expect access_of("d/.prefold/routes") == (0o660, 12, 13)
   })
@@ -741,7 +738,7 @@ test "add doesn't destroy a new version that arrives as it copies the old one" w
     write_file("/tmp/e", "first")
     write_file("/tmp/draft", "second")
     adder = start_command("add d /tmp/e")
-    while not exists_in_top(".prefold/incoming") { sim.sleep(100us) }
+    wait_until(() => exists_in_top(".prefold/incoming"))
     main_host().run_function(() => io.rename("/tmp/draft", "/tmp/e", durable: false))
     _ = adder.wait_for_exit(1m)
     expect read_file("/tmp/e") == "second"
@@ -870,12 +867,42 @@ fn has_record(suffix: Str) -> Bool {
   main_host().run_function(() => io.Folder.open_to_read("d").exists(".prefold/routes.{suffix}"))
 }
 
+fn wait_until(is_done: fn() -> Bool, interval: Duration = 100us) {
+  while not is_done() { sim.sleep(interval) }
+}
+
+fn has_ended(process: HostProcess) -> Bool { process.exit_code() is not none }
+
+// Starts a command, and kills it as soon as `is_due` says so.
+fn kill_when(command: Str, is_due: fn() -> Bool) {
+  _ = start_command(command)
+  wait_until(is_due)
+  kill()
+}
+
+// Kills a process after so many more file operations, unless it ends first.
+fn kill_later(process: HostProcess, operations: Int) {
+  _ = sim.pause_at_file_operation(operations, 1m, () => process.wait_for_exit(1m), _ => kill())
+}
+
 // Starts balancing, and returns when a step is just about to change the record.
 fn balance_up_to_commit() -> HostProcess {
   balancer = start_command("balance d")
-  while not has_record("previous") { sim.sleep(100us) }
+  wait_until(() => has_record("previous"))
   expect has_record("next")
   balancer
+}
+
+fn kill_balance_before_commit() {
+  _ = balance_up_to_commit()
+  kill()
+}
+
+fn kill_balance_after_commit() {
+  balancer = balance_up_to_commit()
+  wait_until(() => not has_record("next"))
+  kill()
+  expect balancer.stdout() == "" and has_record("previous")
 }
 
 // More than any step in these tests makes once it's about to change the record.
@@ -889,7 +916,7 @@ fn change_a1_and_kill(change: Change, n: Int = 1) {
   path = succeed("find d a1").trim()
   balancer = balance_up_to_commit()
   change_by_hand(change, path, "second")
-  _ = sim.pause_at_file_operation(n, 1m, () => balancer.wait_for_exit(1m), _ => kill())
+  kill_later(balancer, n)
   if n == 1 { expect has_record("previous") and balancer.stdout() == "" }
   if n == most_operations_to_end { expect balancer.stdout().starts_with("step 1") }
 }
@@ -969,9 +996,7 @@ test "a file that's replaced at its new name stays replaced, even by an older on
   with_five(() => {
     write_file("new/older", "older")
     wait(1s)
-    _ = balance_up_to_commit()
-    while has_record("next") { sim.sleep(100us) }
-    kill()
+    kill_balance_after_commit()
 
     main_host().run_function(() => io.rename("new/older", "d/@a@/a1"))
     expect run_command("balance d").exit_code == 0
@@ -983,9 +1008,7 @@ test "a file that's replaced at its new name stays replaced, even by an older on
 test "a file that's dated in the future doesn't come back over its successor" with scenarios {
   with_five(() => {
     set_date("d/a1", :far_ahead)
-    _ = balance_up_to_commit()
-    while has_record("next") { sim.sleep(100us) }
-    kill()
+    kill_balance_after_commit()
 
     change_by_hand(:delete_and_write_again, path_of("a1"), "second")
     expect_a1_changed(:delete_and_write_again)
@@ -1142,11 +1165,7 @@ test "a job's file is taken in even if the killed step had no file to move" with
     routes = "plan a a @a@\nroute a1 a1 @a@/@1@\nroute a2 a2 @a@/@2@\n"
     write_file("d/.prefold/routes", "prefold 1\ngeneration 1\nlimit 3\n{routes}end\n")
     _ = succeed("init d --limit 3")
-    balancer = balance_up_to_commit()
-    while has_record("next") { sim.sleep(100us) }
-    kill()
-
-    expect balancer.stdout() == "" and has_record("previous")
+    kill_balance_after_commit()
     write_file("d/a3", "a3")
     expect_finished_with(names + ["a3"], 3)
   })
@@ -1163,9 +1182,7 @@ fn with_runs(scene: fn()) {
 
 test "what jobs write after a split was killed is taken in" with scenarios {
   with_runs(() => {
-    _ = start_command("balance d")
-    while exists_in_top("run-10") { sim.sleep(100us) }
-    kill()
+    kill_when("balance d", () => not exists_in_top("run-10"))
 
     names = List.filled_by(10, i => "run-{200 + i}")
     for name in names { write_file("d/{name}", name) }
@@ -1367,7 +1384,7 @@ fn balance_beside_flicker(name: Str, gaps: [Int]) -> Int? {
   balancer = start_command("balance d")
   for gap in gaps {
     due = sim.file_operations() + gap
-    while balancer.exit_code() is none and sim.file_operations() < due { sim.sleep(50us) }
+    wait_until(() => has_ended(balancer) or sim.file_operations() >= due, interval: 50us)
     main_host().run_function(() => {
       top = io.Folder.open_to_edit("d")
       if top.exists(name) {
@@ -1493,10 +1510,7 @@ fn beside_killed_balance(moment: Moment, operations_later: Int, meanwhile: concu
         1m,
         () => {
           balancer = start_command("balance d")
-          while balancer.exit_code() is none and sim.file_operations() < last_operation {
-            sim.sleep(100us)
-          }
-
+          wait_until(() => has_ended(balancer) or sim.file_operations() >= last_operation)
           balancer.signal(:kill)
           expect balancer.wait_for_exit(1m) is some(0 | 137)
         },
@@ -1506,17 +1520,9 @@ fn beside_killed_balance(moment: Moment, operations_later: Int, meanwhile: concu
     }
     :before_commit => {
       balancer = start_command("balance d")
-      while balancer.exit_code() is none and not (has_record("previous") and has_record("next")) {
-        sim.sleep(100us)
-      }
-
+      wait_until(() => has_ended(balancer) or (has_record("previous") and has_record("next")))
       meanwhile()
-      _ = sim.pause_at_file_operation(
-        operations_later,
-        1m,
-        () => balancer.wait_for_exit(1m),
-        _ => kill(),
-      )
+      kill_later(balancer, operations_later)
     }
   }
 }
@@ -1978,8 +1984,7 @@ test "list leaves out a deleted file if its step begins or is resumed at any poi
     } else {
       // The step has linked a1, and only its change of the record is left to do.
       path = path_of("a1")
-      _ = balance_up_to_commit()
-      kill()
+      kill_balance_before_commit()
       delete_by_hand(path)
       outcome = paused_at(operation, "list d", () => main_host()
         .run_function(() => { io.rename("d/.prefold/routes.next", "d/.prefold/routes") }))
@@ -2238,8 +2243,7 @@ test "a waiting file is found, whatever balancing does at any point of the looku
 test "list gives a file that's left waiting by a split at any point of it" with scenarios {
   with_five(() => {
     // The step is held before it commits, and has listed the top folder without this file.
-    _ = balance_up_to_commit()
-    kill()
+    kill_balance_before_commit()
     write_file("d/a3", "a3")
     outcome = paused_at(
       each(1..=most_operations_to_list),
@@ -2270,12 +2274,7 @@ test "a deleted file's last link isn't found if its step is cleared up at any po
   set_time_limit(300s)
   (work, is_confirmed) = each((Work.rejoin, false), (Work.split, false), (Work.split, true))
   with_work(work, names => {
-    _ = balance_up_to_commit()
-    if work == :split {
-      while has_record("next") { sim.sleep(100us) }
-    }
-
-    kill()
+    if work == :split { kill_balance_after_commit() } else { kill_balance_before_commit() }
     if is_confirmed { _ = run_command("remove d z") }
     delete_a1(:by_hand)
     expect exists_in_top("a1")
@@ -2294,8 +2293,7 @@ test "a lookup that has found a waiting file notices the next step's links" with
     write_file("d/a3", "a3")
     expect lookup.find(top, edit view, "a3") == "a3"
 
-    _ = balance_up_to_commit()
-    kill()
+    kill_balance_before_commit()
     delete_a1(:by_hand)
     expect exists_in_top("a1") and lookup.find(top, edit view, "a1") is none
   }))
@@ -2328,10 +2326,7 @@ fn refusal_of(path: Str) -> Text {
 
 test "add doesn't bring back a file that was deleted after a split was killed" with scenarios {
   with_runs(() => {
-    _ = start_command("balance d")
-    while not exists_in_top(".prefold/confirmed-1") { sim.sleep(100us) }
-    kill()
-
+    kill_when("balance d", () => exists_in_top(".prefold/confirmed-1"))
     delete_by_hand(path_of("run-49"))
     write_file("d/run-4x", "job's")
     expect run_command("add d d/run-48 d/run-49 d/run-4x")
