@@ -568,7 +568,7 @@ test "init brings all that's prefold's into line with the top folder, and nothin
   with_five(() => {
     write_file("d/mine/plot", "")
     _ = succeed("init d --limit 5")
-    change_a1_and_kill(:delete, 12)
+    change_a1_and_kill(:delete, :record_changed)
     write_file("d/.prefold/set-aside/1/x", "")
     write_file("d/.prefold/moving/y", "")
     theirs = ["mine", "mine/plot", "a2", "@b@/b1", ".prefold/set-aside/1/x", ".prefold/moving/y"]
@@ -911,14 +911,33 @@ const most_operations_to_end = 200
 // More than balancing makes until the end of its first step.
 const most_operations_to_step = 400
 
-// Changes a1 just before a step changes the record, and kills that step `n` file operations later.
-fn change_a1_and_kill(change: Change, n: Int = 1) {
+// Changes a1 just before a step changes the record, and kills that step so many file operations
+// later.
+fn change_a1_and_kill_after(change: Change, operations: Int) {
   path = succeed("find d a1").trim()
   balancer = balance_up_to_commit()
   change_by_hand(change, path, "second")
-  kill_later(balancer, n)
-  if n == 1 { expect has_record("previous") and balancer.stdout() == "" }
-  if n == most_operations_to_end { expect balancer.stdout().starts_with("step 1") }
+  kill_later(balancer, operations)
+  if operations == 1 { expect has_record("previous") and balancer.stdout() == "" }
+  if operations == most_operations_to_end { expect balancer.stdout().starts_with("step 1") }
+}
+
+// How far a step gets after a1 is changed, and about how many file operations that takes.
+table KillPoint  | operations: Int {
+  at_once        | 1
+  record_changed | 12  // The new record is in place, and nothing has been done about a1.
+  setting_aside  | 60  // The step has seen the change, and has begun to set a1's link aside.
+}
+
+// Changes a1 just before a step changes the record, and kills that step before it's confirmed.
+fn change_a1_and_kill(change: Change, point: KillPoint = :at_once) {
+  change_a1_and_kill_after(change, point.operations)
+  if point == :at_once { return }
+
+  own_names = main_host().run_function(() => io.list_names("d/.prefold"))
+  expect has_record("previous") and not has_record("next")
+  expect own_names.any(name => name.starts_with("unconfirmed-"))
+  expect own_names.has("set-aside") == (point == :setting_aside)
 }
 
 fn Change.contents(self) -> Text {
@@ -934,18 +953,18 @@ fn expect_finished_after(change: Change, names: [Str], limit: Int) {
   expect_tree_has(if change == :delete { without_a1(names) } else { names }, limit)
 }
 
-test "a change just before the record's isn't undone, wherever the step is killed" with scenarios {
+test "a change to a moving file isn't undone, wherever the step is then killed" with scenarios {
   set_time_limit(300s)
   (work, change) = (each(Work.all), each(Change.all))
   with_work(work, names => {
-    change_a1_and_kill(change, each(1..=most_operations_to_end))
+    change_a1_and_kill_after(change, each(1..=most_operations_to_end))
     if each(false, true) { power_loss() }
     expect_a1_changed(change)
     expect_finished_after(change, names, work.limit())
   })
 }
 
-test "whatever fails during recovery, such a change isn't undone" with scenarios {
+test "whatever fails during recovery, a change to a moving file isn't undone" with scenarios {
   set_time_limit(300s)
   (work, change) = (each(Work.split, Work.rejoin), each(:delete, Change.replace))
   with_work(work, names => {
@@ -956,7 +975,8 @@ test "whatever fails during recovery, such a change isn't undone" with scenarios
   })
 }
 
-test "a lookup sees such a change, even if the step is resumed in the middle of it" with scenarios {
+test "a lookup sees a change to a moving file, even if the step is resumed meanwhile"
+    with scenarios {
   (change, operation) = (each(Change.all), each(1..=60))
   with_five(() => {
     change_a1_and_kill(change)
@@ -1049,7 +1069,7 @@ test "a file that's replaced at any point stays replaced, whatever the dates" wi
   })
 }
 
-test "add and remove see such a change before balancing is resumed" with scenarios {
+test "add and remove see a change to a moving file before balancing is resumed" with scenarios {
   (work, change) = (each(Work.all), each(Change.all))
   with_work(work, names => {
     change_a1_and_kill(change)
@@ -1094,7 +1114,7 @@ fn is_under_pending_rejoin(name: Str) -> Bool {
   })
 }
 
-test "if that step is then killed, the job's file is taken in, unless its rejoin was pending"
+test "a job's file is taken in if the step beside it is killed, unless its rejoin was pending"
     with scenarios {
   set_time_limit(300s)
   with_work(each(Work.split, Work.rejoin), names => {
@@ -1139,12 +1159,11 @@ test "wherever a step is killed, new files are kept and deleted ones aren't, wha
   })
 }
 
-test "and so they are wherever the next run is killed too" with scenarios {
+test "wherever recovery is killed, new files are kept and deleted ones aren't" with scenarios {
   set_time_limit(300s)
   work = each(Work.split, Work.rejoin)
   with_work(work, names => {
-    change_a1_and_kill(:delete, each(12, 60))
-    expect has_record("previous") and not has_record("next")
+    change_a1_and_kill(:delete, each(KillPoint.record_changed, KillPoint.setting_aside))
     delete_by_hand(path_of("b1"))
     write_file("d/a3", "a3")
     operation = each(1..=most_operations)
@@ -1204,7 +1223,7 @@ fn with_copied_split(paths: [Str], marker: Str?, scene: fn()) {
 
 const three_links = "900000001 a1\n900000002 a2\n900000003 a3\n"
 
-test "a new name is taken in even if an add has confirmed the step" with scenarios {
+test "a new name is taken in even if an add has confirmed a killed step" with scenarios {
   with_copied_split(["a1", "a2", "a3", "a4", "@a@/a1", "@a@/a2", "@a@/a3"], three_links, () => {
     write_file("b1", "b1")
     expect succeed("add d b1") == ""
@@ -1214,7 +1233,7 @@ test "a new name is taken in even if an add has confirmed the step" with scenari
   })
 }
 
-test "a new name is taken in, and one that the step was moving isn't" with scenarios {
+test "after a killed split, a new name is taken in, and one that was moving isn't" with scenarios {
   with_copied_split(["a1", "a2", "a3", "a4", "@a@/a1", "@a@/a3"], three_links, () => {
     expect run_command("balance d").stdout
       == "step 1: removed 0 leftover names, took in 1 file, set 3 aside\nbalanced: 3 files, 1 subfolder\n"
@@ -1237,7 +1256,8 @@ test "under a step that left no list, any name may be a deleted file's" with sce
   })
 }
 
-test "a name that the step was moving is deleted if its old name is gone" with scenarios {
+test "a name that an unconfirmed step was moving is deleted if its old name is gone"
+    with scenarios {
   with_copied_split(["a1", "a3", "@a@/a1", "@a@/a2", "@a@/a3"], three_links, () => {
     expect run_command("find d a1 a2") == CommandResult {
       exit_code: 1,
@@ -1430,8 +1450,9 @@ test "a subfolder that takes a result's name at any point of balancing stays put
 test "add and remove get their turn before the next step" with scenarios {
   with_five(() => {
     write_file("new/b3", "b3")
+    during_first_step = 60
     (outcome, started) = sim.pause_at_file_operation(
-      60,
+      during_first_step,
       1m,
       () => run_command("balance d --batch 1"),
       _ => {
@@ -1727,7 +1748,7 @@ fn busy_story(seed: Int) -> List<Event> {
   })
 }
 
-test "and so it does after a busy story" with scenarios {
+test "after a busy story, the folder holds just what a plain map would" with scenarios {
   set_time_limit(300s)
   expect_story_ends_well(busy_story(each(0..500)))
 }
@@ -1813,7 +1834,8 @@ test "a remove that's waiting for its input holds up no other command" with scen
 
 fn lines(names: [Str]) -> Text { names.map(name => "{name}\n").join("") }
 
-// Runs a scene in the ticket's folder, which has a job's file, one that's set aside, and a plot.
+// Runs a scene with two levels of prefix folders. Beside the results there's a waiting file
+// (run-15), one that's set aside (run-11), and the owner's own folder (plots).
 fn with_run_tree(scene: fn()) {
   loose: List<Str> = [".notes", "Zed", "run-2", "run-3", "run-15", "plots/run-4"]
   own: List<Str> = [".prefold/lock", ".prefold/queue", ".prefold/set-aside/1/run-11"]
@@ -1917,7 +1939,7 @@ test "list needs only the folders that could hold a match, and names one that it
   })
 }
 
-test "a home that's gone has no results" with scenarios {
+test "list finds no results in a home that's gone" with scenarios {
   with_five(() => {
     _ = succeed("balance d")
     main_host().run_function(() => io.remove_tree("d/@a@"))
@@ -1940,7 +1962,8 @@ fn rebalance(rounds: Int, limit: Int) {
 // More than any run of list in these tests makes.
 const most_operations_to_list = 200
 
-test "list gives every result once, whatever balancing does at any point of it" with scenarios {
+test "list gives every result once, whatever balancing does at any point of the listing"
+    with scenarios {
   set_time_limit(300s)
   (work, rounds, operation) = (each(Work.all), each(1..=3), each(1..=most_operations_to_list))
   with_work(work, names => {
@@ -1961,11 +1984,11 @@ test "list gives every result once at every point of balancing, and waits for no
   })
 }
 
-test "list sees a change just before the record's, wherever the step is killed" with scenarios {
+test "list sees a change to a moving file, wherever the step is then killed" with scenarios {
   set_time_limit(300s)
   (work, change) = (each(Work.all), each(:delete, Change.replace))
   with_work(work, names => {
-    change_a1_and_kill(change, each(1..=most_operations_to_end))
+    change_a1_and_kill_after(change, each(1..=most_operations_to_end))
     expect succeed("list d")
       == lines((if change == :delete { without_a1(names) } else { names }).sorted())
   })
@@ -1978,8 +2001,7 @@ test "list leaves out a deleted file if its step begins or is resumed at any poi
   with_work(work, names => {
     var outcome: CommandResult? = none
     if is_resumed {
-      change_a1_and_kill(:delete, 12)
-      expect has_record("previous") and not has_record("next")
+      change_a1_and_kill(:delete, :record_changed)
       outcome = paused_at(operation, "list d", () => rebalance(1, work.limit()))
     } else {
       // The step has linked a1, and only its change of the record is left to do.
@@ -2019,7 +2041,7 @@ test "whatever fails, a list that ends well is whole, and any other has only its
     with scenarios {
   set_time_limit(300s)
   with_work(each(Work.split, Work.deepen), names => {
-    change_a1_and_kill(:delete, 12)
+    change_a1_and_kill(:delete, :record_changed)
     outcome = simulate(() => run_command("list d"))
     whole = lines(without_a1(names).sorted())
     expect if outcome.exit_code == 0 {
@@ -2232,7 +2254,7 @@ test "a waiting file is found, whatever balancing does at any point of the looku
   set_time_limit(300s)
   (work, rounds, operation) = (each(Work.all), each(1..=3), each(1..=most_operations_to_list))
   with_work(work, names => {
-    if work == :split { change_a1_and_kill(:replace, 12) }
+    if work == :split { change_a1_and_kill(:replace, :record_changed) }
     write_file("d/a3", "a3")
     (command, output) = each(("cat d a3", "a3"), ("list d", lines((names + ["a3"]).sorted())))
     outcome = paused_at(operation, command, () => rebalance(rounds, work.limit())) else return
@@ -2240,7 +2262,7 @@ test "a waiting file is found, whatever balancing does at any point of the looku
   })
 }
 
-test "list gives a file that's left waiting by a split at any point of it" with scenarios {
+test "list gives a file that's left waiting by a split at any point of the listing" with scenarios {
   with_five(() => {
     // The step is held before it commits, and has listed the top folder without this file.
     kill_balance_before_commit()
@@ -2340,7 +2362,8 @@ test "add doesn't bring back a file that was deleted after a split was killed" w
   })
 }
 
-test "add refuses a name that the step was moving, and takes one that it wasn't" with scenarios {
+test "add refuses a name that a killed step was moving, and takes one that it wasn't"
+    with scenarios {
   with_copied_split(["a2", "a4", "@a@/a1", "@a@/a3"], none, () => {
     write_file("d/.prefold/confirmed-1", three_links)
     expect run_command("add d d/a2 d/a4")
@@ -2359,7 +2382,7 @@ test "wherever a step is killed, add can be given the whole tree, and a deleted 
   (work, is_deleted_first) = (each(Work.all), each(false, true))
   with_work(work, names => {
     if is_deleted_first {
-      change_a1_and_kill(:delete, each(1..=most_operations_to_end))
+      change_a1_and_kill_after(:delete, each(1..=most_operations_to_end))
     } else {
       _ = paused_at(each(1..=most_operations), "balance d", () => kill()) else return
       delete_a1(:by_hand)
