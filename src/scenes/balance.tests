@@ -34,6 +34,7 @@ test "balance can stop between steps, with every file findable" with scenarios {
     }
 
     expect tree() == ["@a@", "@a@/a1", "@a@/a2", "b1", "b2", "c"]
+    expect succeed("find d --null a1 b1") == "d/@a@/a1\0d/b1\0"
     expect_found(five)
     _ = succeed("balance d")
     expect tree() == five_split
@@ -62,7 +63,7 @@ test "a subfolder isn't rejoined while the top folder has one of its names" with
   with_five(() => {
     for command in ["balance d", "init d --limit 20"] { _ = succeed(command) }
     write_file("d/a1/mine", "mine")
-    _ = succeed("balance d")
+    expect succeed("balance d") == "step 1: moved 2 files\nbalanced: 5 files, 1 subfolder\n"
     expect tree() == ["@a@", "@a@/a1", "@a@/a2", "a1", "a1/mine", "b1", "b2", "c"]
     expect succeed("balance d") == "balanced: 5 files, 1 subfolder\n"
     expect_found(five)

@@ -1,5 +1,5 @@
-// A file that's deleted or replaced by hand stays so, whatever a step does or leaves. A *moving*
-// file is one that a step has linked, and that's changed just before the step changes the record.
+// A file that's deleted or replaced by hand stays so, whatever a step does or leaves. "A change to
+// a moving file" is one that's made at its old name, just before the step changes the record.
 import io
 import server/scenarios {
   CommandResult, main_host, power_loss, read_file, run_command, wait, write_file,
@@ -9,7 +9,8 @@ import ./helpers/disk {
   Change, Date, change_by_hand, delete_by_hand, is_interrupted, set_date, tree,
 }
 import ./helpers/folders {
-  Work, fake_interrupted_split, five, three_links, with_copied_split, with_five, with_work,
+  Work, fake_interrupted_split, five, split_record, three_links, with_copied_split, with_five,
+  with_work,
 }
 import ./helpers/interruptions {
   balance_up_to_commit, beside_killed_balance, kill_balance_after_commit, most_operations,
@@ -27,6 +28,18 @@ test "a file that's deleted before the record changes is gone for good" with sce
     _ = succeed("balance d")
     expect tree() == ["@b@", "@b@/b1", "@b@/b2", "a2", "c"]
     expect read_file("d/.prefold/set-aside/1/a1") is none
+  })
+}
+
+test "a deleted file's copy in a folder that a killed step made is removed" with scenarios {
+  with_five(() => {
+    write_file("d/.prefold/routes.next", split_record)
+    for path in ["@a@/a1", "@a@/a2", "@b@/b1", "@b@/b2"] { write_file("d/{path}", "copy") }
+    delete_by_hand("d/a1")
+    expect succeed("balance d")
+      == "step 1: removed 4 leftover names, took in 0 files, set 0 aside\nstep 1: moved 2 files\nbalanced: 4 files, 1 subfolder\n"
+    expect run_command("cat d a1 a2 b1")
+      == CommandResult { exit_code: 1, stdout: "a2b1", stderr: "prefold: a1: no such result\n" }
   })
 }
 

@@ -233,6 +233,20 @@ test "whatever fails on a disk like NFS, a job's file isn't lost, and stays dele
   })
 }
 
+test "a file that a kill left on its way home is set aside, and add takes it from there"
+    with scenarios {
+  with_five(() => {
+    _ = succeed("balance d")
+    write_file("d/.prefold/moving/a3", "a3")
+    outcome = run_command("balance d")
+    expect outcome.exit_code == 0 and outcome.stderr.contains("aside")
+    expect outcome.stdout
+      == "step 1: removed 0 leftover names, took in 0 files, set 1 aside\nbalanced: 5 files, 2 subfolders\n"
+    expect succeed("add d d/.prefold/set-aside/1/a3") == ""
+    expect_found(["a3"])
+  })
+}
+
 test "on any disk, a job's file that's refused its home stays where it was" with scenarios {
   with_five(() => {
     if each(false, true) { use_plain_renames() }

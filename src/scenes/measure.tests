@@ -4,7 +4,7 @@ import server/scenarios { kill, main_host, run_command, write_file }
 import ../main { with_files }
 import ./helpers/commands { path_of, succeed, trouble }
 import ./helpers/disk { exists_in_top, tree }
-import ./helpers/folders { pool, with_runs }
+import ./helpers/folders { five, pool, with_runs }
 import ./helpers/interruptions { paused_at }
 
 // The path of each name that list gives.
@@ -32,6 +32,25 @@ test "measure shows what balancing would do, even before init" with scenarios {
 
       """
     expect not main_host().edit_disk(disk => disk.is_folder("d/.prefold"))
+  })
+}
+
+test "measure lists prefixes of equal size in order" with scenarios {
+  with_files(five, () => {
+    expect succeed("measure d --limit 4") == """
+      files: 5
+      misplaced names: 0
+      subfolders: 0
+      entry limit: 4
+      entries in the fullest folder: 5
+      folders over the limit: 1
+      subfolders once balanced: 2
+      files to move: 4
+      largest prefixes:
+               2  a
+               2  b
+
+      """
   })
 }
 

@@ -9,13 +9,12 @@ import ./commands { succeed }
 pub const pool: List<Str> = ["a", "aa", "aaa", "aab", "ab", "ac", "b", "ba", "bb", "c", "d", "é"]
 
 pub const five: List<Str> = ["a1", "a2", "b1", "b2", "c"]
-
 pub const five_split: List<Text> = ["@a@", "@a@/a1", "@a@/a2", "@b@", "@b@/b1", "@b@/b2", "c"]
 
 pub const flat_record = "prefold 1\ngeneration 0\nlimit 4\nend\n"
-
 pub const split_record = "prefold 1\ngeneration 1\nlimit 4\nroute a a @a@\nroute b b @b@\nend\n"
 
+// Runs a scene where d has the five files, and a limit of 4.
 pub fn with_five(scene: fn()) {
   with_files(five, () => {
     _ = succeed("init d --limit 4")
@@ -109,6 +108,7 @@ pub fn fake_interrupted_split(is_committed: Bool) {
   }
 }
 
+// A marker that lists a1, a2 and a3, with inodes that no file has.
 pub const three_links = "900000001 a1\n900000002 a2\n900000003 a3\n"
 
 // Runs a scene in a copy of a folder whose split was killed after it changed the record, so that no
