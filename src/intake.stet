@@ -3,15 +3,11 @@
 // the file would be taken in again after it was deleted.
 import io
 import unix { FileInfo }
+import ./layout
 import ./moves
 import ./routing { path_in }
 import ./sharing
 import ./store
-
-// On such a disk a file waits here, so it has left the tree before any lookup can find it.
-pub const holding_folder = ".prefold/moving"
-
-const probe_paths = (".prefold/incoming-1", ".prefold/incoming-2")
 
 // What kind of rename the disk has, for the holder of the lock. The first time that it's asked, it
 // tries the disk, and makes the holding folder if that will be needed.
@@ -28,7 +24,7 @@ pub fn Renames.are_exclusive(edit self, top: io.Folder) -> Bool {
 // `rename_new` doesn't say what it did, so this goes by two signs. Such a disk seldom swaps names,
 // and an open file's name is gone after a link and an unlink, where it would follow a rename.
 fn try_renames(top: io.Folder) -> Bool {
-  (one, other) = probe_paths
+  (one, other) = layout.probe_paths
   for path in [one, other] {
     top.remove(path, durable: false)
     top.save(path, "", mode: sharing.private_file_mode, durable: false)
@@ -44,7 +40,7 @@ fn try_renames(top: io.Folder) -> Bool {
   }
 
   for path in [one, other] { top.remove(path, durable: false) }
-  if not is_exclusive { store.make_folder(top, holding_folder) }
+  if not is_exclusive { store.make_folder(top, layout.holding_folder) }
 
   is_exclusive
 }
@@ -54,15 +50,15 @@ fn try_renames(top: io.Folder) -> Bool {
 pub fn move_by_holding(top: io.Folder, name: [u8], folder: Str, home: Str, durable: Bool) {
   // The file gets its home only once it has durably left its old name.
   claim before io.Folder.rename_new(_, _, _, _) {
-    io.Folder.rename(_, path_in(folder, name), path_in(holding_folder, name)) returned _
+    io.Folder.rename(_, path_in(folder, name), path_in(layout.holding_folder, name)) returned _
       and after io.Folder.rename(_, _, _) returned _ { io.Folder.sync(_, folder) returned _ }
   }
 
-  (path, held) = (path_in(folder, name), path_in(holding_folder, name))
+  (path, held) = (path_in(folder, name), path_in(layout.holding_folder, name))
   if top.exists(held) { fail top.error(held, :exists) }
 
   top.rename(path, held, durable: false)
-  top.sync(holding_folder)
+  top.sync(layout.holding_folder)
   top.sync(folder)
 
   home_path = path_in(home, name)
@@ -79,5 +75,5 @@ pub fn move_by_holding(top: io.Folder, name: [u8], folder: Str, home: Str, durab
 
 // The files that a killed run left on their way.
 pub fn held_names(top: io.Folder) -> List<Text> {
-  top.list_names(holding_folder) catch io.Error { reason: :missing, .. } { [] }
+  top.list_names(layout.holding_folder) catch io.Error { reason: :missing, .. } { [] }
 }

@@ -1,6 +1,7 @@
 // Lists the results that match patterns. Like a lookup, it takes no lock and writes nothing.
 import file_trees
 import io
+import ./layout
 import ./lookup
 import ./pattern { Pattern }
 import ./prefix { Name, Prefix }
@@ -35,7 +36,7 @@ pub fn list(top: io.Folder, patterns: [Pattern]) -> List<Name> {
       for name in names {
         if routing.home_of(name) == folder {
           seen.add(name, folder, previous)
-        } else if folder == "" and not store.is_reserved(name) {
+        } else if folder == "" and not layout.is_reserved(name) {
           if may_have_links { seen.doubtful.push(name) } else { seen.sure.push(name) }
         }
       }

@@ -4,6 +4,7 @@ import io
 import system
 import ./balance
 import ./intake
+import ./layout
 import ./listing
 import ./lookup
 import ./measure
@@ -96,10 +97,10 @@ fn report_missing(name: [u8]) -> u8 {
 
 fn print_measures(dir: Path, limit: Limit?) {
   top = io.Folder.open_to_read(dir)
-  if limit is some(tried) and not top.exists(store.control_folder) {
+  if limit is some(tried) and not top.exists(layout.control_folder) {
     flat = Routing { limit: tried }
     var found = survey(top, flat)
-    found.fixed.push(copy store.control_folder.bytes)  // init will add it.
+    found.fixed.push(copy layout.control_folder.bytes)  // init will add it.
     return io.write_stdout(measure.report(flat, found, Set()))
   }
 
@@ -111,7 +112,7 @@ fn print_measures(dir: Path, limit: Limit?) {
 }
 
 fn run_steps(dir: Path, options: Balance) -> u8 {
-  top = store.open_unreserved(dir)
+  top = layout.open_unreserved(dir)
   var steps = 0
   while steps != options.steps {
     steps += 1
@@ -199,8 +200,8 @@ fn add(dir: Path, files: [cli.File]) -> u8 {
   for file in files {
     (whole, after_slash) = file.text().cut_last('/')
     name = system.raw_name_bytes(after_slash else whole)
-    if store.is_reserved(name) { fail store.StoreError.reserved_name(file.text()) }
-    if store.is_own_file(dir, file.path()) { fail store.StoreError.own_file(file.text()) }
+    if layout.is_reserved(name) { fail layout.Reserved.name(file.text()) }
+    if layout.is_own_file(dir, file.path()) { fail layout.Reserved.own_file(file.text()) }
     refusal = results.add(dir, top, turn, cleared, edit renames, edit step, file.path(), name)
     if refusal is some(reason) {
       code = io.report(exit_refused, "prefold: {file.text()}: {reason.message}")
@@ -229,7 +230,7 @@ fn run(command: Command) -> u8 {
 
   match command {
     :init(dir, options) => {
-      store.set_up(store.open_unreserved(dir.path()), options.limit)
+      store.set_up(layout.open_unreserved(dir.path()), options.limit)
       0
     }
     :measure(dir, options) => {

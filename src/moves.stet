@@ -1,6 +1,7 @@
 // Takes the tree from one routing to another, so that every file is at home under both.
 import file_details
 import io
+import ./layout
 import ./prefix { Name }
 import ./routing { Routing, lines_of, path_in }
 import ./store { Link, Marker }
@@ -291,7 +292,7 @@ pub fn confirm(top: io.Folder, generation: Int, moves: [Move]) -> List<Move> {
   }
 
   if not store.is_unconfirmed(top, generation) {
-    fail store.StoreError.damaged(top.name_of(store.control_folder))
+    fail store.StoreError.damaged(top.name_of(layout.control_folder))
   }
 
   var marker = Marker(generation), confirmed = List<Move>()
@@ -331,7 +332,7 @@ fn carry_over(top: io.Folder, edit marker: Marker, move: Move) -> Bool {
       :replaced => {
         store.supersede(top, edit marker, move.to, move.name, move.old_path()) catch io.Error(e) {
           // If either name has gone meanwhile, the next look says what to do.
-          if not store.lacked_source(top, e, store.control_folder) { fail e }
+          if not store.lacked_source(top, e, layout.control_folder) { fail e }
         }
       }
     }

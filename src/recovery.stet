@@ -3,6 +3,7 @@
 import io
 import system
 import ./intake { Renames }
+import ./layout
 import ./moves
 import ./prefix { Name }
 import ./routing { Routing, path_in }
@@ -123,7 +124,7 @@ pub fn durable_survey(top: io.Folder, routing: Routing) -> Survey {
 pub fn clear_held(top: io.Folder, turn: Turn) -> Tally {
   var tally = Tally {}, renames = Renames()
   for name in intake.held_names(top) {
-    stray = Stray { folder: intake.holding_folder, name: system.raw_name_bytes(name) }
+    stray = Stray { folder: layout.holding_folder, name: system.raw_name_bytes(name) }
     top.sync_all([turn.routing.home_of(stray.name)])
     tally.count(settle(top, turn.routing, edit renames, stray, :unclear))
   }

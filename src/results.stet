@@ -3,6 +3,7 @@
 import file_details
 import io
 import ./intake { Renames }
+import ./layout
 import ./moves
 import ./prefix { Name }
 import ./recovery
@@ -47,7 +48,7 @@ pub fn add(
   in_top = top.stat(path_in("", name))
   if in_top is some(other) and other.kind != :file { return :name_taken }
 
-  target = store.path_below(dir, path_in(home, name))
+  target = layout.path_below(dir, path_in(home, name))
   if top.stat(path_in(home, name)) is some(present) {
     if not present.is_same_file(stat) { return :name_taken }
 
@@ -62,7 +63,7 @@ pub fn add(
     if not other.is_same_file(stat) { return :name_taken }
 
     // If `source` is another link to it, the one in the top folder mustn't outlast the result.
-    origin = store.path_below(dir, path_in("", name))
+    origin = layout.path_below(dir, path_in("", name))
   } else if turn.spare_folder_of(name) is some(spare)
       and top.stat(path_in(spare, name))?.is_same_file(stat) == true
       and is_in_folder(top, spare, source) {
@@ -103,10 +104,10 @@ fn folder_in_tree(dir: Path, file: Path) -> Text? {
 // results. A copy takes a while, so it fails, and leaves `source`, if that's no longer as in
 // `stat`.
 fn copy_in(dir: Path, top: io.Folder, source: Path, stat: io.Stat, target: Path) {
-  staged = store.path_below(dir, store.incoming_path)
+  staged = layout.path_below(dir, layout.incoming_path)
   io.remove(staged, durable: false)
   file_details.copy_new(source, staged)
-  match_permissions(source, top, store.incoming_path)
+  match_permissions(source, top, layout.incoming_path)
   if io.stat_no_follow(source) != stat {
     io.remove(staged, durable: false)
     fail io.error(source, :changed)

@@ -2,45 +2,19 @@
 import file_details
 import io
 import system
+import ./layout { control_folder, next_path, previous_path, record_path }
 import ./prefix
 import ./record
 import ./routing { Limit, Routing, parent_of, path_in }
 import ./sharing { Access, Kind, private_file_mode, private_folder_mode }
 
-pub const control_folder = ".prefold"
-const record_path = ".prefold/routes"
-const next_path = ".prefold/routes.next"
-const previous_path = ".prefold/routes.previous"
-const lock_path = ".prefold/lock"
-const queue_path = ".prefold/queue"
-const aside_path = ".prefold/set-aside"
-
-// Where a file or a folder is prepared before it gets its name, by the holder of the lock.
-pub const incoming_path = ".prefold/incoming"
-const incoming_folder = ".prefold/incoming-folder"
-
-// This file exists from just before the record changes to `generation`, until the step has looked
-// at each old name again. Until then, it has removed none of them.
-fn unconfirmed_path(generation: Int) -> Text { "{control_folder}/unconfirmed-{generation}" }
-
-// The marker's name from then until the step ends, since its list is still needed.
-fn confirmed_path(generation: Int) -> Text { "{control_folder}/confirmed-{generation}" }
-
-pub type StoreError =
-  | not_set_up
-  | damaged(path: Text)
-  | reserved_name(path: Text)
-  | reserved_folder(path: Text)
-  | own_file(path: Text)
+pub type StoreError = not_set_up | damaged(path: Text)
 
 pub StoreError is Shown {
   fn text(self) -> LogLine {
     match self {
       :not_set_up => "the folder has no routing record. Run `prefold init` first"
       :damaged(path) => "{path} is damaged"
-      :reserved_name(path) => "{path} has a name that's reserved for prefold's folders"
-      :reserved_folder(path) => "{path} is reserved for prefold, so it can't be balanced by itself"
-      :own_file(path) => "{path} is one of prefold's own files"
     }
   }
 }
@@ -65,33 +39,6 @@ pub fn make_link(top: io.Folder, from: Str, to: Str) {
 
     fail NotLinked { path: top.name_of(from), into: top.name_of(parent_of(to)), reason: e.reason }
   }
-}
-
-pub fn is_reserved(name: [u8]) -> Bool {
-  name == control_folder.bytes or prefix.is_folder_name(name)
-}
-
-// Opens a folder to set it up or balance it. Doing that to one of prefold's own would hide the
-// results, or the record, of the folder above.
-pub fn open_unreserved(dir: Path) -> io.Folder {
-  top = io.Folder.open_to_edit(dir)
-  real_path = io.real_path(dir)
-  parts = real_path.split('/').list()
-  if parts.has(control_folder) or (parts.last() is some(name) and is_reserved(name)) {
-    fail StoreError.reserved_folder(top.name)
-  }
-
-  top
-}
-
-// Whether `path` is a record, a lock or the like. What's set aside is the user's.
-pub fn is_own_file(dir: Path, path: Path) -> Bool {
-  io.is_within(path, path_below(dir, control_folder))
-    and not io.is_within(path, path_below(dir, aside_path))
-}
-
-pub fn path_below(dir: Path, path: Str) -> Path {
-  dir.inside(path) else panic("prefold's paths stay inside the top folder")
 }
 
 fn read_record(top: io.Folder, path: Str) -> Routing? {
@@ -124,8 +71,8 @@ pub fn read_generation(top: io.Folder) -> Int {
 pub fn set_up(top: io.Folder, limit: Limit) {
   if not top.exists(control_folder) {
     // A folder of the owner's with such a name would be taken for one of ours, and emptied.
-    if top.list_names().first_where(name => is_reserved(name)) is some(name) {
-      fail StoreError.reserved_name(top.name_of(name))
+    if top.list_names().first_where(name => layout.is_reserved(name)) is some(name) {
+      fail layout.Reserved.name(top.name_of(name))
     }
   }
 
@@ -138,9 +85,9 @@ pub fn set_up(top: io.Folder, limit: Limit) {
 
 fn save_limit(top: io.Folder, limit: Limit) {
   top.make_folders(control_folder, mode: private_folder_mode)
-  queue = top.open_to_write(queue_path, mode: private_file_mode)
+  queue = top.open_to_write(layout.queue_path, mode: private_file_mode)
   queue.lock(shared: true)
-  lock = top.open_to_write(lock_path, mode: private_file_mode)
+  lock = top.open_to_write(layout.lock_path, mode: private_file_mode)
   lock.lock()
 
   // Sharing comes last here, since the top folder may have been made read-only.
@@ -178,7 +125,7 @@ pub fn close_up(top: io.Folder) {
 // out.
 fn for_each_own(top: io.Folder, visit: fn(Str, Kind) fails io.Error) {
   if_within_reach(() => visit(control_folder, :folder))
-  for folder in [control_folder, aside_path] {
+  for folder in [control_folder, layout.aside_folder] {
     if_within_reach(() => {
       for entry in top.list(folder) {
         path = "{folder}/{entry.name}"
@@ -199,10 +146,9 @@ fn for_each_own(top: io.Folder, visit: fn(Str, Kind) fails io.Error) {
 
 fn kind_of(path: Str, stat: io.Stat) -> Kind? {
   if stat.kind == :folder { return :folder }
-  if path == lock_path or path == queue_path { return :lock }
+  if layout.is_lock(path) { return :lock }
 
-  stems = [record_path, "{control_folder}/unconfirmed-", "{control_folder}/confirmed-"]
-  if stems.any(stem => path.starts_with(stem)) { :record } else { none }
+  if layout.is_record_or_marker(path) { :record } else { none }
 }
 
 fn if_within_reach(work: fn() fails io.Error) {
@@ -234,25 +180,26 @@ const longest_pause = 5s
 // Others therefore share a lock on the queue until they've had their turn, and a step waits for
 // them.
 pub fn take_turn_for_step(top: io.Folder) -> Turn {
-  open_lock(top, queue_path).lock(wait: longest_pause) catch io.Error { reason: :busy, .. } {}
+  open_lock(top, layout.queue_path)
+    .lock(wait: longest_pause) catch io.Error { reason: :busy, .. } {}
   turn = take_turn(top)
 
   // A step that's killed just as it ends leaves its list.
   if turn.unfinished is none {
-    top.remove(confirmed_path(turn.routing.generation), durable: false)
+    top.remove(layout.confirmed_path(turn.routing.generation), durable: false)
   }
 
   turn
 }
 
 pub fn take_turn_between_steps(top: io.Folder) -> Turn {
-  queue = open_lock(top, queue_path)
+  queue = open_lock(top, layout.queue_path)
   queue.lock(shared: true)
   take_turn(top)
 }
 
 fn take_turn(top: io.Folder) -> Turn {
-  lock = open_lock(top, lock_path)
+  lock = open_lock(top, layout.lock_path)
   lock.lock()
 
   // A killed run may have changed the records without syncing them. Nothing may be built on a
@@ -272,6 +219,7 @@ fn read_unfinished(top: io.Folder, generation: Size) -> UnfinishedStep? {
 
   previous = try read_previous(top)
   if previous.generation != generation - 1 { fail StoreError.damaged(top.name_of(previous_path)) }
+
   :unlinking(previous)
 }
 
@@ -336,12 +284,12 @@ fn read_list(top: io.Folder, path: Str) -> LinkList {
 
 // The list of the step that led to `generation`, from when it's confirmed until it ends.
 pub fn read_confirmed_list(top: io.Folder, generation: Int) -> LinkList {
-  read_list(top, confirmed_path(generation))
+  read_list(top, layout.confirmed_path(generation))
 }
 
 // That list under either of its names, which are tried in the order that it has them.
 pub fn read_step_list(top: io.Folder, generation: Int) -> LinkList {
-  list = read_list(top, unconfirmed_path(generation))
+  list = read_list(top, layout.unconfirmed_path(generation))
   if list.lines.is_empty() { read_confirmed_list(top, generation) } else { list }
 }
 
@@ -349,18 +297,18 @@ pub fn read_step_list(top: io.Folder, generation: Int) -> LinkList {
 // put there: a file can have any date.
 pub fn mark_unconfirmed(top: io.Folder, generation: Int, links: [Link]) {
   claim if succeeds {
-    io.Folder.rename(_, _, unconfirmed_path(generation), durable: true) returned _
+    io.Folder.rename(_, _, layout.unconfirmed_path(generation), durable: true) returned _
   }
 
   // An empty marker is one from before there were lists.
   var text: Text = if links.is_empty() { "none\n" } else { "" }
   for link in links { text.add("{link.line()}\n") }
 
-  save_shared(top, unconfirmed_path(generation), text)
+  save_shared(top, layout.unconfirmed_path(generation), text)
 }
 
 pub fn is_unconfirmed(top: io.Folder, generation: Int) -> Bool {
-  top.exists(unconfirmed_path(generation))
+  top.exists(layout.unconfirmed_path(generation))
 }
 
 // The list in a step's marker. It's long and seldom needed, so it's read only when it's asked
@@ -375,7 +323,7 @@ pub fn Marker.new(generation: Int) -> Marker { Marker { generation } }
 
 // Returns false if the marker is gone.
 fn Marker.refresh(edit self, top: io.Folder) -> Bool {
-  path = unconfirmed_path(@generation)
+  path = layout.unconfirmed_path(@generation)
   stat = top.stat(path) else return false
   if stat != @seen {
     @list = read_list(top, path)
@@ -399,7 +347,7 @@ pub fn Marker.rules_out(edit self, top: io.Folder, name: [u8]) -> Bool {
 fn Marker.add(edit self, top: io.Folder, link: Link) {
   require @seen is not none
 
-  path = unconfirmed_path(@generation)
+  path = layout.unconfirmed_path(@generation)
   top.append_lines(path, "{link.line()}\n")
   @list.lines.add(link.line())
   @seen = top.stat(path)
@@ -411,13 +359,13 @@ pub fn mark_confirmed(top: io.Folder, generation: Int) {
   claim if succeeds {
     io.Folder.rename(
       _,
-      unconfirmed_path(generation),
-      confirmed_path(generation),
+      layout.unconfirmed_path(generation),
+      layout.confirmed_path(generation),
       durable: true,
     ) returned _
   }
 
-  top.rename(unconfirmed_path(generation), confirmed_path(generation))
+  top.rename(layout.unconfirmed_path(generation), layout.confirmed_path(generation))
 }
 
 // Replaces the record with the draft, in one rename. The old one keeps a name until `end_step`.
@@ -442,10 +390,10 @@ pub fn commit(top: io.Folder) {
 // `routes.previous` goes before the draft, since by itself it would mean that the record had
 // changed, and before the list, since by itself it would hide jobs' new files.
 pub fn end_step(top: io.Folder, generation: Size) {
-  top.remove(unconfirmed_path(generation + 1))
+  top.remove(layout.unconfirmed_path(generation + 1))
   top.remove(previous_path)
   top.remove(next_path)
-  top.remove(confirmed_path(generation), durable: false)
+  top.remove(layout.confirmed_path(generation), durable: false)
 }
 
 // Whether a link or a rename into `folder` failed because its source was gone. A job may remove its
@@ -479,22 +427,22 @@ pub fn supersede(top: io.Folder, edit marker: Marker, folder: Str, name: [u8], s
   top.sync(shelf)
   report_set_aside(top, from, to, "it was replaced as it moved")
 
-  top.remove(incoming_path, durable: false)
-  make_link(top, successor, incoming_path)
+  top.remove(layout.incoming_path, durable: false)
+  make_link(top, successor, layout.incoming_path)
 
   // The successor can be replaced in turn, so the marker has to list it before it has the name.
-  linked = top.stat(incoming_path) else fail top.error(incoming_path, :missing)
+  linked = top.stat(layout.incoming_path) else fail top.error(layout.incoming_path, :missing)
   marker.add(top, Link { name, inode: linked.inode })
-  top.rename(incoming_path, from)
+  top.rename(layout.incoming_path, from)
 }
 
 // Returns a folder for what's set aside, in which this name is free.
 fn shelf_for(top: io.Folder, name: [u8]) -> Text {
   var shelf = 1
-  while top.exists(path_in("{aside_path}/{shelf}", name)) { shelf += 1 }
+  while top.exists(path_in("{layout.aside_folder}/{shelf}", name)) { shelf += 1 }
 
-  make_folder(top, "{aside_path}/{shelf}")
-  "{aside_path}/{shelf}"
+  make_folder(top, "{layout.aside_folder}/{shelf}")
+  "{layout.aside_folder}/{shelf}"
 }
 
 fn report_set_aside(top: io.Folder, from: Str, to: Str, reason: LogLine) {
@@ -502,8 +450,8 @@ fn report_set_aside(top: io.Folder, from: Str, to: Str, reason: LogLine) {
 }
 
 pub fn sync_set_aside(top: io.Folder) {
-  shelves = top.list_names(aside_path) catch io.Error { reason: :missing, .. } { return }
-  top.sync_all(shelves.map(shelf => "{aside_path}/{shelf}") + [aside_path])
+  shelves = top.list_names(layout.aside_folder) catch io.Error { reason: :missing, .. } { return }
+  top.sync_all(shelves.map(shelf => "{layout.aside_folder}/{shelf}") + [layout.aside_folder])
 }
 
 // Makes a folder and those above it, if they're missing.
@@ -519,18 +467,18 @@ pub fn make_folder(top: io.Folder, path: Str, durable: Bool = true) {
     return share_like_top(top, path, :folder)
   }
 
-  _ = top.remove_folder_if_empty(incoming_folder, durable: false)
-  top.make_folders(incoming_folder, mode: private_folder_mode, durable: false)
-  share_like_top(top, incoming_folder, :folder)
-  top.rename_new(incoming_folder, path)
+  _ = top.remove_folder_if_empty(layout.incoming_folder, durable: false)
+  top.make_folders(layout.incoming_folder, mode: private_folder_mode, durable: false)
+  share_like_top(top, layout.incoming_folder, :folder)
+  top.rename_new(layout.incoming_folder, path)
 }
 
 // Saves a file durably. It gets its name last, so a kill can't leave one that others can't use.
 fn save_shared(top: io.Folder, path: Str, text: Str) {
-  top.remove(incoming_path, durable: false)
-  top.save(incoming_path, text, mode: private_file_mode, durable: false)
-  share_like_top(top, incoming_path, :record)
-  top.rename(incoming_path, path)
+  top.remove(layout.incoming_path, durable: false)
+  top.save(layout.incoming_path, text, mode: private_file_mode, durable: false)
+  share_like_top(top, layout.incoming_path, :record)
+  top.rename(layout.incoming_path, path)
 }
 
 // Makes the names in these folders and in the top one durable. Parents are listed first and synced

@@ -2,6 +2,7 @@
 import file_trees
 import io
 import system
+import ./layout
 import ./prefix { Name }
 import ./routing { Routing, parent_of }
 import ./store
@@ -40,8 +41,8 @@ pub fn survey(top: io.Folder, routing: Routing) -> Survey {
       return :enter
     }
 
-    if store.is_reserved(entry.name) and path != store.control_folder {
-      fail store.StoreError.reserved_name(top.name_of(path))
+    if layout.is_reserved(entry.name) and path != layout.control_folder {
+      fail layout.Reserved.name(top.name_of(path))
     }
 
     if kind != :file {

@@ -1,6 +1,7 @@
 // Tells a job's file that's waiting in the top folder from a link that a step has there. Such a
 // link may be a deleted file's last name.
 import io
+import ./layout
 import ./routing { Routing, path_in }
 import ./store { LinkList, UnfinishedStep }
 
@@ -33,14 +34,14 @@ pub fn is_misplaced(top: io.Folder, routing: Routing, name: [u8]) -> Bool {
   claim if succeeds {
     result
       == (routing.home_of(name) != ""
-        and not store.is_reserved(name)
+        and not layout.is_reserved(name)
         and any io.Folder.stat(_, path) returned some(seen) {
           path == path_in("", name) and seen.kind == :file
         })
   }
 
   routing.home_of(name) != ""
-    and not store.is_reserved(name)
+    and not layout.is_reserved(name)
     and top.stat(path_in("", name))?.kind == :file
 }
 
