@@ -4,6 +4,7 @@ import ./moves
 import ./plan { Batch }
 import ./recovery { Tally }
 import ./routing { Routing }
+import ./sharing
 import ./store
 import ./survey { Survey, survey }
 
@@ -18,7 +19,7 @@ pub fn step(top: io.Folder, batch: Batch?) -> Outcome {
   claim before recovery.tidy(_, _, _, _) { recovery.confirm_interrupted returned _ }
 
   turn = store.take_turn_for_step(top)
-  store.close_up(top)
+  sharing.close_up(top)
   _ = recovery.confirm_interrupted(top, turn)
   held = recovery.clear_held(top, turn)
   recovery.remove_empty_new_folders(top, turn)

@@ -4,10 +4,9 @@
 import io
 import unix { FileInfo }
 import ./layout
-import ./moves
 import ./routing { path_in }
 import ./sharing
-import ./store
+import ./tree
 
 // What kind of rename the disk has, for the holder of the lock. The first time that it's asked, it
 // tries the disk, and makes the holding folder if that will be needed.
@@ -40,7 +39,7 @@ fn try_renames(top: io.Folder) -> Bool {
   }
 
   for path in [one, other] { top.remove(path, durable: false) }
-  if not is_exclusive { store.make_folder(top, layout.holding_folder) }
+  if not is_exclusive { tree.make_folder(top, layout.holding_folder) }
 
   is_exclusive
 }
@@ -65,7 +64,7 @@ pub fn move_by_holding(top: io.Folder, name: [u8], folder: Str, home: Str, durab
   top.rename_new(held, home_path, durable) catch e {
     // If it was refused outright, no lookup has found it, so it can go back.
     if e.reason is :exists | :denied | :full | :missing
-        and not moves.are_twins(top, held, home_path) {
+        and not tree.are_twins(top, held, home_path) {
       top.rename_new(held, path)
     }
 

@@ -5,6 +5,7 @@ import ./layout
 import ./prefix { Name }
 import ./routing { Routing, lines_of, path_in }
 import ./store { Link, Marker }
+import ./tree { are_twins, file_at, was_gone }
 
 pub type Move { name: [u8], from: Str, to: Str }
 
@@ -77,10 +78,6 @@ spec fn was_linked(old_path: Str, new_path: Str) -> Bool {
   any file_details.make_hard_link_in(_, from, at) returned _ { from == old_path and at == new_path }
 }
 
-spec fn was_gone(path: Str) -> Bool {
-  any file_at(_, asked) returned none { asked == path }
-}
-
 spec fn is_linked_or_gone(move: Move) -> Bool {
   was_linked(move.old_path(), move.new_path()) or was_gone(move.old_path())
 }
@@ -124,13 +121,13 @@ fn link_new_names(top: io.Folder, next: Routing, moves: [Move]) -> (List<Move>, 
 
   claim never uses files except [
     files.read,
-    store.make_folder,
+    tree.make_folder_in_place,
     link,
     link_again,
-    store.sync_folders,
+    tree.sync_folders,
   ]
 
-  for folder in next.folders() { store.make_folder(top, folder, durable: false) }
+  for folder in next.folders() { tree.make_folder_in_place(top, folder) }
 
   var linked = List<Move>()
   for at, move in moves {
@@ -155,7 +152,7 @@ fn link_new_names(top: io.Folder, next: Routing, moves: [Move]) -> (List<Move>, 
     if at_new is some(file) { links.push(Link { name: move.name, inode: file.inode }) }
   }
 
-  store.sync_folders(top, next.folders())
+  tree.sync_folders(top, next.folders())
   (checked, links)
 }
 
@@ -169,7 +166,7 @@ fn link(top: io.Folder, move: Move) -> Bool {
     after store.set_aside(_, _, _, _) returned _ { is_linked_or_gone(move) }
   }
 
-  store.make_link(top, move.old_path(), move.new_path()) catch io.Error(e) {
+  tree.make_link(top, move.old_path(), move.new_path()) catch io.Error(e) {
     if e.reason == :exists
         and move.to == ""
         and top.stat(move.new_path())?.kind is none | some(:file) {
@@ -178,7 +175,7 @@ fn link(top: io.Folder, move: Move) -> Bool {
       return link(top, move)
     }
 
-    if not store.lacked_source(top, e, move.to) { fail e }
+    if not tree.lacked_source(top, e, move.to) { fail e }
 
     return file_at(top, move.old_path()) is not none and link(top, move)
   }
@@ -332,7 +329,7 @@ fn carry_over(top: io.Folder, edit marker: Marker, move: Move) -> Bool {
       :replaced => {
         store.supersede(top, edit marker, move.to, move.name, move.old_path()) catch io.Error(e) {
           // If either name has gone meanwhile, the next look says what to do.
-          if not store.lacked_source(top, e, layout.control_folder) { fail e }
+          if not tree.lacked_source(top, e, layout.control_folder) { fail e }
         }
       }
     }
@@ -357,43 +354,6 @@ fn remove_old_names(top: io.Folder, moves: [Move], old_folders: [Text], next: Ro
     }
   }
 
-  remove_unused_folders(top, old_folders, next)
-  store.sync_folders(top, old_folders)
-}
-
-// Removes those of `folders` that are empty and have no route. Parents have to be listed first.
-pub fn remove_unused_folders(top: io.Folder, folders: [Text], routing: Routing) {
-  used = Set.of(routing.folders())
-  for folder in reverse folders {
-    if not used.has(folder) { _ = top.remove_folder_if_empty(folder, durable: false) }
-  }
-}
-
-fn file_at(top: io.Folder, path: Str) -> io.Stat? {
-  claim if succeeds {
-    last io.Folder.stat(_, asked) returned stat
-      and asked == path
-      and (result is not none) == (stat?.kind == :file)
-  }
-
-  stat = try top.stat(path)
-  if stat.kind == :file { stat } else { none }
-}
-
-// Whether these are two links to one file, so that either can go and nothing is lost. The count of
-// links rules out two spellings of a single name, as on a disk that ignores case.
-pub fn are_twins(top: io.Folder, one_path: Str, other_path: Str) -> Bool {
-  claim if succeeds and result {
-    any file_details.metadata_in(_, first) returned some(one) {
-      any file_details.metadata_in(_, second) returned some(other) {
-        (first, second) == (one_path, other_path)
-          and (one.device, one.inode) == (other.device, other.inode)
-          and one.links >= 2
-      }
-    }
-  }
-
-  one = file_details.metadata_in(top, one_path) else return false
-  other = file_details.metadata_in(top, other_path) else return false
-  one.kind == :file and one.is_same_file(other) and one.links >= 2
+  tree.remove_unused_folders(top, old_folders, next)
+  tree.sync_folders(top, old_folders)
 }

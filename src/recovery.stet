@@ -9,6 +9,7 @@ import ./prefix { Name }
 import ./routing { Routing, path_in }
 import ./store { LinkList, Turn }
 import ./survey { Stray, Survey, survey }
+import ./tree
 import ./waiting
 
 // How a name may have come to be where it is.
@@ -115,7 +116,7 @@ pub fn remove_empty_new_folders(top: io.Folder, turn: Turn) {
 pub fn durable_survey(top: io.Folder, routing: Routing) -> Survey {
   found = survey(top, routing)
   store.sync_set_aside(top)
-  store.sync_folders(top, found.subfolders())
+  tree.sync_folders(top, found.subfolders())
   found
 }
 
@@ -143,8 +144,8 @@ pub fn tidy(top: io.Folder, turn: Turn, found: Survey, so_far: Tally) -> Tally {
     tally.count(settle(top, turn.routing, edit renames, stray, origin))
   }
 
-  moves.remove_unused_folders(top, found.subfolders(), turn.routing)
-  store.sync_folders(top, found.subfolders() + turn.routing.folders())
+  tree.remove_unused_folders(top, found.subfolders(), turn.routing)
+  tree.sync_folders(top, found.subfolders() + turn.routing.folders())
   store.end_step(top, turn.routing.generation)
   tally
 }
@@ -159,7 +160,7 @@ fn settle(
 ) -> Fate? {
   home_folder = routing.home_of(stray.name)
   (path, home_path) = (path_in(stray.folder, stray.name), path_in(home_folder, stray.name))
-  home: Home = if moves.are_twins(top, path, home_path) {
+  home: Home = if tree.are_twins(top, path, home_path) {
     :same_file
   } else if top.exists(home_path) {
     :other_file
@@ -171,7 +172,7 @@ fn settle(
   match fate {
     :unlink => top.remove(path, durable: false)
     :move_home => {
-      store.make_folder(top, home_folder)
+      tree.make_folder(top, home_folder)
       is_direct = renames.are_exclusive(top)
       {
         if is_direct {
@@ -180,7 +181,7 @@ fn settle(
           intake.move_by_holding(top, stray.name, stray.folder, home_folder, durable: false)
         }
       } catch e {
-        if store.lacked_source(top, e, home_folder) { return none }
+        if tree.lacked_source(top, e, home_folder) { return none }
         fail e
       }
     }

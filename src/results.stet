@@ -4,11 +4,11 @@ import file_details
 import io
 import ./intake { Renames }
 import ./layout
-import ./moves
 import ./prefix { Name }
 import ./recovery
 import ./routing { parent_of, path_in }
 import ./store { Turn }
+import ./tree
 import ./waiting
 
 // Also returns the names whose homes have just been cleared of a deleted file's link.
@@ -70,7 +70,7 @@ pub fn add(
     return :left_by_step
   }
 
-  store.make_folder(top, home)
+  tree.make_folder(top, home)
   if folder_in_tree(dir, origin) is some(folder) and not renames.are_exclusive(top) {
     intake.move_by_holding(top, name, folder, home, durable: true)
     return none
@@ -167,7 +167,7 @@ fn clear_other_names(top: io.Folder, turn: Turn, names: [Name]) {
     // left one, and so may an interrupted move from the top folder.
     if turn.spare_folder_of(name) is some(folder) and folder != home {
       spare_folders.add(folder)
-      if moves.are_twins(top, path_in(folder, name), home_path) {
+      if tree.are_twins(top, path_in(folder, name), home_path) {
         top.remove(path_in(folder, name), durable: false)
       }
     }
@@ -175,7 +175,7 @@ fn clear_other_names(top: io.Folder, turn: Turn, names: [Name]) {
     if home != "" { spare_folders.add("") }
     if not waiting.is_misplaced(top, turn.routing, name) { continue }
 
-    if moves.are_twins(top, path_in("", name), home_path) {
+    if tree.are_twins(top, path_in("", name), home_path) {
       top.remove(path_in("", name), durable: false)
     } else if top.stat(home_path)?.kind == :file {
       _ = store.set_aside(top, "", name, "another result has its name")

@@ -4,24 +4,79 @@ import file_details
 import io
 import unix { FileControl, FileInfo }
 import ./acl { Acl }
+import ./layout
+import ./record
 
 pub const private_folder_mode = 0o700
 pub const private_file_mode = 0o600
 
 pub type Kind = folder | lock | record
 
+// Gives one entry the top folder's access.
+pub fn share(top: io.Folder, path: Str, kind: Kind) { Access.of(top).give(top, path, kind) }
+
+// Brings prefold's folders and files into line with the top folder, as far as this user may.
+pub fn share_all(top: io.Folder) {
+  access = Access.of(top)
+  for_each_own(top, (path, kind) => access.give(top, path, kind))
+}
+
+// Does that for just those that give more than the top folder now does, since a file that's moved
+// from there would be opened up.
+pub fn close_up(top: io.Folder) {
+  access = Access.of(top)
+  for_each_own(top, (path, kind) => {
+    if access.may_be_exceeded(top, path, kind) { access.give(top, path, kind) }
+  })
+}
+
+// Visits prefold's folders and files, each before what it leads to, and passes over those that are
+// gone or aren't this user's to change. What's being prepared may be a user's file, so it's left
+// out.
+fn for_each_own(top: io.Folder, visit: fn(Str, Kind) fails io.Error) {
+  if_within_reach(() => visit(layout.control_folder, :folder))
+  for folder in [layout.control_folder, layout.aside_folder] {
+    if_within_reach(() => {
+      for entry in top.list(folder) {
+        path = "{folder}/{entry.name}"
+        if kind_of(path, entry.stat) is some(kind) { if_within_reach(() => visit(path, kind)) }
+      }
+    })
+  }
+
+  // The records name the prefix folders, which saves listing millions of results.
+  for path in [layout.record_path, layout.next_path, layout.previous_path] {
+    if_within_reach(() => {
+      for folder in record.decode(top.read(path))?.folders() else [] {
+        if_within_reach(() => visit(folder, :folder))
+      }
+    })
+  }
+}
+
+fn kind_of(path: Str, stat: io.Stat) -> Kind? {
+  if stat.kind == :folder { return :folder }
+  if layout.is_lock(path) { return :lock }
+
+  if layout.is_record_or_marker(path) { :record } else { none }
+}
+
+fn if_within_reach(work: fn() fails io.Error) {
+  work() catch io.Error { reason: :denied | :missing | :not_folder | :not_file | :link, .. } {}
+}
+
 const acl_attribute = "system.posix_acl_access"
 const default_attribute = "system.posix_acl_default"
 const set_group = 0o2000
 const sticky = 0o1000
 
-pub type Access {
+type Access {
   acl: Acl,
   flags: Int,             // the mode's bits above the rights
   default_acl: List<u8>,  // what a folder gives to new files, if anything
 }
 
-pub fn Access.of(top: io.Folder) -> Access {
+fn Access.of(top: io.Folder) -> Access {
   match FileControl.reopen(top.handle) {
     :ok(handle) => read_access(io.File.of(handle, top.name))
     :failed(reason) => fail top.error("", reason)
@@ -45,7 +100,7 @@ fn Access.for_entry(self, kind: Kind, present: Acl) -> Access {
 
 // Whether an entry may give anyone more than this access does. Only a plain mode is seen to give
 // less.
-pub fn Access.may_be_exceeded(self, top: io.Folder, path: Str, kind: Kind) -> Bool {
+fn Access.may_be_exceeded(self, top: io.Folder, path: Str, kind: Kind) -> Bool {
   present = read_access(open_entry(top, path, kind))
   wanted = @for_entry(kind, present.acl)
   if wanted.is_sticky() and not present.is_sticky() { return true }
@@ -55,7 +110,7 @@ pub fn Access.may_be_exceeded(self, top: io.Folder, path: Str, kind: Kind) -> Bo
 }
 
 // Gives an entry this access, and its group and owner too, as far as this user may give them away.
-pub fn Access.give(self, top: io.Folder, path: Str, kind: Kind) {
+fn Access.give(self, top: io.Folder, path: Str, kind: Kind) {
   entry = open_entry(top, path, kind) catch io.Error { reason: :denied, .. } {
     keep_private(top, path, kind)
     open_entry(top, path, kind)

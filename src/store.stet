@@ -1,12 +1,12 @@
 // The tool's own files in the top folder: the routing record, the locks and what's set aside.
 import file_details
 import io
-import system
 import ./layout { control_folder, next_path, previous_path, record_path }
 import ./prefix
 import ./record
-import ./routing { Limit, Routing, parent_of, path_in }
-import ./sharing { Access, Kind, private_file_mode, private_folder_mode }
+import ./routing { Limit, Routing, path_in }
+import ./sharing { private_file_mode, private_folder_mode }
+import ./tree
 
 pub type StoreError = not_set_up | damaged(path: Text)
 
@@ -16,28 +16,6 @@ pub StoreError is Shown {
       :not_set_up => "the folder has no routing record. Run `prefold init` first"
       :damaged(path) => "{path} is damaged"
     }
-  }
-}
-
-// The system's own error names the path that the file was to get, where there's nothing to see.
-pub data NotLinked { path: Text, into: Text, reason: system.FsError }
-
-pub NotLinked is Shown {
-  fn text(self) -> LogLine {
-    match @reason {
-      :unsupported => "{@path} couldn't be linked: it isn't permitted. Either this user neither owns the file nor may write it, or the disk has no hard links"
-      :invalid => "{@path} couldn't be linked: it has as many links as the disk allows, or its new path is too long"
-      else => "{@path} couldn't be linked into {io.Error { path: @into, reason: @reason }}"
-    }
-  }
-}
-
-// Gives the file at `from` a second name. A name that's missing or taken is the caller's to handle.
-pub fn make_link(top: io.Folder, from: Str, to: Str) {
-  file_details.make_hard_link_in(top, from, to) catch e {
-    if e.reason is :missing | :exists { fail e }
-
-    fail NotLinked { path: top.name_of(from), into: top.name_of(parent_of(to)), reason: e.reason }
   }
 }
 
@@ -78,7 +56,7 @@ pub fn set_up(top: io.Folder, limit: Limit) {
 
   save_limit(top, limit) catch io.Error { reason: :denied, .. } {
     // The top folder may have been opened to this user since the last time.
-    share_all(top)
+    sharing.share_all(top)
     save_limit(top, limit)
   }
 }
@@ -92,8 +70,8 @@ fn save_limit(top: io.Folder, limit: Limit) {
 
   // Sharing comes last here, since the top folder may have been made read-only.
   if read_record(top, record_path) is some(current) {
-    save_shared(top, record_path, record.encode(Routing { ..current, limit }))
-    return share_all(top)
+    tree.save_shared(top, record_path, record.encode(Routing { ..current, limit }))
+    return sharing.share_all(top)
   }
 
   // Without the record, an unfinished step's links could be mistaken for new results.
@@ -101,58 +79,8 @@ fn save_limit(top: io.Folder, limit: Limit) {
     fail StoreError.damaged(top.name_of(control_folder))
   }
 
-  share_all(top)
-  save_shared(top, record_path, record.encode(Routing { limit }))
-}
-
-// Brings prefold's folders and files into line with the top folder, as far as this user may.
-fn share_all(top: io.Folder) {
-  access = Access.of(top)
-  for_each_own(top, (path, kind) => access.give(top, path, kind))
-}
-
-// Does that for just those that give more than the top folder now does, since a file that's moved
-// from there would be opened up.
-pub fn close_up(top: io.Folder) {
-  access = Access.of(top)
-  for_each_own(top, (path, kind) => {
-    if access.may_be_exceeded(top, path, kind) { access.give(top, path, kind) }
-  })
-}
-
-// Visits prefold's folders and files, each before what it leads to, and passes over those that are
-// gone or aren't this user's to change. What's being prepared may be a user's file, so it's left
-// out.
-fn for_each_own(top: io.Folder, visit: fn(Str, Kind) fails io.Error) {
-  if_within_reach(() => visit(control_folder, :folder))
-  for folder in [control_folder, layout.aside_folder] {
-    if_within_reach(() => {
-      for entry in top.list(folder) {
-        path = "{folder}/{entry.name}"
-        if kind_of(path, entry.stat) is some(kind) { if_within_reach(() => visit(path, kind)) }
-      }
-    })
-  }
-
-  // The records name the prefix folders, which saves listing millions of results.
-  for path in [record_path, next_path, previous_path] {
-    if_within_reach(() => {
-      for folder in record.decode(top.read(path))?.folders() else [] {
-        if_within_reach(() => visit(folder, :folder))
-      }
-    })
-  }
-}
-
-fn kind_of(path: Str, stat: io.Stat) -> Kind? {
-  if stat.kind == :folder { return :folder }
-  if layout.is_lock(path) { return :lock }
-
-  if layout.is_record_or_marker(path) { :record } else { none }
-}
-
-fn if_within_reach(work: fn() fails io.Error) {
-  work() catch io.Error { reason: :denied | :missing | :not_folder | :not_file | :link, .. } {}
+  sharing.share_all(top)
+  tree.save_shared(top, record_path, record.encode(Routing { limit }))
 }
 
 // The right to change the tree, which one process has at a time. The system takes it back from a
@@ -250,7 +178,7 @@ pub fn draft(top: io.Folder, next: Routing) {
   claim before io.Folder.save(_, path) { path != record_path }
   claim before io.Folder.rename(_, _, path) { path != record_path }
 
-  save_shared(top, next_path, record.encode(next))
+  tree.save_shared(top, next_path, record.encode(next))
 }
 
 // A file that a step has put at a result's new name. Its device isn't kept, since a restart may
@@ -304,7 +232,7 @@ pub fn mark_unconfirmed(top: io.Folder, generation: Int, links: [Link]) {
   var text: Text = if links.is_empty() { "none\n" } else { "" }
   for link in links { text.add("{link.line()}\n") }
 
-  save_shared(top, layout.unconfirmed_path(generation), text)
+  tree.save_shared(top, layout.unconfirmed_path(generation), text)
 }
 
 pub fn is_unconfirmed(top: io.Folder, generation: Int) -> Bool {
@@ -381,7 +309,7 @@ pub fn commit(top: io.Folder) {
     io.Folder.rename(_, next_path, record_path, durable: true) returned _
   }
 
-  make_link(top, record_path, previous_path)
+  tree.make_link(top, record_path, previous_path)
   top.sync(control_folder)
   top.rename(next_path, record_path)
 }
@@ -396,12 +324,6 @@ pub fn end_step(top: io.Folder, generation: Size) {
   top.remove(layout.confirmed_path(generation), durable: false)
 }
 
-// Whether a link or a rename into `folder` failed because its source was gone. A job may remove its
-// file and write it again at any time, so looking at the source afterward wouldn't tell.
-pub fn lacked_source(top: io.Folder, failure: io.Error, folder: Str) -> Bool {
-  failure.reason == :missing and top.exists(folder)
-}
-
 // Moves a file to where no lookup finds it, for a person to decide about. Returns false if it's
 // gone.
 pub fn set_aside(top: io.Folder, folder: Str, name: [u8], reason: LogLine) -> Bool {
@@ -411,7 +333,7 @@ pub fn set_aside(top: io.Folder, folder: Str, name: [u8], reason: LogLine) -> Bo
   // Only the lock's holder fills a shelf, so the name is still free. And this is one call on any
   // disk, where `rename_new` may be two.
   top.rename(from, to) catch e {
-    if lacked_source(top, e, shelf) { return false }
+    if tree.lacked_source(top, e, shelf) { return false }
     fail e
   }
 
@@ -423,12 +345,12 @@ pub fn set_aside(top: io.Folder, folder: Str, name: [u8], reason: LogLine) -> Bo
 pub fn supersede(top: io.Folder, edit marker: Marker, folder: Str, name: [u8], successor: Str) {
   shelf = shelf_for(top, name)
   (from, to) = (path_in(folder, name), path_in(shelf, name))
-  make_link(top, from, to)
+  tree.make_link(top, from, to)
   top.sync(shelf)
   report_set_aside(top, from, to, "it was replaced as it moved")
 
   top.remove(layout.incoming_path, durable: false)
-  make_link(top, successor, layout.incoming_path)
+  tree.make_link(top, successor, layout.incoming_path)
 
   // The successor can be replaced in turn, so the marker has to list it before it has the name.
   linked = top.stat(layout.incoming_path) else fail top.error(layout.incoming_path, :missing)
@@ -441,7 +363,7 @@ fn shelf_for(top: io.Folder, name: [u8]) -> Text {
   var shelf = 1
   while top.exists(path_in("{layout.aside_folder}/{shelf}", name)) { shelf += 1 }
 
-  make_folder(top, "{layout.aside_folder}/{shelf}")
+  tree.make_folder(top, "{layout.aside_folder}/{shelf}")
   "{layout.aside_folder}/{shelf}"
 }
 
@@ -453,36 +375,3 @@ pub fn sync_set_aside(top: io.Folder) {
   shelves = top.list_names(layout.aside_folder) catch io.Error { reason: :missing, .. } { return }
   top.sync_all(shelves.map(shelf => "{layout.aside_folder}/{shelf}") + [layout.aside_folder])
 }
-
-// Makes a folder and those above it, if they're missing.
-pub fn make_folder(top: io.Folder, path: Str, durable: Bool = true) {
-  if path == "" or top.exists(path) { return }
-
-  make_folder(top, parent_of(path), durable)
-
-  // A step's own new folders are made in place, since they're removed if it's killed. Renames that
-  // aren't synced could leave one folder with two names after a power cut.
-  if not durable {
-    top.make_folders(path, mode: private_folder_mode, durable: false)
-    return share_like_top(top, path, :folder)
-  }
-
-  _ = top.remove_folder_if_empty(layout.incoming_folder, durable: false)
-  top.make_folders(layout.incoming_folder, mode: private_folder_mode, durable: false)
-  share_like_top(top, layout.incoming_folder, :folder)
-  top.rename_new(layout.incoming_folder, path)
-}
-
-// Saves a file durably. It gets its name last, so a kill can't leave one that others can't use.
-fn save_shared(top: io.Folder, path: Str, text: Str) {
-  top.remove(layout.incoming_path, durable: false)
-  top.save(layout.incoming_path, text, mode: private_file_mode, durable: false)
-  share_like_top(top, layout.incoming_path, :record)
-  top.rename(layout.incoming_path, path)
-}
-
-// Makes the names in these folders and in the top one durable. Parents are listed first and synced
-// last, since a file that's renamed goes downward, and its new name has to be safe first.
-pub fn sync_folders(top: io.Folder, folders: [Text]) { top.sync_all(folders.reversed() + [""]) }
-
-fn share_like_top(top: io.Folder, path: Str, kind: Kind) { Access.of(top).give(top, path, kind) }

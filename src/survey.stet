@@ -5,7 +5,6 @@ import system
 import ./layout
 import ./prefix { Name }
 import ./routing { Routing, parent_of }
-import ./store
 
 // A file's name in a folder that isn't its home.
 pub data Stray { folder: Text, name: Name }
