@@ -3,10 +3,12 @@ import file_trees
 import io
 import ./layout
 import ./lookup
+import ./marker
 import ./pattern { Pattern }
 import ./prefix { Name, Prefix }
 import ./routing { Route, Routing, are_nested, last_cover, lines_of, parent_of }
 import ./store
+import ./unfinished
 
 // Returns the names that a lookup would find and that match any pattern, each once and in order.
 // Starting over whenever the record changed could take until balancing had finished. So what has
@@ -30,7 +32,7 @@ pub fn list(top: io.Folder, patterns: [Pattern]) -> List<Name> {
   while unread.pop() is some(Home { folder, prefix }) {
     invariant all_match(seen.sure, patterns) and all_match(seen.doubtful, patterns)
 
-    may_have_links = folder == "" and store.step_records(top).has_any()
+    may_have_links = folder == "" and unfinished.has_any_step(top)
     files = files_in(top, routing, folder, patterns_under(prefix, patterns))
     if files is some(names) and is_current(top, routing) {
       for name in names {
@@ -125,7 +127,7 @@ fn unread_homes(
 // Until a step is confirmed, a file that was deleted as it moved is still at its new home. This has
 // to be asked before a folder is read, since confirming may take such a file away just afterward.
 fn before_unconfirmed_step(top: io.Folder, routing: Routing) -> Routing? {
-  if store.is_unconfirmed(top, routing.generation) { store.read_previous(top) } else { none }
+  if marker.is_unconfirmed(top, routing.generation) { store.read_previous(top) } else { none }
 }
 
 fn still_found(top: io.Folder, names: [Name]) -> List<Name> {

@@ -1,8 +1,9 @@
 // Finds a result by its name. A lookup takes no lock and writes nothing.
 import io
-import ./moves
-import ./routing { Routing, path_in }
+import ./marker
+import ./routing { Move, Routing, path_in }
 import ./store
+import ./unfinished { Step, change_to }
 import ./waiting
 
 // Calls `look` with the routing until the record stays the same during a call. Only then does a
@@ -39,13 +40,12 @@ fn look_under<T: Owned, E>(routing: Routing, look: fn(Routing) -> T fails E) -> 
 
 // What lookups have read so far, since a record is too large to read for each name. It may be out
 // of date, and each lookup brings it up to date.
-pub type View {
-  routing: Routing,
-  unconfirmed: moves.Unconfirmed? = none,
-  step: waiting.Step = waiting.Step(),
-}
+pub type View { routing: Routing, step: Step }
 
-pub fn View.new(top: io.Folder) -> View { View { routing: store.read_routing(top) } }
+pub fn View.new(top: io.Folder) -> View {
+  routing = store.read_routing(top)
+  View { step: Step(routing.generation), routing }
+}
 
 // Returns the file's path below `top`.
 pub fn find(top: io.Folder, edit view: View, name: [u8]) -> Text? {
@@ -73,15 +73,15 @@ fn look_up<T: Owned>(
   look_at: fn(Str) -> T? fails io.Error,
 ) -> T? {
   with_stable_routing(top, edit view.routing, current => {
-    look_everywhere(top, current, edit view.unconfirmed, edit view.step, name, look_at)
+    if view.step.generation != current.generation { view.step = Step(current.generation) }
+    look_everywhere(top, current, edit view.step, name, look_at)
   })
 }
 
 fn look_everywhere<T: Owned>(
   top: io.Folder,
   routing: Routing,
-  edit unconfirmed: moves.Unconfirmed?,
-  edit step: waiting.Step,
+  edit step: Step,
   name: [u8],
   look_at: fn(Str) -> T? fails io.Error,
 ) -> T? {
@@ -102,35 +102,46 @@ fn look_everywhere<T: Owned>(
     look_in_top<T>(_, routing, _, name, _) returned none
   }
 
-  at_home = look_at_home(top, routing, edit unconfirmed, name, look_at)
+  at_home = look_at_home(top, routing, edit step, name, look_at)
   if at_home is not none or routing.home_of(name) == "" { return at_home }
 
   in_top = look_in_top(top, routing, edit step, name, look_at)
 
   // The record doesn't change when a file is taken in, so it may have got home in the meantime.
-  look_at_home(top, routing, edit unconfirmed, name, look_at) else in_top
+  look_at_home(top, routing, edit step, name, look_at) else in_top
 }
 
 fn look_at_home<T: Owned>(
   top: io.Folder,
   routing: Routing,
-  edit unconfirmed: moves.Unconfirmed?,
+  edit step: Step,
   name: [u8],
   look_at: fn(Str) -> T? fails io.Error,
 ) -> T? {
   // If the file was deleted or replaced as it moved, its home still has the version before that.
-  if moves.changed_old_path(top, routing, edit unconfirmed, name) is some(old_path) {
+  if changed_old_path(top, routing, edit step, name) is some(old_path) {
     seen = look_at(old_path)
-    if moves.changed_old_path(top, routing, edit unconfirmed, name) is not none { return seen }
+    if changed_old_path(top, routing, edit step, name) is not none { return seen }
   }
 
   look_at(path_in(routing.home_of(name), name))
 }
 
+// Returns the old path of a file that was deleted or replaced there, if its step has yet to notice.
+fn changed_old_path(top: io.Folder, routing: Routing, edit step: Step, name: [u8]) -> Text? {
+  if not marker.is_unconfirmed(top, routing.generation) { return none }
+
+  old_home = try step.old_home_of(top, name)
+  move = Move { name, from: old_home, to: routing.home_of(name) }
+  if move.from == move.to or change_to(top, edit step, move) == :unchanged { return none }
+
+  move.old_path()
+}
+
 fn look_in_top<T: Owned>(
   top: io.Folder,
   routing: Routing,
-  edit step: waiting.Step,
+  edit step: Step,
   name: [u8],
   look_at: fn(Str) -> T? fails io.Error,
 ) -> T? {

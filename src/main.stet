@@ -17,7 +17,7 @@ import ./results
 import ./routing { Limit, Routing }
 import ./store
 import ./survey { survey }
-import ./waiting
+import ./unfinished
 
 // Spreads a crowded folder into prefix subfolders, and keeps every file findable.
 type Command =
@@ -196,7 +196,7 @@ fn cat(dir: Path, names: [Name]) -> u8 {
 fn add(dir: Path, files: [cli.File]) -> u8 {
   top = io.Folder.open_to_edit(dir)
   (turn, cleared) = results.take_turn(top)
-  var renames = intake.Renames(), step = waiting.Step(), code: u8 = 0
+  var renames = intake.Renames(), step = unfinished.Step(turn.routing.generation), code: u8 = 0
   for file in files {
     (whole, after_slash) = file.text().cut_last('/')
     name = system.raw_name_bytes(after_slash else whole)

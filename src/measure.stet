@@ -2,21 +2,22 @@
 import io
 import ./listing
 import ./lookup
+import ./marker
 import ./plan
 import ./prefix { Name }
 import ./routing { Route, Routing, path_in }
-import ./store
 import ./survey { Survey }
+import ./unfinished
 
 const prefixes_shown = 10
 
 // The misplaced files that lookups find in the top folder.
 pub fn waiting_names(top: io.Folder, routing: Routing, found: Survey) -> Set<Name> {
   // Until a step is confirmed, what's at home may be a deleted file's link.
-  is_home_sure = not store.is_unconfirmed(top, routing.generation)
+  is_home_sure = not marker.is_unconfirmed(top, routing.generation)
   var names = found.strays.filter(stray => stray.folder == "").map(stray => copy stray.name)
   names.retain(name => not (is_home_sure and listing.has_in_order(found.names, name)))
-  if store.step_records(top).has_any() {
+  if unfinished.has_any_step(top) {
     var view = lookup.View(top)
     names.retain(name => lookup.find(top, edit view, name) == path_in("", name))
   }

@@ -2,15 +2,12 @@
 import file_details
 import io
 import ./layout
+import ./marker { Link }
 import ./prefix { Name }
-import ./routing { Routing, lines_of, path_in }
-import ./store { Link, Marker }
+import ./routing { Move, Routing, lines_of, path_in }
+import ./store
 import ./tree { are_twins, file_at, was_gone }
-
-pub type Move { name: [u8], from: Str, to: Str }
-
-fn Move.old_path(self) -> Text { path_in(@from, @name) }
-fn Move.new_path(self) -> Text { path_in(@to, @name) }
+import ./unfinished { Step, change_to }
 
 pub fn names_of(moves: [Move]) -> Set<Name> { Set.of(moves.map(move => copy move.name)) }
 
@@ -39,7 +36,7 @@ pub fn apply(top: io.Folder, current: Routing, next: Routing, names: [Name]) -> 
   // No old name is removed until each has been looked at again, and the step is marked as
   // confirmed.
   claim before remove_old_names(_, _, _, _) {
-    store.mark_confirmed(_, next.generation) returned _ and every name in names {
+    marker.mark_confirmed(_, next.generation) returned _ and every name in names {
       move = Move { name, from: current.home_of(name), to: next.home_of(name) }
       move.from == move.to or was_gone(move.old_path()) or was_carried_over(move)
     }
@@ -47,8 +44,8 @@ pub fn apply(top: io.Folder, current: Routing, next: Routing, names: [Name]) -> 
 
   // Links come first, then the record, and old names go last. A failure stops all that follows it.
   claim before link_new_names(_, _, _) { store.draft returned _ }
-  claim before store.mark_unconfirmed(_, _, _) { link_new_names returned _ }
-  claim before store.commit(_) { store.mark_unconfirmed(_, next.generation) returned _ }
+  claim before marker.mark_unconfirmed(_, _, _) { link_new_names returned _ }
+  claim before store.commit(_) { marker.mark_unconfirmed(_, next.generation) returned _ }
   claim before confirm(_, _, _) { store.commit returned _ }
   claim before change_to(_, _, _) { store.commit returned _ }
   claim before remove_old_names(_, _, _, _) { confirm returned _ }
@@ -56,7 +53,7 @@ pub fn apply(top: io.Folder, current: Routing, next: Routing, names: [Name]) -> 
   claim never uses files except [
     store.draft,
     link_new_names,
-    store.mark_unconfirmed,
+    marker.mark_unconfirmed,
     store.commit,
     confirm,
     remove_old_names,
@@ -66,7 +63,7 @@ pub fn apply(top: io.Folder, current: Routing, next: Routing, names: [Name]) -> 
   moves = moves_between(current, next, names)
   store.draft(top, next)
   (linked, links) = link_new_names(top, next, moves)
-  store.mark_unconfirmed(top, next.generation, links)
+  marker.mark_unconfirmed(top, next.generation, links)
   store.commit(top)
   confirmed = confirm(top, next.generation, linked)
   remove_old_names(top, confirmed, current.folders(), next)
@@ -206,105 +203,36 @@ fn link_again(top: io.Folder, move: Move) -> Bool {
   file_at(top, move.old_path()) is not none and link(top, move)
 }
 
-// What a user has done at a file's old name, which lookups led to until the record changed.
-type Change = unchanged | deleted | replaced
-
-fn change_to(top: io.Folder, edit marker: Marker, move: Move) -> Change {
-  // A file counts as deleted only if its old name was missing, and the step was still unconfirmed
-  // after that, so that it can't have removed the name itself.
-  claim if succeeds and result == :deleted {
-    was_gone(move.old_path()) and after file_at(_, _) returned _ {
-      store.is_unconfirmed(_, old marker.generation) returned true
-    }
-  }
-
-  // And then it always does, unless the step wasn't moving that name.
-  claim if succeeds and result != :deleted and move.old_path() != move.new_path() {
-    not was_gone(move.old_path())
-      or store.is_unconfirmed(_, old marker.generation) returned false
-      or Marker.rules_out(_, _, move.name) returned true
-  }
-
-  claim if succeeds and result == :deleted { Marker.rules_out(_, _, move.name) returned false }
-
-  // What's at the new name gives way only if the marker lists it.
-  claim if succeeds and result == :replaced {
-    last Marker.has(_, _, asked) returned true and any file_at(_, path) returned some(file) {
-      path == move.new_path() and asked == Link { name: move.name, inode: file.inode }
-    }
-  }
-
-  old_file = file_at(top, move.old_path()) else {
-    // A job's new file has no old name either, if a rejoin has made the top folder its home.
-    if marker.rules_out(top, move.name) { return :unchanged }
-
-    return if store.is_unconfirmed(top, marker.generation) { :deleted } else { :unchanged }
-  }
-
-  new_file = file_at(top, move.new_path()) else return :unchanged
-  if old_file.is_same_file(new_file) { return :unchanged }
-
-  // Of two different files, the one that the step didn't put there is the user's.
-  is_own_link = marker.has(top, Link { name: move.name, inode: new_file.inode })
-  if is_own_link { :replaced } else { :unchanged }
-}
-
-// What lookups have read about a step that's unconfirmed.
-pub type Unconfirmed { previous: Routing, marker: Marker }
-
-// Returns the old path of a file that was deleted or replaced there, if its step has yet to notice.
-// `known` keeps what it has read from one call to the next.
-pub fn changed_old_path(
-  top: io.Folder,
-  routing: Routing,
-  edit known: Unconfirmed?,
-  name: [u8],
-) -> Text? {
-  if not store.is_unconfirmed(top, routing.generation) { return none }
-  if known?.marker.generation != routing.generation {
-    known = Unconfirmed {
-      previous: try store.read_previous(top),
-      marker: Marker(routing.generation),
-    }
-  }
-
-  edit step = known else panic("it has just been read")
-  move = Move { name, from: step.previous.home_of(name), to: routing.home_of(name) }
-  if move.from == move.to or change_to(top, edit step.marker, move) == :unchanged { return none }
-
-  move.old_path()
-}
-
 // Once the record has changed, does to each new name what a user has done to the old one. That has
 // to come before any old name is removed, since the step's removal would look just like a user's.
 // Returns the moves whose files still exist.
 pub fn confirm(top: io.Folder, generation: Int, moves: [Move]) -> List<Move> {
-  claim before store.mark_confirmed(_, _) {
+  claim before marker.mark_confirmed(_, _) {
     every move in moves { was_carried_over(move) }
   }
 
-  claim if succeeds { store.mark_confirmed(_, generation) returned _ }
+  claim if succeeds { marker.mark_confirmed(_, generation) returned _ }
   claim if succeeds {
     every move in moves { was_carried_over(move) }
   }
 
-  if not store.is_unconfirmed(top, generation) {
+  if not marker.is_unconfirmed(top, generation) {
     fail store.StoreError.damaged(top.name_of(layout.control_folder))
   }
 
-  var marker = Marker(generation), confirmed = List<Move>()
+  var step = Step(generation), confirmed = List<Move>()
   for at, move in moves {
     invariant every done in moves[..at] { was_carried_over(done) }
 
-    if carry_over(top, edit marker, move) { confirmed.push(move) }
+    if carry_over(top, edit step, move) { confirmed.push(move) }
   }
 
-  store.mark_confirmed(top, generation)
+  marker.mark_confirmed(top, generation)
   confirmed
 }
 
 // Returns false if the file has been deleted.
-fn carry_over(top: io.Folder, edit marker: Marker, move: Move) -> Bool {
+fn carry_over(top: io.Folder, edit step: Step, move: Move) -> Bool {
   // A new name is set aside just when the old one has been deleted.
   claim before store.set_aside(_, _, _, _) { last change_to(_, _, move) returned :deleted }
   claim if succeeds and result { last change_to(_, _, move) returned :unchanged }
@@ -317,7 +245,7 @@ fn carry_over(top: io.Folder, edit marker: Marker, move: Move) -> Bool {
 
   // Lookups lead to a replacement's old name until it has the new one, so it may change again.
   loop {
-    match change_to(top, edit marker, move) {
+    match change_to(top, edit step, move) {
       :unchanged => return true
       :deleted => {
         if file_at(top, move.new_path()) is not none {
@@ -327,7 +255,7 @@ fn carry_over(top: io.Folder, edit marker: Marker, move: Move) -> Bool {
         return false
       }
       :replaced => {
-        store.supersede(top, edit marker, move.to, move.name, move.old_path()) catch io.Error(e) {
+        store.supersede(top, edit step, move.to, move.name, move.old_path()) catch io.Error(e) {
           // If either name has gone meanwhile, the next look says what to do.
           if not tree.lacked_source(top, e, layout.control_folder) { fail e }
         }

@@ -4,10 +4,11 @@ import io
 import system
 import ./intake { Renames }
 import ./layout
+import ./marker { LinkList }
 import ./moves
 import ./prefix { Name }
 import ./routing { Routing, path_in }
-import ./store { LinkList, Turn }
+import ./store { Turn }
 import ./survey { Stray, Survey, survey }
 import ./tree
 import ./waiting
@@ -90,7 +91,7 @@ pub fn Tally.summary(self) -> Text {
 // home can be trusted. Returns the names whose homes had only a deleted file's link.
 pub fn confirm_interrupted(top: io.Folder, turn: Turn) -> Set<Name> {
   some(:unlinking(previous)) = turn.unfinished else return Set()
-  if not store.is_unconfirmed(top, turn.routing.generation) { return Set() }
+  if not marker.is_unconfirmed(top, turn.routing.generation) { return Set() }
 
   found = durable_survey(top, turn.routing)
   moving = moves.moves_between(previous, turn.routing, found.names)
@@ -137,7 +138,7 @@ pub fn clear_held(top: io.Folder, turn: Turn) -> Tally {
 // removing the names that the record doesn't lead to. What `found` lists has to be durable.
 pub fn tidy(top: io.Folder, turn: Turn, found: Survey, so_far: Tally) -> Tally {
   routed_folders = Set.of(turn.routing.folders())
-  list = store.read_confirmed_list(top, turn.routing.generation)
+  list = marker.read_confirmed_list(top, turn.routing.generation)
   var tally = so_far, renames = Renames()
   for stray in found.strays {
     origin = origin_of(stray, turn, list, routed_folders)

@@ -9,6 +9,7 @@ import ./recovery
 import ./routing { parent_of, path_in }
 import ./store { Turn }
 import ./tree
+import ./unfinished { Step }
 import ./waiting
 
 // Also returns the names whose homes have just been cleared of a deleted file's link.
@@ -32,7 +33,7 @@ pub fn add(
   turn: Turn,
   cleared: Set<Name>,
   edit renames: Renames,
-  edit step: waiting.Step,
+  edit step: Step,
   source: Path,
   name: [u8],
 ) -> Refusal? {
@@ -138,7 +139,7 @@ fn match_permissions(original: Path, top: io.Folder, path: Str) {
 pub fn remove(top: io.Folder, turn: Turn, names: [Name]) -> List<Name> {
   clear_other_names(top, turn, names)
 
-  var folders = Set<Text>(), missing = List<Name>(), step = waiting.Step()
+  var folders = Set<Text>(), missing = List<Name>(), step = Step(turn.routing.generation)
   for name in names {
     home = turn.routing.home_of(name)
     folders.add(home)

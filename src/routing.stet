@@ -49,6 +49,12 @@ pub fn parent_of(path: Str) -> Str {
   if path.cut_last('/') is (parent, some(_)) { parent } else { "" }
 }
 
+// A file whose home changes from one folder to another.
+pub data Move { name: [u8], from: Str, to: Str }
+
+pub fn Move.old_path(self) -> Text { path_in(@from, @name) }
+pub fn Move.new_path(self) -> Text { path_in(@to, @name) }
+
 // A new route inside `parent`, whose names all share `inherited` bytes.
 pub fn Route.new(prefix: Prefix, parent: Str, inherited: Size) -> Route {
   Route { prefix, folder: join(parent, prefix.folder_name(inherited)), is_live: false }

@@ -2,11 +2,12 @@
 import file_details
 import io
 import ./layout { control_folder, next_path, previous_path, record_path }
-import ./prefix
+import ./marker { Link }
 import ./record
 import ./routing { Limit, Routing, path_in }
 import ./sharing { private_file_mode, private_folder_mode }
 import ./tree
+import ./unfinished { Stage, Step }
 
 pub type StoreError = not_set_up | damaged(path: Text)
 
@@ -33,6 +34,9 @@ pub fn read_routing(top: io.Folder) -> Routing {
 
   routing
 }
+
+// The routing that a step is about to change to, if there's such a step.
+pub fn read_next(top: io.Folder) -> Routing? { read_record(top, next_path) }
 
 // The routing before the last step, if that step hasn't ended.
 pub fn read_previous(top: io.Folder) -> Routing? { read_record(top, previous_path) }
@@ -88,11 +92,8 @@ fn save_limit(top: io.Folder, limit: Limit) {
 pub type Turn {
   lock: io.File,
   pub readonly routing: Routing,
-  pub readonly unfinished: UnfinishedStep?,  // as it was when the turn began
+  pub readonly unfinished: Stage?,  // as it was when the turn began
 }
-
-// A step that was interrupted before it changed the record, or after.
-pub type UnfinishedStep = linking(next: Routing) | unlinking(previous: Routing)
 
 // Where an unfinished step may have left a second link to the file with this name.
 pub fn Turn.spare_folder_of(self, name: [u8]) -> Str? {
@@ -134,37 +135,21 @@ fn take_turn(top: io.Folder) -> Turn {
   // change that a power cut could still undo.
   top.sync(control_folder)
   routing = read_routing(top)
-  Turn { lock, unfinished: read_unfinished(top, routing.generation), routing }
+  stage = unfinished.read_stage(top)
+  if stage is some(reached) { check_follows_on(top, routing, reached) }
+
+  Turn { lock, routing, unfinished: stage }
 }
 
 // Refuses records that don't follow on from each other, as after one was restored from a backup.
 // Going by those could remove a file's only name.
-fn read_unfinished(top: io.Folder, generation: Size) -> UnfinishedStep? {
-  if read_record(top, next_path) is some(next) {
-    if next.generation - 1 != generation { fail StoreError.damaged(top.name_of(next_path)) }
-    return :linking(next)
+fn check_follows_on(top: io.Folder, routing: Routing, stage: Stage) {
+  (gap, path) = match stage {
+    :linking(next) => (next.generation - routing.generation, next_path)
+    :unlinking(previous) => (routing.generation - previous.generation, previous_path)
   }
 
-  previous = try read_previous(top)
-  if previous.generation != generation - 1 { fail StoreError.damaged(top.name_of(previous_path)) }
-
-  :unlinking(previous)
-}
-
-// Like `read_unfinished`, but without a turn, so a step may change the records meanwhile.
-pub fn peek_unfinished(top: io.Folder) -> UnfinishedStep? {
-  if read_record(top, next_path) is some(next) { return :linking(next) }
-
-  :unlinking(try read_previous(top))
-}
-
-// The records that only an unfinished step has.
-pub data StepRecords { next: io.Stat?, previous: io.Stat? }
-
-pub fn StepRecords.has_any(self) -> Bool { @next is not none or @previous is not none }
-
-pub fn step_records(top: io.Folder) -> StepRecords {
-  StepRecords { next: top.stat(next_path), previous: top.stat(previous_path) }
+  if gap != 1 { fail StoreError.damaged(top.name_of(path)) }
 }
 
 fn open_lock(top: io.Folder, path: Str) -> io.File {
@@ -179,121 +164,6 @@ pub fn draft(top: io.Folder, next: Routing) {
   claim before io.Folder.rename(_, _, path) { path != record_path }
 
   tree.save_shared(top, next_path, record.encode(next))
-}
-
-// A file that a step has put at a result's new name. Its device isn't kept, since a restart may
-// number that differently.
-pub data Link { name: [u8], inode: Int }
-
-fn Link.line(self) -> Text { "{@inode} {prefix.escape(@name)}" }
-
-// A step's list of its links. It has no lines if the step left no list.
-pub type LinkList { lines: Set<Text> = Set(), names: Set<Text> = Set() }
-
-pub fn LinkList.new() -> LinkList { LinkList {} }
-
-// Whether the step is known not to have been moving this name, so that none of its links has it.
-pub fn LinkList.rules_out(self, name: [u8]) -> Bool {
-  not @lines.is_empty() and not @names.has(prefix.escape(name))
-}
-
-fn read_list(top: io.Folder, path: Str) -> LinkList {
-  var list = LinkList {}
-  bytes = top.read(path) catch io.Error { reason: :missing, .. } { return list }
-  for line in bytes.split('\n') {
-    if line.is_empty() { continue }
-
-    list.lines.add(line.utf8_lossy())
-    if line.cut(' ') is (_, some(name)) { list.names.add(name.utf8_lossy()) }
-  }
-
-  list
-}
-
-// The list of the step that led to `generation`, from when it's confirmed until it ends.
-pub fn read_confirmed_list(top: io.Folder, generation: Int) -> LinkList {
-  read_list(top, layout.confirmed_path(generation))
-}
-
-// That list under either of its names, which are tried in the order that it has them.
-pub fn read_step_list(top: io.Folder, generation: Int) -> LinkList {
-  list = read_list(top, layout.unconfirmed_path(generation))
-  if list.lines.is_empty() { read_confirmed_list(top, generation) } else { list }
-}
-
-// The marker lists the step's links. Nothing else tells them from files that a user or a job has
-// put there: a file can have any date.
-pub fn mark_unconfirmed(top: io.Folder, generation: Int, links: [Link]) {
-  claim if succeeds {
-    io.Folder.rename(_, _, layout.unconfirmed_path(generation), durable: true) returned _
-  }
-
-  // An empty marker is one from before there were lists.
-  var text: Text = if links.is_empty() { "none\n" } else { "" }
-  for link in links { text.add("{link.line()}\n") }
-
-  tree.save_shared(top, layout.unconfirmed_path(generation), text)
-}
-
-pub fn is_unconfirmed(top: io.Folder, generation: Int) -> Bool {
-  top.exists(layout.unconfirmed_path(generation))
-}
-
-// The list in a step's marker. It's long and seldom needed, so it's read only when it's asked
-// about, and again only if it has changed.
-pub type Marker {
-  pub readonly generation: Int,
-  seen: io.Stat? = none,
-  list: LinkList = LinkList {},
-}
-
-pub fn Marker.new(generation: Int) -> Marker { Marker { generation } }
-
-// Returns false if the marker is gone.
-fn Marker.refresh(edit self, top: io.Folder) -> Bool {
-  path = layout.unconfirmed_path(@generation)
-  stat = top.stat(path) else return false
-  if stat != @seen {
-    @list = read_list(top, path)
-    @seen = stat
-  }
-
-  true
-}
-
-// Whether the step made this link, and is still unconfirmed.
-pub fn Marker.has(edit self, top: io.Folder, link: Link) -> Bool {
-  @refresh(top) and @list.lines.has(link.line())
-}
-
-// Whether the step wasn't moving this name, and is still unconfirmed.
-pub fn Marker.rules_out(edit self, top: io.Folder, name: [u8]) -> Bool {
-  @refresh(top) and @list.rules_out(name)
-}
-
-// Lists one more link. `has` must have read the others, since this doesn't.
-fn Marker.add(edit self, top: io.Folder, link: Link) {
-  require @seen is not none
-
-  path = layout.unconfirmed_path(@generation)
-  top.append_lines(path, "{link.line()}\n")
-  @list.lines.add(link.line())
-  @seen = top.stat(path)
-}
-
-// This has to be durable. If a power cut brought the marker back, every file whose old name had
-// been removed would count as deleted.
-pub fn mark_confirmed(top: io.Folder, generation: Int) {
-  claim if succeeds {
-    io.Folder.rename(
-      _,
-      layout.unconfirmed_path(generation),
-      layout.confirmed_path(generation),
-      durable: true,
-    ) returned _
-  }
-
-  top.rename(layout.unconfirmed_path(generation), layout.confirmed_path(generation))
 }
 
 // Replaces the record with the draft, in one rename. The old one keeps a name until `end_step`.
@@ -342,7 +212,7 @@ pub fn set_aside(top: io.Folder, folder: Str, name: [u8], reason: LogLine) -> Bo
 }
 
 // Like `set_aside`, but gives the name to the file at `successor` in the same moment.
-pub fn supersede(top: io.Folder, edit marker: Marker, folder: Str, name: [u8], successor: Str) {
+pub fn supersede(top: io.Folder, edit step: Step, folder: Str, name: [u8], successor: Str) {
   shelf = shelf_for(top, name)
   (from, to) = (path_in(folder, name), path_in(shelf, name))
   tree.make_link(top, from, to)
@@ -354,7 +224,7 @@ pub fn supersede(top: io.Folder, edit marker: Marker, folder: Str, name: [u8], s
 
   // The successor can be replaced in turn, so the marker has to list it before it has the name.
   linked = top.stat(layout.incoming_path) else fail top.error(layout.incoming_path, :missing)
-  marker.add(top, Link { name, inode: linked.inode })
+  step.add_link(top, Link { name, inode: linked.inode })
   top.rename(layout.incoming_path, from)
 }
 

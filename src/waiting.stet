@@ -2,31 +2,23 @@
 // link may be a deleted file's last name.
 import io
 import ./layout
+import ./marker { LinkList }
 import ./routing { Routing, path_in }
-import ./store { LinkList, UnfinishedStep }
-
-// What has been read about an unfinished step. Its files are large, so they're read again only if
-// its records have changed.
-pub type Step {
-  read_at: (Int, store.StepRecords)? = none,
-  unfinished: UnfinishedStep? = none,
-  list: LinkList = LinkList(),
-}
-
-pub fn Step.new() -> Step { Step {} }
+import ./unfinished { Stage, Step }
 
 // Whether the top folder has a waiting file with this name, whatever is at its home. Without the
 // lock, look at the file afterward: the one that this saw may be a link that has just been cleared.
 pub fn has_file(top: io.Folder, routing: Routing, edit step: Step, name: [u8]) -> Bool {
+  require step.generation == routing.generation
   claim if succeeds {
     last is_misplaced(_, routing, name) returned is_there
-      and result == (is_there and not may_be_link(step.unfinished, step.list, name))
+      and result == (is_there and not may_be_link(step.stage.value, step.list.value, name))
   }
 
   if not is_misplaced(top, routing, name) { return false }
 
-  step.refresh(top, routing.generation)
-  not may_be_link(step.unfinished, step.list, name)
+  step.refresh(top)
+  not may_be_link(step.stage.value, step.list.value, name)
 }
 
 // Whether the top folder has a regular file with this name, which belongs in a subfolder.
@@ -46,21 +38,10 @@ pub fn is_misplaced(top: io.Folder, routing: Routing, name: [u8]) -> Bool {
 }
 
 // Whether a step may have a link with this name in the top folder.
-pub fn may_be_link(unfinished: UnfinishedStep?, list: LinkList, name: [u8]) -> Bool {
-  match unfinished {
+pub fn may_be_link(stage: Stage?, list: LinkList, name: [u8]) -> Bool {
+  match stage {
     none => false
     some(:linking(next)) => next.home_of(name) == ""
     some(:unlinking(previous)) => previous.home_of(name) == "" and not list.rules_out(name)
   }
-}
-
-fn Step.refresh(edit self, top: io.Folder, generation: Int) {
-  now = (generation, store.step_records(top))
-  if @read_at == now { return }
-
-  // A step that ends removes its list after its old record. So the list is read first, or such a
-  // step could seem to have left none.
-  @list = store.read_step_list(top, generation)
-  @unfinished = store.peek_unfinished(top)
-  @read_at = now
 }
