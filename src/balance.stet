@@ -1,11 +1,11 @@
 // One step of balancing. A step remembers nothing from the last: it starts from what's on the disk.
 import io
+import ./locks
 import ./moves
 import ./plan { Batch }
 import ./recovery { Tally }
 import ./routing { Routing }
 import ./sharing
-import ./store
 import ./survey { Survey, survey }
 
 pub type Progress = moved(files: Size) | finished(files: Size, subfolders: Size)
@@ -18,7 +18,7 @@ pub fn step(top: io.Folder, batch: Batch?) -> Outcome {
   // Recovery removes old names too, so an interrupted step is confirmed first.
   claim before recovery.tidy(_, _, _, _) { recovery.confirm_interrupted returned _ }
 
-  turn = store.take_turn_for_step(top)
+  turn = locks.take_turn_for_step(top)
   sharing.close_up(top)
   _ = recovery.confirm_interrupted(top, turn)
   held = recovery.clear_held(top, turn)

@@ -1,6 +1,7 @@
 // Takes the tree from one routing to another, so that every file is at home under both.
 import file_details
 import io
+import ./aside
 import ./layout
 import ./marker { Link }
 import ./prefix { Name }
@@ -160,7 +161,7 @@ fn link(top: io.Folder, move: Move) -> Bool {
   }
 
   claim if succeeds {
-    after store.set_aside(_, _, _, _) returned _ { is_linked_or_gone(move) }
+    after aside.set_aside(_, _, _, _) returned _ { is_linked_or_gone(move) }
   }
 
   tree.make_link(top, move.old_path(), move.new_path()) catch io.Error(e) {
@@ -168,7 +169,7 @@ fn link(top: io.Folder, move: Move) -> Bool {
         and move.to == ""
         and top.stat(move.new_path())?.kind is none | some(:file) {
       // A job has written it into the top folder since that was listed.
-      _ = store.set_aside(top, move.to, move.name, "another result has its name")
+      _ = aside.set_aside(top, move.to, move.name, "another result has its name")
       return link(top, move)
     }
 
@@ -190,14 +191,14 @@ fn link_again(top: io.Folder, move: Move) -> Bool {
   }
 
   claim if succeeds {
-    after store.set_aside(_, _, _, _) returned _ { is_linked_or_gone(move) }
+    after aside.set_aside(_, _, _, _) returned _ { is_linked_or_gone(move) }
   }
 
   if move.to != "" {
     top.remove(move.new_path(), durable: false)
   } else if file_at(top, move.new_path()) is not none {
     // In the top folder, a job may have replaced the step's link with a file of its own.
-    _ = store.set_aside(top, move.to, move.name, "it was deleted or replaced as it moved")
+    _ = aside.set_aside(top, move.to, move.name, "it was deleted or replaced as it moved")
   }
 
   file_at(top, move.old_path()) is not none and link(top, move)
@@ -234,14 +235,14 @@ pub fn confirm(top: io.Folder, generation: Int, moves: [Move]) -> List<Move> {
 // Returns false if the file has been deleted.
 fn carry_over(top: io.Folder, edit step: Step, move: Move) -> Bool {
   // A new name is set aside just when the old one has been deleted.
-  claim before store.set_aside(_, _, _, _) { last change_to(_, _, move) returned :deleted }
+  claim before aside.set_aside(_, _, _, _) { last change_to(_, _, move) returned :deleted }
   claim if succeeds and result { last change_to(_, _, move) returned :unchanged }
   claim if succeeds and not result {
-    store.set_aside(_, move.to, move.name) returned _ or was_gone(move.new_path())
+    aside.set_aside(_, move.to, move.name) returned _ or was_gone(move.new_path())
   }
 
   // And it gets another file only when the old one has been replaced.
-  claim before store.supersede(_, _, _, _, _) { last change_to(_, _, move) returned :replaced }
+  claim before aside.supersede(_, _, _, _, _) { last change_to(_, _, move) returned :replaced }
 
   // Lookups lead to a replacement's old name until it has the new one, so it may change again.
   loop {
@@ -249,13 +250,13 @@ fn carry_over(top: io.Folder, edit step: Step, move: Move) -> Bool {
       :unchanged => return true
       :deleted => {
         if file_at(top, move.new_path()) is not none {
-          _ = store.set_aside(top, move.to, move.name, "it was deleted as it moved")
+          _ = aside.set_aside(top, move.to, move.name, "it was deleted as it moved")
         }
 
         return false
       }
       :replaced => {
-        store.supersede(top, edit step, move.to, move.name, move.old_path()) catch io.Error(e) {
+        aside.supersede(top, edit step, move.to, move.name, move.old_path()) catch io.Error(e) {
           // If either name has gone meanwhile, the next look says what to do.
           if not tree.lacked_source(top, e, layout.control_folder) { fail e }
         }
@@ -276,9 +277,9 @@ fn remove_old_names(top: io.Folder, moves: [Move], old_folders: [Text], next: Ro
     if are_twins(top, move.old_path(), move.new_path()) {
       top.remove(move.old_path(), durable: false)
     } else if file_at(top, move.old_path()) is not none {
-      _ = store.set_aside(top, move.from, move.name, "it was deleted or replaced as it moved")
+      _ = aside.set_aside(top, move.from, move.name, "it was deleted or replaced as it moved")
     } else if file_at(top, move.new_path()) is not none {
-      _ = store.set_aside(top, move.to, move.name, "it was deleted as it moved")
+      _ = aside.set_aside(top, move.to, move.name, "it was deleted as it moved")
     }
   }
 

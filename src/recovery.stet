@@ -2,13 +2,15 @@
 // wrote straight into the top folder. The records, the links and the step's list tell them apart.
 import io
 import system
+import ./aside
 import ./intake { Renames }
 import ./layout
+import ./locks { Turn }
 import ./marker { LinkList }
 import ./moves
 import ./prefix { Name }
 import ./routing { Routing, path_in }
-import ./store { Turn }
+import ./store
 import ./survey { Stray, Survey, survey }
 import ./tree
 import ./waiting
@@ -116,7 +118,7 @@ pub fn remove_empty_new_folders(top: io.Folder, turn: Turn) {
 // A killed run may have linked or renamed files without syncing them.
 pub fn durable_survey(top: io.Folder, routing: Routing) -> Survey {
   found = survey(top, routing)
-  store.sync_set_aside(top)
+  aside.sync_set_aside(top)
   tree.sync_folders(top, found.subfolders())
   found
 }
@@ -193,7 +195,7 @@ fn settle(
         "another result has its name"
       }
 
-      if not store.set_aside(top, stray.folder, stray.name, reason) { return none }
+      if not aside.set_aside(top, stray.folder, stray.name, reason) { return none }
     }
   }
 

@@ -2,19 +2,20 @@
 // be resumed.
 import file_details
 import io
+import ./aside
 import ./intake { Renames }
 import ./layout
+import ./locks { Turn }
 import ./prefix { Name }
 import ./recovery
 import ./routing { parent_of, path_in }
-import ./store { Turn }
 import ./tree
 import ./unfinished { Step }
 import ./waiting
 
 // Also returns the names whose homes have just been cleared of a deleted file's link.
 pub fn take_turn(top: io.Folder) -> (Turn, Set<Name>) {
-  turn = store.take_turn_between_steps(top)
+  turn = locks.take_turn_between_steps(top)
   cleared = recovery.confirm_interrupted(top, turn)
   _ = recovery.clear_held(top, turn)
   (turn, cleared)
@@ -179,7 +180,7 @@ fn clear_other_names(top: io.Folder, turn: Turn, names: [Name]) {
     if tree.are_twins(top, path_in("", name), home_path) {
       top.remove(path_in("", name), durable: false)
     } else if top.stat(home_path)?.kind == :file {
-      _ = store.set_aside(top, "", name, "another result has its name")
+      _ = aside.set_aside(top, "", name, "another result has its name")
     }
   }
 

@@ -1,13 +1,11 @@
-// The tool's own files in the top folder: the routing record, the locks and what's set aside.
+// The routing record on the disk: setting it up, reading it, and replacing it in a step.
 import file_details
 import io
 import ./layout { control_folder, next_path, previous_path, record_path }
-import ./marker { Link }
 import ./record
-import ./routing { Limit, Routing, path_in }
+import ./routing { Limit, Routing }
 import ./sharing { private_file_mode, private_folder_mode }
 import ./tree
-import ./unfinished { Stage, Step }
 
 pub type StoreError = not_set_up | damaged(path: Text)
 
@@ -87,77 +85,6 @@ fn save_limit(top: io.Folder, limit: Limit) {
   tree.save_shared(top, record_path, record.encode(Routing { limit }))
 }
 
-// The right to change the tree, which one process has at a time. The system takes it back from a
-// process that dies.
-pub type Turn {
-  lock: io.File,
-  pub readonly routing: Routing,
-  pub readonly unfinished: Stage?,  // as it was when the turn began
-}
-
-// Where an unfinished step may have left a second link to the file with this name.
-pub fn Turn.spare_folder_of(self, name: [u8]) -> Str? {
-  match try @unfinished {
-    :linking(other) | :unlinking(other) => other.home_of(name)
-  }
-}
-
-// How long a step holds back for others, so that an endless stream of them can't stop it for good.
-const longest_pause = 5s
-
-// A lock isn't handed out in order, so balancing would take it straight back after each step.
-// Others therefore share a lock on the queue until they've had their turn, and a step waits for
-// them.
-pub fn take_turn_for_step(top: io.Folder) -> Turn {
-  open_lock(top, layout.queue_path)
-    .lock(wait: longest_pause) catch io.Error { reason: :busy, .. } {}
-  turn = take_turn(top)
-
-  // A step that's killed just as it ends leaves its list.
-  if turn.unfinished is none {
-    top.remove(layout.confirmed_path(turn.routing.generation), durable: false)
-  }
-
-  turn
-}
-
-pub fn take_turn_between_steps(top: io.Folder) -> Turn {
-  queue = open_lock(top, layout.queue_path)
-  queue.lock(shared: true)
-  take_turn(top)
-}
-
-fn take_turn(top: io.Folder) -> Turn {
-  lock = open_lock(top, layout.lock_path)
-  lock.lock()
-
-  // A killed run may have changed the records without syncing them. Nothing may be built on a
-  // change that a power cut could still undo.
-  top.sync(control_folder)
-  routing = read_routing(top)
-  stage = unfinished.read_stage(top)
-  if stage is some(reached) { check_follows_on(top, routing, reached) }
-
-  Turn { lock, routing, unfinished: stage }
-}
-
-// Refuses records that don't follow on from each other, as after one was restored from a backup.
-// Going by those could remove a file's only name.
-fn check_follows_on(top: io.Folder, routing: Routing, stage: Stage) {
-  (gap, path) = match stage {
-    :linking(next) => (next.generation - routing.generation, next_path)
-    :unlinking(previous) => (routing.generation - previous.generation, previous_path)
-  }
-
-  if gap != 1 { fail StoreError.damaged(top.name_of(path)) }
-}
-
-fn open_lock(top: io.Folder, path: Str) -> io.File {
-  top.open_to_write(path, create: false, durable: false) catch io.Error { reason: :missing, .. } {
-    fail StoreError.not_set_up
-  }
-}
-
 // Writes the record that `commit` will put in place. Lookups don't read it yet.
 pub fn draft(top: io.Folder, next: Routing) {
   claim before io.Folder.save(_, path) { path != record_path }
@@ -192,56 +119,4 @@ pub fn end_step(top: io.Folder, generation: Size) {
   top.remove(previous_path)
   top.remove(next_path)
   top.remove(layout.confirmed_path(generation), durable: false)
-}
-
-// Moves a file to where no lookup finds it, for a person to decide about. Returns false if it's
-// gone.
-pub fn set_aside(top: io.Folder, folder: Str, name: [u8], reason: LogLine) -> Bool {
-  shelf = shelf_for(top, name)
-  (from, to) = (path_in(folder, name), path_in(shelf, name))
-
-  // Only the lock's holder fills a shelf, so the name is still free. And this is one call on any
-  // disk, where `rename_new` may be two.
-  top.rename(from, to) catch e {
-    if tree.lacked_source(top, e, shelf) { return false }
-    fail e
-  }
-
-  report_set_aside(top, from, to, reason)
-  true
-}
-
-// Like `set_aside`, but gives the name to the file at `successor` in the same moment.
-pub fn supersede(top: io.Folder, edit step: Step, folder: Str, name: [u8], successor: Str) {
-  shelf = shelf_for(top, name)
-  (from, to) = (path_in(folder, name), path_in(shelf, name))
-  tree.make_link(top, from, to)
-  top.sync(shelf)
-  report_set_aside(top, from, to, "it was replaced as it moved")
-
-  top.remove(layout.incoming_path, durable: false)
-  tree.make_link(top, successor, layout.incoming_path)
-
-  // The successor can be replaced in turn, so the marker has to list it before it has the name.
-  linked = top.stat(layout.incoming_path) else fail top.error(layout.incoming_path, :missing)
-  step.add_link(top, Link { name, inode: linked.inode })
-  top.rename(layout.incoming_path, from)
-}
-
-// Returns a folder for what's set aside, in which this name is free.
-fn shelf_for(top: io.Folder, name: [u8]) -> Text {
-  var shelf = 1
-  while top.exists(path_in("{layout.aside_folder}/{shelf}", name)) { shelf += 1 }
-
-  tree.make_folder(top, "{layout.aside_folder}/{shelf}")
-  "{layout.aside_folder}/{shelf}"
-}
-
-fn report_set_aside(top: io.Folder, from: Str, to: Str, reason: LogLine) {
-  Log.line("prefold: set {top.name_of(from)} aside as {top.name_of(to)}: {reason}")
-}
-
-pub fn sync_set_aside(top: io.Folder) {
-  shelves = top.list_names(layout.aside_folder) catch io.Error { reason: :missing, .. } { return }
-  top.sync_all(shelves.map(shelf => "{layout.aside_folder}/{shelf}") + [layout.aside_folder])
 }
