@@ -4,7 +4,8 @@
 import io
 import unix { FileInfo }
 import ./layout
-import ./routing { path_in }
+import ./prefix
+import ./routing { parent_of, path_in }
 import ./sharing
 import ./tree
 
@@ -42,6 +43,18 @@ fn try_renames(top: io.Folder) -> Bool {
   if not is_exclusive { tree.make_folder(top, layout.holding_folder) }
 
   is_exclusive
+}
+
+// The folder to give `move_by_holding` for a file, if balancing would take it in from where it is.
+// That can be any prefix folder, even one that no record has, so its name comes from the path.
+pub fn folder_taken_from(dir: Path, file: Path) -> Text? {
+  (top_path, path) = (io.real_path(dir), io.real_path(file))
+  folder = parent_of(try path.strip_prefix("{top_path.trim_suffix("/")}/"))
+  if folder == "" or folder.split('/').all(part => prefix.is_folder_name(part)) {
+    folder
+  } else {
+    none
+  }
 }
 
 // Moves a file from `folder` to `home` by way of the holding folder, and replaces nothing. If it's

@@ -3,7 +3,6 @@ import cli
 import io
 import system
 import ./balance
-import ./intake
 import ./layout
 import ./listing
 import ./lookup
@@ -13,11 +12,10 @@ import ./pattern { Pattern }
 import ./plan { Batch }
 import ./prefix { Name }
 import ./recovery
-import ./results
+import ./results { Session }
 import ./routing { Limit, Routing }
 import ./store
 import ./survey { survey }
-import ./unfinished
 
 // Spreads a crowded folder into prefix subfolders, and keeps every file findable.
 type Command =
@@ -194,17 +192,10 @@ fn cat(dir: Path, names: [Name]) -> u8 {
 }
 
 fn add(dir: Path, files: [cli.File]) -> u8 {
-  top = io.Folder.open_to_edit(dir)
-  (turn, cleared) = results.take_turn(top)
-  var renames = intake.Renames(), step = unfinished.Step(turn.routing.generation), code: u8 = 0
+  var session = Session.begin(dir), code: u8 = 0
   for file in files {
-    (whole, after_slash) = file.text().cut_last('/')
-    name = system.raw_name_bytes(after_slash else whole)
-    if layout.is_reserved(name) { fail layout.Reserved.name(file.text()) }
-    if layout.is_own_file(dir, file.path()) { fail layout.Reserved.own_file(file.text()) }
-    refusal = results.add(dir, top, turn, cleared, edit renames, edit step, file.path(), name)
-    if refusal is some(reason) {
-      code = io.report(exit_refused, "prefold: {file.text()}: {reason.message}")
+    if session.add(file) is some(refusal) {
+      code = io.report(exit_refused, "prefold: {file.text()}: {refusal.message}")
     }
   }
 
@@ -212,21 +203,19 @@ fn add(dir: Path, files: [cli.File]) -> u8 {
 }
 
 fn remove(dir: Path, names: [Name]) -> u8 {
-  top = io.Folder.open_to_edit(dir)
-  (turn, _) = results.take_turn(top)
-  var code: u8 = 0
-  for name in results.remove(top, turn, names) { code = report_missing(name) }
+  var session = Session.begin(dir), code: u8 = 0
+  for name in session.remove(names) { code = report_missing(name) }
 
   code
 }
 
 fn run(command: Command) -> u8 {
   // No result is added or removed while a deleted file may still have its new name.
-  claim before results.add(_, _, _, _, _, _, _, _) { recovery.confirm_interrupted returned _ }
-  claim before results.remove(_, _, _) { recovery.confirm_interrupted returned _ }
+  claim before Session.add(_, _) { recovery.confirm_interrupted returned _ }
+  claim before Session.remove(_, _) { recovery.confirm_interrupted returned _ }
 
   // A command that has taken its turn never waits for input.
-  claim before io.read_stdin(_) { results.take_turn never called }
+  claim before io.read_stdin(_) { Session.begin never called }
 
   match command {
     :init(dir, options) => {
