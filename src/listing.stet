@@ -4,6 +4,7 @@ import io
 import ./layout
 import ./lookup
 import ./marker
+import ./name_order { has_in_order, in_order }
 import ./pattern { Pattern }
 import ./prefix { Name, Prefix }
 import ./routing { Route, Routing, are_nested, last_cover, lines_of, parent_of }
@@ -70,21 +71,6 @@ pub fn list(top: io.Folder, patterns: [Pattern]) -> List<Name> {
   sure = in_order(seen.sure)
   doubtful = in_order(seen.doubtful).filter(name => not has_in_order(sure, name))
   if doubtful.is_empty() { sure } else { in_order(sure + still_found(top, doubtful)) }
-}
-
-pub fn has_in_order(names: [Name], name: Name) -> Bool {
-  names.get(names.partition_point(other => other < name)) == name
-}
-
-// A file that moved may have been seen at both its homes.
-pub fn in_order(take names: List<Name>) -> List<Name> {
-  claim every name in result { (old names).has(name) }
-  claim every name in old names { result.has(name) }
-  claim every at in 1..result.size { result[at - 1] < result[at] }
-
-  names.sort()
-  names.dedup()
-  names
 }
 
 spec fn all_match(names: [Name], patterns: [Pattern]) -> Bool {

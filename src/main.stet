@@ -13,9 +13,8 @@ import ./plan { Batch }
 import ./prefix { Name }
 import ./recovery
 import ./results { Session }
-import ./routing { Limit, Routing }
+import ./routing { Limit }
 import ./store
-import ./survey { survey }
 
 // Spreads a crowded folder into prefix subfolders, and keeps every file findable.
 type Command =
@@ -91,22 +90,6 @@ fn with_names<E>(given: Names, command: fn([Name]) -> u8 fails E) -> u8 {
 
 fn report_missing(name: [u8]) -> u8 {
   io.report(exit_refused, "prefold: {system.decode_file_name(name)}: no such result")
-}
-
-fn print_measures(dir: Path, limit: Limit?) {
-  top = io.Folder.open_to_read(dir)
-  if limit is some(tried) and not top.exists(layout.control_folder) {
-    flat = Routing { limit: tried }
-    var found = survey(top, flat)
-    found.fixed.push(copy layout.control_folder.bytes)  // init will add it.
-    return io.write_stdout(measure.report(flat, found, Set()))
-  }
-
-  var routing = store.read_routing(top)
-  found = lookup.with_stable_routing(top, edit routing, current => survey(top, current))
-  waiting_names = measure.waiting_names(top, routing, found)
-  tried = Routing { ..routing, limit: limit else routing.limit }
-  io.write_stdout(measure.report(tried, found, waiting_names))
 }
 
 fn run_steps(dir: Path, options: Balance) -> u8 {
@@ -223,7 +206,7 @@ fn run(command: Command) -> u8 {
       0
     }
     :measure(dir, options) => {
-      print_measures(dir.path(), options.limit)
+      io.write_stdout(measure.report(io.Folder.open_to_read(dir.path()), options.limit))
       0
     }
     :balance(dir, options) => run_steps(dir.path(), options)

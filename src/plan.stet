@@ -1,5 +1,6 @@
 // Decides which prefixes get folders. It only proposes routes: any routing is safe to move to, so a
 // mistake here could leave a folder crowded, but couldn't lose a file.
+import ./name_order { has_in_order }
 import ./prefix { Name, Prefix }
 import ./routing { Limit, Route, Routing }
 
@@ -18,7 +19,7 @@ NoRoom is Shown {
 // Returns the routes to use after one more step, or the same routes if no folder is crowded or
 // thin. `names` has every file, sorted, and `fixed` has what else is in the top folder.
 pub fn next_routes(current: Routing, names: [Name], fixed: [Name], batch: Batch) -> List<Route> {
-  barred = fixed.filter(entry => names.get(names.partition_point(name => name < entry)) == entry)
+  barred = fixed.filter(entry => has_in_order(names, entry))
   top = Parent { folder: "", inherited: 0, room: current.limit - fixed.size, barred }
   if top.room < 2 and entry_count(current.routes, names) > top.room {
     fail NoRoom { fixed_entries: fixed.size }
@@ -54,7 +55,7 @@ fn Parent.needs(self, child: Route) -> Bool { @barred.any(name => child.prefix.c
 fn Parent.shelter_barred(self, edit routes: List<Route>) {
   for name in @barred {
     if not routes.any(route => route.prefix.covers(name)) {
-      routes = in_order(routes + [Route(Prefix.exactly(name), @folder, @inherited)])
+      routes = by_prefix(routes + [Route(Prefix.exactly(name), @folder, @inherited)])
     }
   }
 }
@@ -122,7 +123,7 @@ fn Planner.rejoin_thin(edit self, parent: Parent, children: [Route], names: [Nam
     }
   }
 
-  in_order(kept)
+  by_prefix(kept)
 }
 
 // Returns subfolders that bring a crowded parent within its room, keeping its `children` if it can.
@@ -149,7 +150,7 @@ fn Planner.add_largest_groups(
     entries -= group.names.size - 1
   }
 
-  in_order(routes)
+  by_prefix(routes)
 }
 
 // For names that branch more ways than the parent has room for. Gives each subfolder a range of
@@ -249,7 +250,7 @@ fn entry_count(children: [Route], names: [Name]) -> Int {
   names.size - covered_count(children, names) + children.size
 }
 
-fn in_order(take routes: List<Route>) -> List<Route> {
+fn by_prefix(take routes: List<Route>) -> List<Route> {
   routes.sort_by(route => route.prefix.first())
   routes
 }
