@@ -24,53 +24,25 @@ pub fn list(top: io.Folder, patterns: [Pattern]) -> List<Name> {
   claim never uses files except [files.read, io.Folder.sync]
   claim io.File.lock never called
 
-  var routing = store.read_routing(top), previous = before_unconfirmed_step(top, routing)
-  var unread = homes_for(routing, patterns), seen = Seen {}
-
-  // The top folder is read first, or a waiting file could leave it for a home that has been read.
-  // Otherwise a parent comes after its subfolders, or each rejoin would mean reading it again.
-  unread.push(unread.remove(0))
-  while unread.pop() is some(Home { folder, prefix }) {
+  var search = Search(top, patterns), seen = Seen {}
+  while search.unread.pop() is some(home) {
     invariant all_match(seen.sure, patterns) and all_match(seen.doubtful, patterns)
 
-    may_have_links = folder == "" and unfinished.has_any_step(top)
-    files = files_in(top, routing, folder, patterns_under(prefix, patterns))
-    if files is some(names) and is_current(top, routing) {
-      for name in names {
-        if routing.home_of(name) == folder {
-          seen.add(name, folder, previous)
-        } else if folder == "" and not layout.is_reserved(name) {
-          if may_have_links { seen.doubtful.push(name) } else { seen.sure.push(name) }
-        }
-      }
-
-      continue
-    }
-
-    // One step doesn't touch the names that stay. But two can take one away and bring it back.
-    newer = store.read_routing(top)
-    is_read = files is not none and newer.generation == routing.generation + 1
-    for name in files else [] {
+    reading = read_home(top, search.routing, home, patterns)
+    for name in reading.names {
       invariant all_match(seen.sure, patterns) and all_match(seen.doubtful, patterns)
 
-      if is_read and routing.home_of(name) == folder and newer.home_of(name) == folder {
-        seen.add(name, folder, previous)
-      } else if folder == "" {
-        seen.doubtful.push(name)
+      match search.standing_of(name, reading) {
+        :sure => seen.sure.push(name)
+        :doubtful => seen.doubtful.push(name)
+        :ignored => {}
       }
     }
 
-    others = Set.of(unread.map(home => home.folder))
-    homes = unread_homes(routing, newer, others, folder, is_read)
-    unread = homes_for(newer, patterns).filter(home => homes.has(home.folder))
-    routing = newer
-    previous = before_unconfirmed_step(top, routing)
+    if take reading.change is some(change) { search.follow(top, patterns, home.folder, change) }
   }
 
-  // Most of a step's links in the top folder are to files that were seen at home.
-  sure = in_order(seen.sure)
-  doubtful = in_order(seen.doubtful).filter(name => not has_in_order(sure, name))
-  if doubtful.is_empty() { sure } else { in_order(sure + still_found(top, doubtful)) }
+  results_of(top, seen)
 }
 
 spec fn all_match(names: [Name], patterns: [Pattern]) -> Bool {
@@ -81,13 +53,111 @@ spec fn is_wanted(name: [u8], patterns: [Pattern]) -> Bool {
   any pattern in patterns { pattern.fits(name) }
 }
 
-// The files that were seen at home or in the top folder. A doubtful one takes a lookup too, since
-// it may be a step's link to a deleted file.
+// How far a listing has got.
+type Search {
+  routing: Routing,
+  previous: Routing?,  // the routing before it, if its step was unconfirmed
+  unread: List<Home>,  // the last is read next
+}
+
+fn Search.new(top: io.Folder, patterns: [Pattern]) -> Search {
+  routing = store.read_routing(top)
+  previous = before_unconfirmed_step(top, routing)
+
+  // The top folder is read first, or a waiting file could leave it for a home that has been read.
+  // Otherwise a parent comes after its subfolders, or each rejoin would mean reading it again.
+  var unread = homes_for(routing, patterns)
+  unread.push(unread.remove(0))
+  Search { routing, previous, unread }
+}
+
+// Goes on under the newer record, after it changed as `folder` was being read.
+fn Search.follow(
+  edit self,
+  top: io.Folder,
+  patterns: [Pattern],
+  folder: Str,
+  take change: RecordChange,
+) {
+  others = Set.of(@unread.map(home => home.folder))
+  homes = unread_homes(@routing, change.newer, others, folder, change.is_read)
+  @unread = homes_for(change.newer, patterns).filter(home => homes.has(home.folder))
+  @routing = take change.newer
+  @previous = before_unconfirmed_step(top, @routing)
+}
+
+// What one read of a folder gave.
+type Reading {
+  folder: Text,
+  names: List<Name>,
+  may_have_links: Bool,  // it's the top folder, and a step was unfinished
+  change: RecordChange?,
+}
+
+// A change of the record as a folder was being read. With `is_read`, the names that have stayed in
+// the folder were all seen.
+type RecordChange { newer: Routing, is_read: Bool }
+
+fn read_home(top: io.Folder, routing: Routing, home: Home, patterns: [Pattern]) -> Reading {
+  claim if succeeds { all_match(result.names, patterns) }
+
+  folder = home.folder
+  may_have_links = folder == "" and unfinished.has_any_step(top)
+  files = files_in(top, routing, folder, patterns_under(home.prefix, patterns))
+  var change: RecordChange? = none
+  if files is none or not is_current(top, routing) {
+    // One step doesn't touch the names that stay. But two can take one away and bring it back.
+    newer = store.read_routing(top)
+    is_read = files is not none and newer.generation == routing.generation + 1
+    change = RecordChange { newer, is_read }
+  }
+
+  Reading { folder, names: files else [], may_have_links, change }
+}
+
+// What seeing a file shows. A doubtful one takes a lookup too, since it may be a step's link to a
+// deleted file. An ignored one is no result, or will be seen at its home.
+type Standing = sure | doubtful | ignored
+
+fn Search.standing_of(self, name: Name, reading: Reading) -> Standing {
+  if @stayed_at_home(name, reading) {
+    has_just_moved = @previous is some(older) and older.home_of(name) != reading.folder
+    return if has_just_moved { :doubtful } else { :sure }
+  }
+
+  // Away from its home, only a waiting file counts.
+  if reading.folder != "" { return :ignored }
+  if reading.change is not none { return :doubtful }
+  if layout.is_reserved(name) { return :ignored }
+
+  if reading.may_have_links { :doubtful } else { :sure }
+}
+
+// Whether the folder was this name's home for the whole of the reading.
+fn Search.stayed_at_home(self, name: Name, reading: Reading) -> Bool {
+  if @routing.home_of(name) != reading.folder { return false }
+
+  some(change) = reading.change else return true
+  change.is_read and change.newer.home_of(name) == reading.folder
+}
+
+// The files that have been seen so far. One that moved may have been seen at both its homes.
 type Seen { sure: List<Name> = [], doubtful: List<Name> = [] }
 
-fn Seen.add(edit self, name: Name, home: Str, previous: Routing?) {
-  has_just_moved = previous is some(older) and older.home_of(name) != home
-  if has_just_moved { @doubtful.push(name) } else { @sure.push(name) }
+// The sure names, and the doubtful ones that a lookup finds.
+fn results_of(top: io.Folder, take seen: Seen) -> List<Name> {
+  claim if succeeds {
+    every name in result { (old seen).sure.has(name) or (old seen).doubtful.has(name) }
+  }
+
+  claim if succeeds {
+    every at in 1..result.size { result[at - 1] < result[at] }
+  }
+
+  // Most of a step's links in the top folder are to files that were seen at home.
+  sure = in_order(seen.sure)
+  doubtful = in_order(seen.doubtful).filter(name => not has_in_order(sure, name))
+  if doubtful.is_empty() { sure } else { in_order(sure + still_found(top, doubtful)) }
 }
 
 fn is_current(top: io.Folder, routing: Routing) -> Bool {

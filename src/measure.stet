@@ -7,9 +7,9 @@ import ./name_order { has_in_order, in_order }
 import ./plan
 import ./prefix { Name }
 import ./routing { Limit, Route, Routing, path_in }
+import ./store
 import ./survey { Survey, survey }
 import ./unfinished
-import ./store
 
 const prefixes_shown = 10
 
