@@ -1,4 +1,4 @@
-#!/usr/bin/env python3
+#!/usr/bin/env -S python3 -B
 # Runs the built program, $PROGRAM, in folders with ACLs, which the simulated disk doesn't have. It
 # stays user 0 throughout, and stands for anyone else by giving up root's capabilities.
 import ctypes
@@ -12,8 +12,7 @@ import subprocess
 import sys
 from pathlib import Path
 
-sys.dont_write_bytecode = True
-from real_disk import PROGRAM, held, run
+from helpers import PROGRAM, balance_runs, held, messages_of, run, write_runs
 
 ACCESS, DEFAULT = "system.posix_acl_access", "system.posix_acl_default"
 OWNER, USER, OWNING_GROUP, GROUP, MASK, OTHERS = 1, 2, 4, 8, 16, 32
@@ -40,36 +39,31 @@ def is_allowed(*command):
     return ended.returncode == 0
 
 
-def make_runs(top, group, named):
-    os.mkdir(top)
-    for number in range(10, 50):
-        Path(f"{top}/run-{number}").write_text(f"result {number}\n")
+def write_runs_with_acl(top, group, named):
+    write_runs(top)
     os.chown(top, 12, group)
     set_acl(top, {OWNER: 7, OWNING_GROUP: 5, MASK: 7, OTHERS: 0, **named})
 
 
 def a_group_that_could_only_read():
-    make_runs("r", 0, {(USER, 14): 7})
+    write_runs_with_acl("r", 0, {(USER, 14): 7})
     assert not is_allowed("rm", "-f", "r/run-10")
-    run("init", "r", "--limit", "20")
-    run("balance", "r")
+    balance_runs("r")
     assert not is_allowed("rm", "-f", "r/@run-1@/run-10")
     assert not is_allowed("sh", "-c", "echo junk > r/.prefold/routes")
     assert is_allowed(PROGRAM, "cat", "r", "run-10")
 
 
 def a_colleague_who_could_read_by_the_acl():
-    make_runs("s", 13, {(USER, 0): 5})
+    write_runs_with_acl("s", 13, {(USER, 0): 5})
     assert is_allowed("cat", "s/run-10")
-    run("init", "s", "--limit", "20")
-    run("balance", "s")
+    balance_runs("s")
     assert is_allowed(PROGRAM, "cat", "s", "run-10")
 
 
 def init_by_a_colleague():
-    make_runs("t", 13, {(USER, 0): 7})
-    run("init", "t", "--limit", "20")
-    run("balance", "t")
+    write_runs_with_acl("t", 13, {(USER, 0): 7})
+    balance_runs("t")
     os.chown("t/@run-2@", 0, 13)
     os.chmod("t", 0o775)
     assert is_allowed(PROGRAM, "init", "t", "--limit", "20")
@@ -206,7 +200,7 @@ def any_access(seed, is_root):
                 for _ in points:
                     check_access(is_exact=False)
         else:
-            subprocess.run([PROGRAM, command, "d", *arguments], check=True, capture_output=True)
+            messages_of(command, "d", *arguments)
         check_access(is_exact)
 
     is_exact = draw_access(choose, is_root)
@@ -236,7 +230,7 @@ def any_access(seed, is_root):
         assert results_access() == before
     else:
         is_exact = False
-    subprocess.run([PROGRAM, "balance", "d"], check=True, capture_output=True)
+    messages_of("balance", "d")
     check_access(is_exact, is_after_init)
 
 

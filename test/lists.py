@@ -1,4 +1,4 @@
-#!/usr/bin/env python3
+#!/usr/bin/env -S python3 -B
 # Runs the built program's `list` and `--stdin` on a real disk: beside a plain reading of patterns,
 # with steps between its system calls, and on a large folder. An argument sets that folder's size.
 import fcntl
@@ -10,16 +10,10 @@ import re
 import shutil
 import subprocess
 import sys
-import tempfile
 import time
 from pathlib import Path
 
-sys.dont_write_bytecode = True
-from real_disk import PROGRAM, PTRACE_SYSCALL, PTRACE_TRACEME, lookup, make_folder, ptrace, run
-
-
-def attempt(*arguments, input=b""):
-    return subprocess.run([PROGRAM, *arguments], input=input, capture_output=True)
+from helpers import PROGRAM, Traced, attempt, lookup, make_folder, run, scratch_folder
 
 
 def ended(names, ending=b"\n"):
@@ -82,21 +76,12 @@ def random_patterns(limit):
 # Runs `list`, and calls `meanwhile` with a folder's path before each call that reads its entries.
 def traced_list(top, patterns, meanwhile):
     getdents = {"x86_64": "217", "aarch64": "61"}[platform.machine()]
-    pid = os.fork()
-    if pid == 0:
-        try:
-            os.dup2(os.open("listed", os.O_WRONLY | os.O_CREAT | os.O_TRUNC), 1)
-            if ptrace(PTRACE_TRACEME, 0, 0, 0) == 0:
-                os.execv(PROGRAM, [PROGRAM, "list", top, *patterns])
-        finally:
-            os._exit(127)
-
-    status = os.waitpid(pid, 0)[1]
+    lister = Traced(["list", top, *patterns], {1: "listed"})
+    pid = lister.pid
     for is_entering in itertools.cycle((True, False)):
-        assert ptrace(PTRACE_SYSCALL, pid, 0, 0) == 0
-        status = os.waitpid(pid, 0)[1]
-        if not os.WIFSTOPPED(status):
-            assert status == 0
+        lister.advance()
+        if not lister.is_alive():
+            assert lister.status == 0
             return Path("listed").read_bytes()
         number, descriptor = Path(f"/proc/{pid}/syscall").read_text().split()[:2]
         if is_entering and number == getdents:
@@ -236,20 +221,15 @@ def large_folder(size):
     assert run("list", "large") == ended(names[1_000_000:])
 
 
-with tempfile.TemporaryDirectory(dir=".") as scratch:
-    start = os.getcwd()
-    os.chdir(scratch)
-    try:
-        for limit in (3, 40):
-            random_patterns(limit)
-        reads_few_folders()
-        waiting_files_cost_no_reads()
-        beside_intake()
-        for seed in range(30):
-            beside_random_steps(seed)
-        for limits in ((20, 5000), (5000, 20)):
-            beside_endless_balancing(limits)
-        killed_as_it_writes()
-        large_folder(int(sys.argv[1]) if sys.argv[1:] else 40_000)
-    finally:
-        os.chdir(start)
+with scratch_folder():
+    for limit in (3, 40):
+        random_patterns(limit)
+    reads_few_folders()
+    waiting_files_cost_no_reads()
+    beside_intake()
+    for seed in range(30):
+        beside_random_steps(seed)
+    for limits in ((20, 5000), (5000, 20)):
+        beside_endless_balancing(limits)
+    killed_as_it_writes()
+    large_folder(int(sys.argv[1]) if sys.argv[1:] else 40_000)

@@ -1,4 +1,4 @@
-#!/usr/bin/env python3
+#!/usr/bin/env -S python3 -B
 # Runs cat in the built program, $PROGRAM, with a result as its standard output. A simulated
 # program's output is never a file.
 import itertools
@@ -6,44 +6,32 @@ import os
 import resource
 import shutil
 import subprocess
-import sys
 from pathlib import Path
 
-sys.dont_write_bytecode = True
-from real_disk import PROGRAM, run
-
-NUMBERS = range(10, 50)
-
-
-def make_runs(top):
-    Path(top).mkdir()
-    for number in NUMBERS:
-        Path(f"{top}/run-{number}").write_text(f"result {number}\n")
-    run("init", top, "--limit", "20")
-    run("balance", top)
+from helpers import PROGRAM, RUN_NUMBERS, attempt, balance_runs, run, write_runs
 
 
 def gathered_into_the_folder():
-    make_runs("r")
+    write_runs("r")
+    balance_runs("r")
     with open("r/run-all", "w") as output:
         names = run("list", "r", "run-*")
-        ended = subprocess.run(
-            [PROGRAM, "cat", "r", "--stdin"], input=names, stdout=output, stderr=subprocess.PIPE
-        )
-    assert Path("r/run-all").read_text() == "".join(f"result {number}\n" for number in NUMBERS)
+        ended = attempt("cat", "r", "--stdin", input=names, stdout=output)
+    assert Path("r/run-all").read_text() == "".join(f"result {number}\n" for number in RUN_NUMBERS)
     assert ended.returncode == 2 and b"run-all" in ended.stderr, ended
 
 
 def an_output_that_stays_empty():
     with open("r/run-1x", "w") as output:
-        ended = subprocess.run([PROGRAM, "cat", "r", "run-1x"], stdout=output, stderr=subprocess.PIPE)
+        ended = attempt("cat", "r", "run-1x", stdout=output)
     assert ended.returncode == 2 and b"run-1x" in ended.stderr, ended
 
 
 # The output is at `place` as cat starts, and `meanwhile` happens before cat gets its names.
 def any_output(place, mode, names, meanwhile):
     shutil.rmtree("d", ignore_errors=True)
-    make_runs("d")
+    write_runs("d")
+    balance_runs("d")
     name = os.path.basename(place)
     Path(place).write_text("before\n")
     if meanwhile == "another link":

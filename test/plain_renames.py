@@ -1,4 +1,4 @@
-#!/usr/bin/env python3
+#!/usr/bin/env -S python3 -B
 # Runs the built program, $PROGRAM, on a disk that's made to refuse some renames, as NFS does. The
 # library then links and unlinks in one call, which a simulated kill can't come in the middle of.
 import ctypes
@@ -8,12 +8,10 @@ import os
 import platform
 import shutil
 import struct
-import subprocess
-import sys
 from pathlib import Path
 
-sys.dont_write_bytecode = True
-from real_disk import PROGRAM, contents_of, held, lookup, make_folder, run
+from helpers import attempt, balance_runs, contents_of, held, lookup, make_folder, messages_of
+from helpers import run, save, write_runs
 
 RENAME_NOREPLACE, RENAME_EXCHANGE = 1, 2
 
@@ -41,8 +39,8 @@ def refuse_renames(flags):
 
 def deleted_after_a_kill_as_it_was_taken_in():
     top = b"runs"
-    make_folder(top, [b"run-%d" % number for number in range(10, 50)], 20)
-    run("balance", top)
+    write_runs(top)
+    balance_runs(top)
     Path("runs/run-200").write_text("result")
     with held("balance", top) as points:
         while lookup(top, b"run-200") in (None, b"runs/run-200"):
@@ -51,12 +49,7 @@ def deleted_after_a_kill_as_it_was_taken_in():
     assert run("find", top, "run-200") == b"runs/@run-2@/run-200\n"
     os.remove("runs/@run-2@/run-200")
     run("balance", top)
-    assert subprocess.run([PROGRAM, "cat", top, "run-200"], capture_output=True).stdout == b""
-
-
-def save(path, contents):
-    Path("draft").write_bytes(contents)
-    os.rename("draft", path)
+    assert attempt("cat", top, "run-200").stdout == b""
 
 
 def versions_aside(name):
@@ -64,11 +57,11 @@ def versions_aside(name):
 
 
 def result(name):
-    return subprocess.run([PROGRAM, "cat", "d", name], capture_output=True).stdout
+    return attempt("cat", "d", name).stdout
 
 
 def finish():
-    return subprocess.run([PROGRAM, "balance", "d"], check=True, capture_output=True).stderr
+    return messages_of("balance", "d")
 
 
 def versions(name):
@@ -128,7 +121,7 @@ def written_again_after_a_kill(command, source, next_command):
         if not os.path.exists(source):
             save(source, b"second")
             arguments = [source] if next_command == "add" else []
-            subprocess.run([PROGRAM, next_command, "d", *arguments], capture_output=True)
+            attempt(next_command, "d", *arguments)
             finish()
             assert versions("a3") == {b"first", b"second"}
 
