@@ -18,6 +18,7 @@ README.md explains the terms that are used here.
 - The limit is at least 3. Balancing fails if the top folder is crowded, and what can't be moved leaves no room there for two subfolders.
 - A folder is split once it's over the limit, largest prefixes first, until it's half full or nothing more can be grouped.
 - A subfolder is rejoined when it has at most one file, or when its parent would then be at most half full. But a result is kept out of the top folder while a subfolder, link or pipe there has its name, so its own subfolder stays.
+- `measure`'s "files to move" counts each file that would end in another folder than it's in now.
 - `init`, `measure`, `balance` and `add` refuse a file that has a reserved name.
 - One file that can't be linked stops all balancing, on every run until it's dealt with, and the error says why. That also goes for one that would pass the disk's limit on links (65,000 on ext4), where a smaller `--batch` may help.
 - Before each step, balancing holds back for up to 5 s for any `add`, `remove` or `init` that's waiting.
@@ -30,7 +31,7 @@ README.md explains the terms that are used here.
 - A disk is treated like NFS if it has no exclusive rename, or can't swap two names. A run finds that out with two empty files in `.prefold`, before it first takes a file in. What a kill leaves in `.prefold/moving/` is dealt with by the next `balance`, `add` or `remove`. A file there that can't be linked is renamed to its home after a look, so it could replace one that's put there by hand in that instant.
 
 ### `add` and `remove`
-- `add` takes only regular files, and none from `.prefold` but those that are set aside. A file that's already at home is accepted as it is, and so is a step's link to it. Given another hard link to a waiting file, `add` moves the waiting file home and leaves that link.
+- `add` takes only regular files, and none from `.prefold` but those that are set aside. It never replaces a result. A file that's already at home is accepted as it is, and so is a step's link to it. Given another hard link to a waiting file, `add` moves the waiting file home and leaves that link.
 - From another disk, `add` copies the file and then removes the original. The copy keeps the date and permissions, and the owner and group as far as the user may give them. If the original changes during the copy, `add` fails and leaves it.
 - `add` refuses a file in a prefix folder that an unfinished step was moving such names into or out of, even if the step's list doesn't have its name. It also refuses a deleted file's link that it has just set aside, as it confirmed the step. If another result has the name, it says that instead. A user's own link to such a file, outside the tree, is accepted.
 - To `add` and `remove`, a file in the top folder that lookups miss is no result, and its name is free.
@@ -46,5 +47,5 @@ README.md explains the terms that are used here.
 - A prefix folder that's missing has no results, for `list` as for `find`.
 - In a pattern, the first `]` that has no backslash ends a bracket, so `[]a]` is bad. A plain `-` can be either end of a range, and one just after a range is plain. There are no classes like `[:digit:]`. A slash is bad even in brackets or after a backslash.
 - A pattern that matches only names that are left out for their line breaks isn't named as matching nothing.
-- `--stdin` takes every byte but the ending as part of a name, even a carriage return. Its error is about the first bad name, and counts from 1. With empty input, the folder isn't even opened.
+- `--stdin` takes every byte but the ending as part of a name, even a carriage return. Its error gives the position of the first bad name, counting from 1. With empty input, the folder isn't even opened.
 - `cat` finds its output by `/proc/self/fd/1`. It fails if that file's full path is over 4,096 bytes.
