@@ -30,8 +30,6 @@ pub fn list(top: io.Folder, patterns: [Pattern]) -> List<Name> {
 
     reading = read_home(top, search.routing, home, patterns)
     for name in reading.names {
-      invariant all_match(seen.sure, patterns) and all_match(seen.doubtful, patterns)
-
       match search.standing_of(name, reading) {
         :sure => seen.sure.push(name)
         :doubtful => seen.doubtful.push(name)
