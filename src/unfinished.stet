@@ -61,8 +61,8 @@ fn Step.refresh_list(edit self, top: io.Folder) -> Bool {
   file is not none
 }
 
-// A name's home before the step changed the record. Returns none if the step has ended, and that
-// record hasn't been read. It never changes, so it isn't looked at again.
+// A name's home under the old record, or none if the step ended before that could be read. The old
+// record never changes, so once it has been read, its file isn't looked at again.
 pub fn Step.old_home_of(edit self, top: io.Folder, name: [u8]) -> Text? {
   if @stage.value is not some(:unlinking(_)) {
     @stage.update(top.stat(layout.previous_path), () => :unlinking(try store.read_previous(top)))
